@@ -1,0 +1,29 @@
+// Short ways to write an outline in a test. An item's id is also its name, and "" is the mains.
+import ./ship { Battery, Item, Kind, Machine, Policy, Seconds, WattHours, Watts }
+
+fn item(id: Str, parent: Str, kind: Kind) -> Item {
+  Item { id, name: id, parent: if parent.is_empty() { none } else { parent }, kind }
+}
+
+pub fn battery(
+  id: Str,
+  parent: Str,
+  watt_hours: WattHours,
+  own_watts: Watts = 0,
+  max_watts: Watts = 100_000,
+) -> Item {
+  item(id, parent, :battery(Battery { watt_hours, usable_percent: 100, own_watts, max_watts }))
+}
+
+pub fn strip(id: Str, parent: Str) -> Item { item(id, parent, :strip) }
+
+pub fn machine(
+  id: Str,
+  parent: Str,
+  watts: Watts,
+  shutdown_seconds: Seconds,
+  needs: List<Text> = [],
+  policy: Policy = :keep,
+) -> Item {
+  item(id, parent, :machine(Machine { role: :computer, watts, shutdown_seconds, policy, needs }))
+}

@@ -1,0 +1,25 @@
+import ./fixtures { battery, machine, strip }
+
+test "an outlet carries all that's nested under it" {
+  network = Network.of([
+    battery("ups", "", 100),
+    strip("strip", "ups"),
+    machine("logger", "strip", 50, 10),
+    machine("kettle", "", 2000, 0),
+  ])
+  expect network.parents == [none, 0, 1, none]
+  expect network.carried == [[0, 1, 2], [1, 2], [2], [3]]
+}
+
+test "an outline that couldn't be wired is refused" {
+  expect Network.of([strip("a", ""), strip("a", "")]) fails Flaw.repeated_id
+  expect Network.of([strip("a", "nowhere")]) fails Flaw.bad_outlet
+  expect Network.of([strip("a", "a")]) fails Flaw.bad_outlet
+  expect Network.of([strip("a", "b"), strip("b", "a")]) fails Flaw.bad_outlet
+  expect Network.of([machine("a", "", 1, 1), strip("b", "a")]) fails Flaw.bad_outlet
+}
+
+test "an outline has up to 200 items" {
+  expect Network.of(List.filled_by(200, at => strip("{at}", ""))).size() == 200
+  expect Network.of(List.filled_by(201, at => strip("{at}", ""))) fails Flaw.too_many_items
+}

@@ -1,0 +1,60 @@
+// What the technician writes down. Everything else on the page is worked out from a Ship.
+import json { Json }
+
+pub type Watts = Int where 0 <= it <= 100_000, "Enter a whole number of watts, up to 100,000."
+pub type WattHours = Int where 0 <= it <= 1_000_000, "Enter whole watt-hours, up to 1,000,000."
+pub type Percent = Int where 0 <= it <= 100, "Enter a whole number from 0 to 100."
+pub type Margin = Int where 0 <= it <= 50, "Enter a whole number from 0 to 50."
+pub type Seconds = Int where 0 <= it <= 7200, "Enter a whole number of seconds, up to 7,200."
+pub type Minutes = Int where 0 <= it <= 1440, "Enter a whole number of minutes, up to 1,440."
+
+// `usable_percent` is what age, cold and the inverter leave of the capacity on the label.
+pub data Battery {
+  watt_hours: WattHours,
+  usable_percent: Percent,
+  own_watts: Watts,
+  max_watts: Watts,
+}
+
+pub type Role = computer | recorder | network | storage | instrument | display
+
+// How long a machine is wanted for its own sake. It also stays up for whatever needs it.
+pub type Policy = shed | until(Minutes) | keep
+
+pub data Machine {
+  role: Role,
+  watts: Watts,
+  shutdown_seconds: Seconds,
+  policy: Policy,
+  needs: List<Text> = [],
+  instruction: Text = "",
+}
+
+pub type Kind = battery(Battery) | strip | machine(Machine)
+
+// An item has one plug. `parent` is the id of what that's in, or none for the ship's mains.
+pub data Item { key id: Text, name: Text, parent: Text?, kind: Kind }
+
+// Nobody starts a shutdown before `reaction_seconds`. The card is timed for batteries that hold
+// `margin_percent` less than they should.
+pub data Ship {
+  name: Text,
+  reaction_seconds: Seconds = 60,
+  margin_percent: Margin = 15,
+  items: List<Item>,
+}
+
+pub Ship is Json
+
+pub fn Item.is_machine(self) -> Bool { @kind is :machine(_) }
+
+pub fn Item.is_battery(self) -> Bool { @kind is :battery(_) }
+
+// What the item draws itself, without anything that's plugged into it.
+pub fn Item.watts(self) -> Watts {
+  match @kind {
+    :battery(battery) => battery.own_watts
+    :strip => 0
+    :machine(machine) => machine.watts
+  }
+}
