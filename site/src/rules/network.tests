@@ -23,3 +23,23 @@ test "an outline has up to 200 items" {
   expect Network.of(List.filled_by(200, at => strip("{at}", ""))).size() == 200
   expect Network.of(List.filled_by(201, at => strip("{at}", ""))) fails Flaw.too_many_items
 }
+
+test "a machine relies on what it needs, and on all that those need" {
+  network = Network.of([
+    machine("switch", "", 1, 1),
+    machine("disk", "", 1, 1, needs: ["switch"]),
+    machine("logger", "", 1, 1, needs: ["disk"]),
+    machine("kettle", "", 1, 1),
+  ])
+  expect network.dependents == [[1], [2], [], []]
+  expect network.reliants == [[1, 2], [2], [], []]
+  expect network.stop_order == [2, 1, 0, 3]
+}
+
+test "needs that could never be met are refused" {
+  a = machine("a", "", 1, 1, needs: ["b"])
+  expect Network.of([a]) fails Flaw.bad_need
+  expect Network.of([a, strip("b", "")]) fails Flaw.bad_need
+  expect Network.of([a, machine("b", "", 1, 1, needs: ["a"])]) fails Flaw.circular_needs
+  expect Network.of([machine("b", "", 1, 1, needs: ["b"])]) fails Flaw.circular_needs
+}

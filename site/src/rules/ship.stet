@@ -58,3 +58,11 @@ pub fn Item.watts(self) -> Watts {
     :machine(machine) => machine.watts
   }
 }
+
+pub fn Item.shutdown_seconds(self) -> Seconds {
+  if @kind is :machine(machine) { machine.shutdown_seconds } else { 0 }
+}
+
+pub fn Item.needs(self, other: Item) -> Bool {
+  @kind is :machine(machine) and machine.needs.has(other.id)
+}

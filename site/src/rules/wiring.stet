@@ -55,4 +55,8 @@ pub fn find_carried(parents: [Size?]) -> List<List<Size>> {
   positions(parents.size).map(outlet => loads_under(parents, outlet))
 }
 
-pub fn positions(count: Size) -> List<Size> { List.filled_by(count, at => Size(at)) }
+pub fn positions(count: Size) -> List<Size> {
+  claim result.size == count and every at in 0..count { result[at] == at and result.has(at) }
+
+  List.filled_by(count, at => Size(at))
+}

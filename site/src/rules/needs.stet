@@ -1,0 +1,99 @@
+// Which machines need which, and so the order in which they can stop.
+import ./ship { Item }
+import ./wiring { positions }
+
+// Each item's list has just the items that need it.
+pub spec fn are_dependents(items: [Item], dependents: [List<Size>]) -> Bool {
+  dependents.size == items.size and are_positions(dependents) and every needed in 0..items.size {
+    every at in 0..items.size { dependents[needed].has(at) == items[at].needs(items[needed]) }
+  }
+}
+
+pub spec fn are_positions(lists: [List<Size>]) -> Bool {
+  every list in lists {
+    every at in list { at < lists.size }
+  }
+}
+
+pub fn find_dependents(items: [Item]) -> List<List<Size>> {
+  claim are_dependents(items, result)
+
+  items.map(needed => positions(items.size).filter(at => items[at].needs(needed)))
+}
+
+// No item comes twice, and each comes after all that need it.
+pub spec fn is_in_stop_order(dependents: [List<Size>], order: [Size]) -> Bool {
+  every turn in 0..order.size {
+    order[turn] < dependents.size
+      and not order[..turn].has(order[turn])
+      and every dependent in dependents[order[turn]] { order[..turn].has(dependent) }
+  }
+}
+
+pub spec fn is_stop_order(dependents: [List<Size>], order: [Size]) -> Bool {
+  is_in_stop_order(dependents, order) and every at in 0..dependents.size { order.has(at) }
+}
+
+// Returns none if some machines need each other in a circle, since none of those can go first.
+pub fn find_stop_order(dependents: [List<Size>]) -> List<Size>? {
+  proved require are_positions(dependents)
+  claim if result is some(found) { is_stop_order(dependents, found) }
+
+  all = positions(dependents.size)
+  var order = List<Size>(), is_placed = List.filled(dependents.size, false)
+  loop {
+    invariant is_in_stop_order(dependents, order) and is_placed.size == dependents.size
+    invariant every at in 0..dependents.size { is_placed[at] == order.has(at) }
+
+    ready = all.first_where(at => not is_placed[at] and dependents[at].all(it => is_placed[it]))
+    next = ready else break
+    order.push(next)
+    is_placed[next] = true
+  }
+
+  if is_placed.has(false) { none } else { order }
+}
+
+// An item's list has all that need it, and all that rely on those in turn.
+pub spec fn has_reliants(dependents: [List<Size>], reliants: [List<Size>], needed: Int) -> Bool {
+  every dependent in dependents[needed] {
+    reliants[needed].has(dependent) and every at in reliants[dependent] { reliants[needed].has(at) }
+  }
+}
+
+pub spec fn are_reliants(dependents: [List<Size>], reliants: [List<Size>]) -> Bool {
+  reliants.size == dependents.size
+    and are_positions(reliants)
+    and every needed in 0..dependents.size { has_reliants(dependents, reliants, needed) }
+}
+
+pub fn find_reliants(dependents: [List<Size>], order: [Size]) -> List<List<Size>> {
+  proved require are_positions(dependents) and is_stop_order(dependents, order)
+  claim are_reliants(dependents, result)
+
+  var reliants = List.filled(dependents.size, List<Size>())
+  for turn, needed in order {
+    invariant reliants.size == dependents.size and are_positions(reliants)
+    invariant every done in 0..turn { has_reliants(dependents, reliants, order[done]) }
+
+    spec before = reliants
+    reliants[needed] = gather_reliants(dependents[needed], reliants)
+
+    // Only this item's list has changed, and no list that's finished was made from it.
+    prove every done in 0..=turn { not dependents[order[done]].has(needed) }
+    prove every done in 0..turn { reliants[order[done]] == before[order[done]] }
+    prove has_reliants(dependents, reliants, needed)
+  }
+
+  reliants
+}
+
+fn gather_reliants(dependents: [Size], reliants: [List<Size>]) -> List<Size> {
+  proved require are_positions(reliants) and every at in dependents { at < reliants.size }
+  claim every at in result { at < reliants.size }
+  claim every dependent in dependents {
+    result.has(dependent) and every at in reliants[dependent] { result.has(at) }
+  }
+
+  positions(reliants.size).filter(at => dependents.any(it => it == at or reliants[it].has(at)))
+}
