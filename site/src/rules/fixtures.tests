@@ -1,5 +1,5 @@
 // Short ways to write an outline in a test. An item's id is also its name, and "" is the mains.
-import ./ship { Battery, Item, Kind, Machine, Policy, Seconds, WattHours, Watts }
+import ./ship { Battery, Item, Kind, Machine, Margin, Policy, Seconds, Ship, WattHours, Watts }
 
 fn item(id: Str, parent: Str, kind: Kind) -> Item {
   Item { id, name: id, parent: if parent.is_empty() { none } else { parent }, kind }
@@ -26,4 +26,9 @@ pub fn machine(
   policy: Policy = :keep,
 ) -> Item {
   item(id, parent, :machine(Machine { role: :computer, watts, shutdown_seconds, policy, needs }))
+}
+
+// The crew takes a minute to react.
+pub fn ship_with(items: List<Item>, margin: Margin = 0) -> Ship {
+  Ship { name: "RV Test", reaction_seconds: 60, margin_percent: margin, items }
 }

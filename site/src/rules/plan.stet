@@ -1,0 +1,36 @@
+// The shutdown plan that the page shows. Other files can read a Plan, and can't make or change one.
+import ./network { Network }
+import ./outcome { Outcome, quickest_wishes }
+import ./power { Time, are_ends }
+import ./ship { Item, Ship }
+import ./stretching
+import ./timetable { Timetable, is_orderly }
+
+pub type Plan {
+  pub readonly network: Network,
+  pub readonly timetable: Timetable,
+  // When each item's power ends, if the plan is followed.
+  pub readonly ends: List<Time>,
+  // The same, if the batteries hold less by the safety margin.
+  pub readonly weak_ends: List<Time>,
+}
+  claim is_orderly(@network, @timetable)
+  claim are_ends(@network, @timetable.offs, 0, @ends)
+
+pub fn Plan.of(ship: Ship) -> Plan {
+  claim if succeeds { result.network.items == ship.items }
+
+  network = Network.of(ship.items)
+  (margin, reaction) = (ship.margin_percent, ship.reaction_seconds)
+  quickest = Outcome.of(network, margin, quickest_wishes(network, reaction))
+  latest =
+    Outcome.of(network, margin, stretching.latest_wishes(network, margin, reaction, quickest))
+  chosen = if latest.is_as_safe_as(quickest, network) { latest } else { quickest }
+  Plan { network, timetable: chosen.timetable, ends: chosen.ends, weak_ends: chosen.weak_ends }
+}
+
+pub fn Plan.item(self, at: Size) -> read Item { @network.items[at] }
+
+pub fn Plan.start(self, at: Size) -> Int { @timetable.starts[at] }
+
+pub fn Plan.off(self, at: Size) -> Int { @timetable.offs[at] }
