@@ -1,6 +1,7 @@
 // What would happen if each machine began shutting down at a wished time.
 import ./network { Network }
-import ./power { Time, horizon }
+import ./power { Time }
+import ./quickest { soonest_start }
 import ./ship { Margin, Seconds }
 import ./timetable { Timetable }
 
@@ -16,9 +17,8 @@ pub fn Outcome.of(network: Network, margin: Margin, wishes: [Int]) -> Outcome {
   }
 }
 
-// Every machine stops as soon as it can. Nobody switches off a strip or a battery.
 pub fn quickest_wishes(network: Network, reaction: Seconds) -> List<Int> {
-  network.items.map(item => if item.is_machine() { Int(reaction) } else { horizon })
+  network.items.map(item => soonest_start(item, reaction))
 }
 
 // Whether taking this long costs nothing, compared with stopping everything at once. A machine has

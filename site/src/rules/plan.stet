@@ -2,6 +2,7 @@
 import ./network { Network }
 import ./outcome { Outcome, quickest_wishes }
 import ./power { Time, are_ends }
+import ./quickest { quickest_saves_all_it_can, saves_all_it_can }
 import ./ship { Item, Ship }
 import ./stretching
 import ./timetable { Timetable, is_orderly }
@@ -20,9 +21,15 @@ pub type Plan {
 pub fn Plan.of(ship: Ship) -> Plan {
   claim if succeeds { result.network.items == ship.items }
 
+  // The plan never gives up a machine that some other timing would have saved.
+  claim if succeeds {
+    saves_all_it_can(result.network, ship.reaction_seconds, result.timetable.offs, result.ends)
+  }
+
   network = Network.of(ship.items)
   (margin, reaction) = (ship.margin_percent, ship.reaction_seconds)
   quickest = Outcome.of(network, margin, quickest_wishes(network, reaction))
+  proof quickest_saves_all_it_can(network, reaction, quickest.timetable, quickest.ends)
   latest =
     Outcome.of(network, margin, stretching.latest_wishes(network, margin, reaction, quickest))
   chosen = if latest.is_as_safe_as(quickest, network) { latest } else { quickest }

@@ -20,7 +20,10 @@ pub fn capacity(battery: Battery, margin: Margin) -> Int {
 }
 
 // The watts that go through an outlet during the second that starts at `time`.
-pub fn watts_at(network: Network, offs: [Int], outlet: Size, time: Int) -> Int {
+pub fn watts_at(network: Network, offs: [Int], outlet: Size, time: Time) -> Int {
+  require outlet < network.size() and offs.size == network.size()
+  claim never panics
+
   network.carried[outlet].sum(load => if time < offs[load] {
     Int(network.items[load].watts())
   } else {
@@ -29,7 +32,10 @@ pub fn watts_at(network: Network, offs: [Int], outlet: Size, time: Int) -> Int {
 }
 
 // The watt-seconds that go through an outlet between two times.
-pub fn energy(network: Network, offs: [Int], outlet: Size, from: Int, to: Int) -> Int {
+pub fn energy(network: Network, offs: [Int], outlet: Size, from: Time, to: Time) -> Int {
+  require outlet < network.size() and offs.size == network.size()
+  claim never panics
+
   network.carried[outlet].sum(
     load => network.items[load].watts() * (max(from, min(offs[load], to)) - from)
   )
@@ -77,12 +83,13 @@ fn find_end(network: Network, offs: [Int], margin: Margin, at: Size, start: Time
 }
 
 pub spec fn are_ends(network: Network, offs: [Int], margin: Margin, ends: [Time]) -> Bool {
-  ends.size == network.size() and every at in 0..ends.size {
+  offs.size == ends.size == network.size() and every at in 0..ends.size {
     is_end(network, offs, margin, at, supply_end(network, ends, at), ends[at])
   }
 }
 
 pub fn find_ends(network: Network, offs: [Int], margin: Margin) -> List<Time> {
+  require offs.size == network.size()
   claim are_ends(network, offs, margin, result)
 
   var ends = List<Time>()
