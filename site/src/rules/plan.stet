@@ -1,7 +1,7 @@
 // The shutdown plan that the page shows. Other files can read a Plan, and can't make or change one.
 import ./network { Network }
 import ./outcome { Outcome, quickest_wishes }
-import ./power { Time, are_ends }
+import ./power { Time, are_ends, horizon }
 import ./quickest { quickest_saves_all_it_can, saves_all_it_can }
 import ./ship { Item, Ship }
 import ./stretching
@@ -14,9 +14,12 @@ pub type Plan {
   pub readonly ends: List<Time>,
   // The same, if the batteries hold less by the safety margin.
   pub readonly weak_ends: List<Time>,
+  // When it ends if nobody shuts anything down.
+  pub readonly unattended_ends: List<Time>,
 }
   claim is_orderly(@network, @timetable)
-  claim are_ends(@network, @timetable.offs, 0, @ends)
+  claim are_ends(@network, @timetable.offs, 0, @ends) and @weak_ends.size == @ends.size
+  claim are_ends(@network, List.filled(@network.size(), horizon), 0, @unattended_ends)
 
 pub fn Plan.of(ship: Ship) -> Plan {
   claim if succeeds { result.network.items == ship.items }
@@ -33,7 +36,14 @@ pub fn Plan.of(ship: Ship) -> Plan {
   latest =
     Outcome.of(network, margin, stretching.latest_wishes(network, margin, reaction, quickest))
   chosen = if latest.is_as_safe_as(quickest, network) { latest } else { quickest }
-  Plan { network, timetable: chosen.timetable, ends: chosen.ends, weak_ends: chosen.weak_ends }
+  unattended_ends = power.find_ends(network, List.filled(network.size(), horizon), 0)
+  Plan {
+    network,
+    timetable: chosen.timetable,
+    ends: chosen.ends,
+    weak_ends: chosen.weak_ends,
+    unattended_ends,
+  }
 }
 
 pub fn Plan.item(self, at: Size) -> read Item { @network.items[at] }

@@ -1,0 +1,117 @@
+// What's wrong with an outline, or could go wrong.
+import ./plan { Plan }
+import ./power
+import ./wiring { positions }
+
+pub type Severity = danger | warning | note
+
+// The most serious come first.
+pub table Trouble | severity: Severity {
+  // A machine's power ends before it has finished shutting down.
+  cut_off         | :danger
+  // A machine loses power while others that rely on it are still running.
+  strands         | :danger
+  // A battery is asked for more than its rating, and trips.
+  overloaded      | :danger
+  // A machine stops in time only by using the safety margin.
+  tight           | :warning
+  // If nobody acts, a machine loses power before others that rely on it.
+  outlived        | :warning
+  // A machine that needs no shutdown loses power before its turn.
+  dropped         | :note
+}
+
+pub data Finding { trouble: Trouble, subject: Size }
+
+pub fn find_all(plan: Plan) -> List<Finding> {
+  claim every trouble: Trouble {
+    every at in 0..plan.network.size() {
+      is_named(result, trouble, at) == has_trouble(plan, trouble, at)
+    }
+  }
+
+  candidates(plan.network.size()).filter(it => has_trouble(plan, it.trouble, it.subject))
+}
+
+fn candidates(count: Size) -> List<Finding> {
+  claim every trouble: Trouble {
+    every at in 0..count { is_named(result, trouble, at) }
+  }
+
+  Trouble.all.flat_map(trouble => positions(count).map(subject => Finding { trouble, subject }))
+}
+
+spec fn is_named(found: [Finding], trouble: Trouble, subject: Size) -> Bool {
+  found.has(Finding { trouble, subject })
+}
+
+pub fn has_trouble(plan: Plan, trouble: Trouble, at: Size) -> Bool {
+  require at < plan.network.size()
+  claim never panics
+
+  item = plan.item(at)
+  is_late = item.is_machine() and plan.off(at) > plan.ends[at]
+  match trouble {
+    :cut_off => is_late and item.shutdown_seconds() > 0
+    :strands => not stranded(plan, at).is_empty()
+    :overloaded => item.kind is :battery(battery) and first_load(plan, at) > battery.max_watts
+    :tight => item.is_machine() and not is_late and plan.off(at) > plan.weak_ends[at]
+    :outlived => not outliving(plan, at).is_empty()
+    :dropped => is_late and item.shutdown_seconds() == 0
+  }
+}
+
+// When a machine is off, whether by its own shutdown or for want of power.
+pub fn goes_dark(plan: Plan, at: Size) -> Int { min(plan.off(at), plan.ends[at]) }
+
+// The watts that a battery is asked for as its shift starts.
+pub fn first_load(plan: Plan, battery: Size) -> Int {
+  start = power.supply_end(plan.network, plan.ends, battery)
+  power.watts_at(plan.network, plan.timetable.offs, battery, start)
+}
+
+// The machines that are still relying on `support` when its power ends, despite the plan.
+pub fn stranded(plan: Plan, support: Size) -> List<Size> {
+  require support < plan.network.size()
+  claim never panics
+
+  plan.network.reliants[support].filter(at => goes_dark(plan, at) > plan.ends[support])
+}
+
+// The machines that would be stranded if nobody acted, but which the plan takes care of.
+pub fn outliving(plan: Plan, support: Size) -> List<Size> {
+  require support < plan.network.size()
+  claim never panics
+
+  plan.network.reliants[support].filter(at => {
+    plan.unattended_ends[at] > plan.unattended_ends[support]
+      and goes_dark(plan, at) <= plan.ends[support]
+  })
+}
+
+// A machine is named as cut off just when its shutdown would end after its power does.
+pub proof fn unclean_stops_are_named(plan: Plan, at: Size) {
+  require at < plan.network.size()
+
+  spec seconds = plan.item(at).shutdown_seconds()
+  claim has_trouble(plan, :cut_off, at)
+    == (seconds > 0 and plan.start(at) + seconds > plan.ends[at])
+}
+
+// A machine that would outlive one that it needs is always listed under that one.
+pub proof fn outliving_is_exposed(plan: Plan, at: Size, support: Size) {
+  require at < plan.network.size() and support < plan.network.size()
+  require plan.item(at).needs(plan.item(support))
+  require plan.unattended_ends[at] > plan.unattended_ends[support]
+  claim (has_trouble(plan, :outlived, support) and outliving(plan, support).has(at))
+    or (has_trouble(plan, :strands, support) and stranded(plan, support).has(at))
+}
+
+// Unless the page warns of it, no machine has one that it needs taken from under it, either by the
+// crew or by a flat battery.
+pub proof fn nothing_is_lost_unannounced(plan: Plan, at: Size, support: Size) {
+  require at < plan.network.size() and support < plan.network.size()
+  require plan.item(at).needs(plan.item(support))
+  claim has_trouble(plan, :strands, support)
+    or goes_dark(plan, at) <= min(plan.start(support), plan.ends[support])
+}
