@@ -12,18 +12,16 @@ import ./wiring { positions }
 // A machine that can't gain this many seconds stops with the others, which makes a simpler card.
 const least_gain = 60
 
-// Times are rounded down to this many seconds, since a person has to read them off a watch.
-const tick = 15
-
 type Search { network: read Network, margin: Margin, quickest: read Outcome, wishes: List<Int> }
 
 // Machines that are wanted until a set time are served first, and those that are wanted for as long
-// as possible share what's left.
+// as possible share what's left. Times are rounded down to a `tick`, to be read off a watch.
 pub fn latest_wishes(
   network: Network,
   margin: Margin,
   reaction: Seconds,
   quickest: Outcome,
+  tick: Int = 15,
 ) -> List<Int> {
   var search = Search { network, margin, quickest, wishes: quickest_wishes(network, reaction) }
   search.stretch(network.items.map(item => goal(item, kept_until: 0)))
