@@ -56,3 +56,14 @@ test "an empty ship has an empty plan, and a tiny load is planned for one day" {
   plan = Plan.of(ship_with([battery("ups", "", 1_000_000), machine("clock", "ups", 1, 60)]))
   expect plan.off(1) == 86_400
 }
+
+// The outer battery carries 200 W for 1,800 seconds, and then the inner one 100 W for 3,600.
+test "a machine with a second battery isn't stopped to cover a neighbor's long shutdown" {
+  plan = Plan.of(ship_with([
+    battery("outer", "", 100),
+    machine("gravimeter", "outer", 100, 300),
+    battery("inner", "outer", 100),
+    machine("gps", "inner", 100, 15),
+  ]))
+  expect (plan.off(1), plan.off(3)) == (1800, 5400)
+}

@@ -1,5 +1,5 @@
-// Shares out the batteries' time. Starting from the quickest shutdown, the machines' stopping times
-// rise together like a water level, and each drops out when it can't safely go any later.
+// Shares out the batteries' time. Starting from the quickest shutdown, the times at which the
+// machines are off rise together like a water level, and each drops out when it can't safely go on.
 //
 // Nothing here is proved. Plan.of checks the answer before it uses it.
 import ./network { Network }
@@ -51,7 +51,11 @@ fn Search.stretch(edit self, goals: [Int]) {
 
 fn Search.raised(self, rising: [Size], goals: [Int], level: Int) -> List<Int> {
   var wishes = @wishes
-  for at in rising { wishes[at] = max(wishes[at], min(level, goals[at])) }
+  for at in rising {
+    start = level - @network.items[at].shutdown_seconds()
+    wishes[at] = max(wishes[at], min(start, goals[at]))
+  }
+
   wishes
 }
 

@@ -1,0 +1,34 @@
+// A small ship for the page tests, whose figures can be worked out by hand.
+//
+// Small UPS holds 36,000 watt-seconds, which carries Switch for 10:00. So Switch starts stopping at
+// 9:30, and Recorder, which needs it, at 7:30. Big UPS holds 360,000. Recorder uses 57,000 of
+// those, and PC and Wall share the rest, at 300 W, until 16:50. That's rounded down to 16:45.
+import json
+import test_tabs { BrowserTab, css, open_blank_tab }
+import ./rules/fixtures { battery, machine, ship_with, strip }
+import ./rules/ship { Item }
+
+pub fn lab() -> List<Item> {
+  [
+    battery("Big UPS", "", 100),
+    strip("Strip", "Big UPS"),
+    machine("Recorder", "Strip", 100, 120, needs: ["Switch"]),
+    machine("PC", "Strip", 100, 60),
+    machine("Wall", "Big UPS", 200, 0),
+    battery("Small UPS", "", 10),
+    machine("Switch", "Small UPS", 60, 30),
+  ]
+}
+
+pub fn open_with(items: List<Item>) -> BrowserTab {
+  tab = open_blank_tab()
+  tab.store(:local, "ship", json.encode(ship_with(items)))
+  tab.visit("/")
+  tab
+}
+
+pub fn row(name: Str) -> Text { css(".item-name", text: name) }
+
+pub fn stop_times(tab: BrowserTab) -> List<Text> {
+  tab.texts(css(".stop-time")).filter(it => not it.is_empty())
+}

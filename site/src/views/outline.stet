@@ -1,0 +1,62 @@
+// What plugs into what, with each item's part in the blackout drawn beside it.
+import extra/tree_view
+import extra/viewers/trees
+import ../document
+import ../rules/plan { Plan }
+import ../rules/readings
+import ../words { clock }
+import ./item_icon { ItemIcon }
+import ./scale { Scale }
+import ./timeline { Axis, Legend, Track }
+
+pub view Outline() {
+  live scale = Scale.fitting(readings.finish(document.plan))
+  live content = trees.from_records(
+    document.ship.items,
+    item => trees.Item {
+      id: item.id,
+      label: item.name,
+      is_branch: not item.is_machine(),
+      starts_open: true,
+    },
+    item => item.parent,
+  )
+  live tree = tree_view.tree(
+    @content,
+    selected: document.selected_id,
+    selects_branches: true,
+    on.select: document.select(value),
+  )
+
+  <section class="outline" aria-label="Outline and timeline">
+    <div class="outline-head">
+      <span>"Ship's mains"</span>
+      <span class="figures"><span>"Load"</span><span>"Stop at"</span><Axis scale={@scale}/></span>
+    </div>
+    <tree_view.Rows tree={@tree} label="What plugs into what" class="outline-rows">
+      view row(it) {
+        <tree_view.TreeRow tree={@tree} row={it}>
+          <Row plan={document.plan} id={it.id} scale={@scale}/>
+        </tree_view.TreeRow>
+      }
+    </tree_view.Rows>
+    <Legend/>
+  </section>
+}
+
+view Row(plan: Plan, id: Str, scale: Scale) {
+  at = plan.network.items.find_where(it => it.id == id) else return
+  item = plan.item(at)
+
+  <span class="item" class.is-battery={item.is_battery()}>
+    <ItemIcon item={item}/>
+    <span class="item-name">{item.name}</span>
+  </span>
+  <span class="figures">
+    <span class="watts">"{readings.full_load(plan, at).with_commas()} W"</span>
+    <span class="stop-time">
+      if item.is_machine() { {clock(plan.start(at))} }
+    </span>
+    <Track plan={plan} at={at} scale={scale}/>
+  </span>
+}

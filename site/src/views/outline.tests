@@ -1,0 +1,32 @@
+import test_tabs { css }
+import ../lab { lab, open_with, stop_times }
+import ../rules/fixtures { battery, machine }
+
+with test_tabs
+
+test "each row has its load, and each machine its time to stop" {
+  tab = open_with(lab())
+  expect tab.texts(css(".item-name"))
+    == ["Big UPS", "Strip", "Recorder", "PC", "Wall", "Small UPS", "Switch"]
+  expect tab.texts(css(".watts")) == ["400 W", "200 W", "100 W", "100 W", "200 W", "60 W", "60 W"]
+  expect stop_times(tab) == ["7:30", "15:45", "16:45", "9:30"]
+  expect tab.texts(css(".axis > span")) == ["0:00", "5:00", "10:00", "15:00"]
+}
+
+// The battery is flat at 6:00, and the disk would need until 8:00, which is the timeline's end.
+test "the timeline draws running, stopping, the time that's lacking and the charge to scale" {
+  tab = open_with([battery("UPS", "", 10), machine("Disk", "UPS", 100, 420)])
+  track = tab.bounding_boxes(css(".track"))[1]
+  for (part, from, to) in [
+    (".running", 0.0, 1.0), (".stopping", 1.0, 6.0), (".unpowered", 6.0, 8.0),
+  ] {
+    bar = tab.bounding_box(css(".bar{part}"))
+    expect (bar.x - track.x - track.width * from / 8.0).abs() < 1.0
+    expect (bar.width - track.width * (to - from) / 8.0).abs() < 1.0
+  }
+
+  mark = tab.bounding_boxes(css(".track .unattended"))[1]
+  expect (mark.x - track.x - track.width * 0.75).abs() < 1.0
+  expect tab.attribute(css(".charge polygon"), "points")
+    == "0,100 0.0,0.0 74.8,99.7 75.0,100.0 100.0,100.0 100,100"
+}
