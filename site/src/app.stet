@@ -1,7 +1,18 @@
-import ./views/outline { Outline }
+// Blackout Card works out when each machine on a research ship must shut down if the mains fail.
+import icons { Icon }
+import widgets/tooltips
+import ./document
+import ./views/findings_list { Verdict }
+import ./views/workbench { Workbench }
 
 view Page() {
   <div class="app">
-    <main><Outline/></main>
+    <header class="masthead dark">
+      <Icon name={icons.ship} class="logo"/>
+      <hgroup><h1>"Blackout Card"</h1><p>{document.ship.name}</p></hgroup>
+    </header>
+    <Verdict/>
+    <main><Workbench/></main>
+    <tooltips.Tooltips/>
   </div>
 }

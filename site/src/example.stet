@@ -62,7 +62,7 @@ fn gravity_lab() -> List<Item> {
       policy: :keep,
       instruction: "Clamp the beam before the platform stops.",
     }),
-    Item { ..battery("nav-pack", "Navigation pack", 20, 90, 5, 150), parent: "gravity-ups" },
+    Item { ..battery("nav-pack", "Navigation pack", 38, 90, 5, 150), parent: "gravity-ups" },
     machine("gps", "GPS and motion unit", "nav-pack", load(:instrument, 45, 15, :keep)),
     machine("nav-logger", "Navigation logger", "nav-pack", load(:recorder, 55, 60, :keep, needs: [
       "gps",

@@ -21,6 +21,7 @@
 .item { display: inline-flex; align-items: center; gap: 0.4rem; min-width: 0; vertical-align: middle }
 .item-icon { flex: none; color: var(--muted-foreground) }
 .item-name { overflow: hidden; text-overflow: ellipsis }
+.flag { z-index: 1; display: flex }
 .is-battery { font-weight: 600 }
 .is-battery .item-icon { color: var(--charged) }
 

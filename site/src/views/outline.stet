@@ -2,9 +2,11 @@
 import extra/tree_view
 import extra/viewers/trees
 import ../document
+import ../explain
 import ../rules/plan { Plan }
 import ../rules/readings
 import ../words { clock }
+import ./findings_list { SeverityIcon }
 import ./item_icon { ItemIcon }
 import ./scale { Scale }
 import ./timeline { Axis, Legend, Track }
@@ -51,6 +53,12 @@ view Row(plan: Plan, id: Str, scale: Scale) {
   <span class="item" class.is-battery={item.is_battery()}>
     <ItemIcon item={item}/>
     <span class="item-name">{item.name}</span>
+    if document.found.first_where(it => it.subject == at) is some(worst) {
+      headline = explain.headline(plan, worst)
+      <span class="flag" role="img" aria-label={headline} data-tip={headline}>
+        <SeverityIcon severity={worst.trouble.severity}/>
+      </span>
+    }
   </span>
   <span class="figures">
     <span class="watts">"{readings.full_load(plan, at).with_commas()} W"</span>

@@ -1,0 +1,40 @@
+import test_tabs { css }
+import ../lab { lab, open_with }
+import ../rules/fixtures { battery, machine }
+
+with test_tabs
+
+test "a recorder that would outlive its switch is exposed" {
+  tab = open_with(lab())
+  expect tab.texts(css(".verdict")) == ["Follow the card, and every machine stops cleanly."]
+  expect tab.texts(css(".findings strong")) == ["Switch would be outlived"]
+  expect tab.texts(css(".findings p")) == [
+    "If nobody acts, it dies at 10:00, ahead of Recorder at 15:00. Following the card prevents that.",
+  ]
+  expect tab.name_of(css(".flag")) == "Switch would be outlived"
+}
+
+test "everything that can't stop cleanly is named, with its shortfall" {
+  tab = open_with([
+    battery("UPS", "", 10),
+    machine("Disk", "UPS", 100, 420, needs: ["Hub"]),
+    machine("Hub", "", 10, 0),
+    battery("Toy", "", 10, max_watts: 50),
+    machine("PC", "Toy", 1200, 30),
+  ])
+  expect tab.texts(css(".verdict")) == ["Disk and PC can't stop cleanly before the power ends."]
+  expect tab.texts(css(".findings strong")) == [
+    "Disk can't stop cleanly",
+    "PC can't stop cleanly",
+    "Hub dies while it's still needed",
+    "Toy is overloaded",
+    "Hub simply goes dark",
+  ]
+  expect tab.texts(css(".findings p")) == [
+    "Its power ends at 6:00, but it can't be off before 8:00. That's 2 min short, even if everything stops at once.",
+    "Its power ends at 0:00, but it can't be off before 1:30. That's 1 min 30 s short, even if everything stops at once.",
+    "Its power ends at 0:00, with Disk still running.",
+    "It would have to carry 1,200 W, which is over its rating, so it trips at 0:00.",
+    "Its power ends at 0:00, before its turn. It needs no shutdown.",
+  ]
+}

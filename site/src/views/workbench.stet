@@ -1,0 +1,17 @@
+// The outline, with a panel beside it.
+import extra/panes { Pane, Panes }
+import ./outline { Outline }
+import ./overview { Overview }
+
+const layout = [
+  Pane { label: "Outline", least: 560 },
+  Pane { label: "Details", size: 380, least: 320 },
+]
+
+pub view Workbench() {
+  <Panes panes={layout}>
+    view pane(index) {
+      if index == 0 { <Outline/> } else { <Overview/> }
+    }
+  </Panes>
+}
