@@ -1,5 +1,6 @@
 // Blackout Card works out when each machine on a research ship must shut down if the mains fail.
 import icons { Icon }
+import widgets/toasts
 import widgets/tooltips
 import ./document
 import ./views/findings_list { Verdict }
@@ -13,6 +14,7 @@ view Page() {
     </header>
     <Verdict/>
     <main><Workbench/></main>
+    <toasts.ToastList/>
     <tooltips.Tooltips/>
   </div>
 }

@@ -1,5 +1,6 @@
-// The findings, in words.
+// The plan and its findings, in words.
 import ./rules/findings { Finding, Severity }
+import ./rules/network { Flaw, max_items }
 import ./rules/plan { Plan }
 import ./rules/readings
 import ./words { clock, listed, span }
@@ -14,6 +15,7 @@ pub fn headline(plan: Plan, finding: Finding) -> Text {
     :overloaded => "{name} is overloaded"
     :tight => "{name} only just makes it"
     :outlived => "{name} would be outlived"
+    :early => "{name} has to stop early"
     :dropped => "{name} simply goes dark"
   }
 }
@@ -27,6 +29,7 @@ pub fn detail(plan: Plan, finding: Finding) -> Text {
     :overloaded => "It would have to carry {findings.first_load(plan, at).with_commas()} W, which is over its rating, so it trips at {clock(end)}."
     :tight => "It's off at {clock(off)}, but only by using the safety margin. Weaker batteries would end its power at {clock(plan.weak_ends[at])}."
     :outlived => "If nobody acts, it dies at {clock(plan.unattended_ends[at])}, ahead of {outlivers(plan, at)}. Following the card prevents that."
+    :early => "It's wanted until {clock(plan.item(at).wanted_until())}, but the batteries only allow it until {clock(plan.start(at))}."
     :dropped => "Its power ends at {clock(end)}, before its turn. It needs no shutdown."
   }
 }
@@ -69,5 +72,51 @@ pub fn verdict(plan: Plan, found: [Finding]) -> Verdict {
       severity: :note,
       sentence: "Follow the card, and every machine stops cleanly.",
     }
+  }
+}
+
+pub fn refusal(flaw: Flaw) -> Text {
+  match flaw {
+    :too_many_items => "An outline can have up to {max_items} items."
+    :repeated_id => "Two items have the same id."
+    :bad_outlet => "An item has to be plugged into a strip or a battery that's listed before it."
+    :bad_need => "A machine can only need other machines in the outline."
+    :circular_needs => "Machines can't need each other in a circle, since none could stop first."
+  }
+}
+
+// An item's part in the plan.
+pub fn story(plan: Plan, at: Size) -> Text {
+  load = "It carries {readings.full_load(plan, at).with_commas()} W."
+  match plan.item(at).kind {
+    :battery(_) => "{load} {battery_story(plan, at)}"
+    :strip => "{load} {supply_story(plan, at, plan.ends[at])}"
+    :machine(_) => "{machine_story(plan, at)} {supply_story(plan, at, plan.off(at))}"
+  }
+}
+
+fn battery_story(plan: Plan, at: Size) -> Text {
+  finish = readings.finish(plan)
+  with_card = if plan.ends[at] <= finish {
+    "it ends at {clock(plan.ends[at])}"
+  } else {
+    "it has {readings.percent_left(plan, at, finish).to_fixed(0)}% left when the last machine is off"
+  }
+
+  "If nobody acts, it lasts until {clock(plan.unattended_ends[at])}. With the card, {with_card}."
+}
+
+fn machine_story(plan: Plan, at: Size) -> Text {
+  dependents = plan.network.dependents[at]
+  after = if dependents.is_empty() { "" } else { ", after {names(plan, dependents)}" }
+  "Its turn comes at {clock(plan.start(at))}{after}."
+}
+
+fn supply_story(plan: Plan, at: Size, until: Int) -> Text {
+  sources = readings.sources(plan, at, until).map(battery => plan.item(battery).name)
+  if sources.is_empty() {
+    "No battery carries it."
+  } else {
+    "It draws from {sources.join(", then ")}."
   }
 }

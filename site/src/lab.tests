@@ -32,3 +32,8 @@ pub fn row(name: Str) -> Text { css(".item-name", text: name) }
 pub fn stop_times(tab: BrowserTab) -> List<Text> {
   tab.texts(css(".stop-time")).filter(it => not it.is_empty())
 }
+
+pub fn enter(tab: BrowserTab, field: Str, text: Str) {
+  tab.type(field, text)
+  tab.press("enter")
+}

@@ -30,3 +30,22 @@
 .findings svg { margin-top: 0.15rem }
 .findings p { grid-column: 2; margin: 0; font-size: 0.83rem }
 .findings button { color: inherit; font-weight: inherit; text-align: start; white-space: normal }
+
+.panel > header { display: flex; align-items: center; gap: 0.5rem }
+.panel > header h2 { flex: 1 }
+.panel > h2:not(:first-child) { margin-top: 0.5rem }
+.panel :is(label, legend) { font-size: 0.82rem }
+.panel :is(input, select) { min-width: 0 }
+
+.hint { color: var(--muted-foreground); font-size: 0.8rem }
+.field { display: grid; gap: 0.35rem }
+.pair, .trio { display: grid; gap: 0.75rem 0.6rem; align-items: end }
+.pair { grid-template-columns: repeat(2, minmax(0, 1fr)) }
+.trio { grid-template-columns: minmax(0, 1.3fr) minmax(0, 0.8fr) minmax(0, 1fr) }
+
+/* The story has a fixed room, so that the fields don't move under the pointer as it changes. */
+.story { min-height: 3lh }
+
+.policy { display: grid; gap: 0.1rem; margin: 0; padding: 0; border: 0 }
+.policy > :not(legend) { min-height: 1.9rem; margin: 0; align-items: center }
+.policy .row > input { width: 4rem; height: 1.9rem; min-height: 0 }

@@ -17,6 +17,8 @@ pub table Trouble | severity: Severity {
   tight           | :warning
   // If nobody acts, a machine loses power before others that rely on it.
   outlived        | :warning
+  // A machine has to stop before the time that it's wanted until.
+  early           | :warning
   // A machine that needs no shutdown loses power before its turn.
   dropped         | :note
 }
@@ -57,6 +59,7 @@ pub fn has_trouble(plan: Plan, trouble: Trouble, at: Size) -> Bool {
     :overloaded => item.kind is :battery(battery) and first_load(plan, at) > battery.max_watts
     :tight => item.is_machine() and not is_late and plan.off(at) > plan.weak_ends[at]
     :outlived => not outliving(plan, at).is_empty()
+    :early => not is_late and plan.start(at) < item.wanted_until()
     :dropped => is_late and item.shutdown_seconds() == 0
   }
 }

@@ -36,3 +36,11 @@ pub fn bends(plan: Plan, at: Size, span: Time) -> List<Time> {
   times.dedup()
   times.filter_map(time => if time <= span { Time.of(time) } else { none })
 }
+
+// The batteries that a load draws from before `until`, in the order of their shifts.
+pub fn sources(plan: Plan, load: Size, until: Int) -> List<Size> {
+  positions(plan.network.size()).filter(battery => {
+    start = power.supply_end(plan.network, plan.ends, battery)
+    start < until and power.feeds(plan.network, plan.ends, battery, load, start)
+  })
+}

@@ -16,7 +16,14 @@ pub data Battery {
   max_watts: Watts,
 }
 
-pub type Role = computer | recorder | network | storage | instrument | display
+pub table Role | label: Str {
+  computer     | "Computer"
+  recorder     | "Recorder"
+  network      | "Network"
+  storage      | "Storage"
+  instrument   | "Instrument"
+  display      | "Display"
+}
 
 // How long a machine is wanted for its own sake. It also stays up for whatever needs it.
 pub type Policy = shed | until(Minutes) | keep
@@ -66,3 +73,10 @@ pub fn Item.shutdown_seconds(self) -> Seconds {
 pub fn Item.needs(self, other: Item) -> Bool {
   @kind is :machine(machine) and machine.needs.has(other.id)
 }
+
+// In seconds, or 0 if no time is set.
+pub fn Item.wanted_until(self) -> Int {
+  if @kind is :machine(machine) and machine.policy is :until(minutes) { minutes * 60 } else { 0 }
+}
+
+pub fn Item.is_kept(self) -> Bool { @kind is :machine(machine) and machine.policy is :keep }

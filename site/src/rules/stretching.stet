@@ -5,7 +5,7 @@
 import ./network { Network }
 import ./outcome { Outcome, quickest_wishes }
 import ./power { horizon }
-import ./ship { Item, Margin, Seconds }
+import ./ship { Margin, Seconds }
 import ./timetable { Timetable }
 import ./wiring { positions }
 
@@ -24,18 +24,9 @@ pub fn latest_wishes(
   tick: Int = 15,
 ) -> List<Int> {
   var search = Search { network, margin, quickest, wishes: quickest_wishes(network, reaction) }
-  search.stretch(network.items.map(item => goal(item, kept_until: 0)))
-  search.stretch(network.items.map(item => goal(item)))
+  search.stretch(network.items.map(item => item.wanted_until()))
+  search.stretch(network.items.map(item => if item.is_kept() { horizon } else { 0 }))
   search.wishes.map(wish => max(Int(reaction), wish - wish % tick))
-}
-
-fn goal(item: Item, kept_until: Int = horizon) -> Int {
-  :machine(machine) = item.kind else return horizon
-  match machine.policy {
-    :shed => 0
-    :until(minutes) => minutes * 60
-    :keep => kept_until
-  }
 }
 
 fn Search.stretch(edit self, goals: [Int]) {

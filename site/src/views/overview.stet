@@ -3,7 +3,7 @@ import ../document
 import ./findings_list { FindingsList, Headline }
 
 pub view Overview() {
-  <aside class="panel" aria-label="Findings">
+  <aside class="panel" aria-label="Overview">
     <h2>"Findings"</h2>
     if document.found.is_empty() {
       <p class="muted">"Nothing is cut off, and nothing outlives what it needs."</p>
@@ -15,5 +15,38 @@ pub view Overview() {
         </button>
       }
     </FindingsList>
+    <h2>"This ship"</h2>
+    <ShipFields/>
   </aside>
+}
+
+view ShipFields() {
+  <label>
+    "Ship's name"
+    <input
+      value={document.ship.name}
+      on.change={if not value.is_blank() { document.change(it => it.name = value.trim()) }}
+    />
+  </label>
+  <div class="pair">
+    <label>
+      "Time to react (s)"
+      <input
+        inputmode="numeric"
+        value={document.ship.reaction_seconds}
+        on.change={document.change(it => it.reaction_seconds = value)}
+      />
+    </label>
+    <label>
+      "Safety margin (%)"
+      <input
+        inputmode="numeric"
+        value={document.ship.margin_percent}
+        on.change={document.change(it => it.margin_percent = value)}
+      />
+    </label>
+  </div>
+  <p class="hint">
+    "Nothing is scheduled before the crew can react, and the card is timed for batteries that hold this much less than they should."
+  </p>
 }

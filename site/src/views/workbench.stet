@@ -1,5 +1,7 @@
 // The outline, with a panel beside it.
 import extra/panes { Pane, Panes }
+import ../document
+import ./inspector { Inspector }
 import ./outline { Outline }
 import ./overview { Overview }
 
@@ -11,7 +13,13 @@ const layout = [
 pub view Workbench() {
   <Panes panes={layout}>
     view pane(index) {
-      if index == 0 { <Outline/> } else { <Overview/> }
+      if index == 0 {
+        <Outline/>
+      } else if document.selected is some(at) {
+        <Inspector key={document.ship.items[at].id} at={at}/>
+      } else {
+        <Overview/>
+      }
     }
   </Panes>
 }

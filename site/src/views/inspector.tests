@@ -1,0 +1,95 @@
+import test_tabs { css }
+import ../lab { enter, lab, open_with, row, stop_times }
+
+with test_tabs
+
+// Wall then uses 12,000 watt-seconds, which leaves PC 291,000, or 48:30.
+test "shedding a load stretches the time for its neighbor, and that's saved" {
+  tab = open_with(lab())
+  tab.click(row("Wall"))
+  tab.click("Shed it once nothing needs it")
+  expect stop_times(tab) == ["7:30", "47:30", "1:00", "9:30"]
+  tab.reload()
+  expect stop_times(tab) == ["7:30", "47:30", "1:00", "9:30"]
+}
+
+test "a set time is kept to, or else the page says that it can't be" {
+  tab = open_with(lab())
+  tab.click(row("Recorder"))
+  tab.click("Keep it for a set time")
+  expect tab.texts(css(".findings p"))
+    == ["It's wanted until 10:00, but the batteries only allow it until 7:30."]
+  enter(tab, "Minutes to keep it", "5")
+  expect stop_times(tab)[0] == "5:00" and tab.count(css(".findings p")) == 0
+}
+
+test "a new need brings a machine's stop forward, and a circle isn't offered" {
+  tab = open_with(lab())
+  tab.click(row("PC"))
+  tab.type("Needs these machines", "rec")
+  tab.click(css("[role=option]", text: "Recorder"))
+  expect stop_times(tab)[..2] == ["7:30", "6:30"]
+  tab.click(row("Switch"))
+  expect tab.texts(css(".story"))
+    == ["Its turn comes at 9:30, after Recorder. It draws from Small UPS."]
+  tab.press_in("Needs these machines", "down")
+  expect tab.texts(css("[role=option]")) == ["Wall"]
+}
+
+test "each of a battery's figures counts" {
+  tab = open_with(lab())
+  tab.click(row("Small UPS"))
+  enter(tab, "Capacity (Wh)", "40")
+  enter(tab, "Usable (%)", "50")
+  enter(tab, "Own draw (W)", "40")
+  expect tab.texts(css(".story"))
+    == ["It carries 100 W. If nobody acts, it lasts until 12:00. With the card, it ends at 12:00."]
+  enter(tab, "Rated output (W)", "99")
+  expect tab.texts(css(".findings strong")) == ["Small UPS is overloaded"]
+}
+
+test "a machine's load and shutdown time count" {
+  tab = open_with(lab())
+  tab.click(row("Switch"))
+  enter(tab, "Load (W)", "120")
+  enter(tab, "Shutdown (s)", "60")
+  expect (stop_times(tab)[0], stop_times(tab)[3]) == ("2:00", "4:00")
+}
+
+test "a battery can be plugged into another, and back into the mains" {
+  tab = open_with(lab())
+  tab.click(row("Small UPS"))
+  tab.type("Plugged into", "Strip")
+  tab.click(row("Switch"))
+  expect tab.has_text(css(".story"), "It draws from Big UPS, then Small UPS.")
+  tab.type("Plugged into", "Ship's mains")
+  expect tab.texts(css(".verdict")) == ["Switch can't stop cleanly before the power ends."]
+}
+
+test "a bad number or a blank name changes nothing" {
+  tab = open_with(lab())
+  before = tab.stored(:local, "ship")
+  tab.click(row("PC"))
+  for text in ["-5", "lots", "", "100001", "1.5"] { enter(tab, "Load (W)", text) }
+  enter(tab, "Name", "  ")
+  expect tab.stored(:local, "ship") == before
+  expect tab.value("Name") == "PC" and tab.value("Load (W)") == "100"
+}
+
+test "an entry that's left for another row goes to the item that it was typed for" {
+  tab = open_with(lab())
+  tab.click(row("PC"))
+  tab.type("Load (W)", "150")
+  tab.click(row("Wall"))
+  expect tab.texts(css(".watts"))[3..5] == ["150 W", "200 W"] and tab.value("Load (W)") == "200"
+}
+
+test "the ship's margin and time to react count" {
+  tab = open_with(lab())
+  enter(tab, "Safety margin (%)", "50")
+  expect stop_times(tab)[3] == "4:30"
+  enter(tab, "Time to react (s)", "300")
+  expect tab.texts(css(".verdict")) == ["Switch will stop cleanly only by using the safety margin."]
+  expect tab.texts(css(".findings p"))[0]
+    == "It's off at 7:30, but only by using the safety margin. Weaker batteries would end its power at 5:00."
+}
