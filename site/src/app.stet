@@ -1,16 +1,29 @@
 // Blackout Card works out when each machine on a research ship must shut down if the mains fail.
 import icons { Icon }
+import widgets/shortcuts
 import widgets/toasts
 import widgets/tooltips
+import ./commands { CommandButton }
 import ./document
 import ./views/findings_list { Verdict }
 import ./views/workbench { Workbench }
 
 view Page() {
-  <div class="app">
+  var keys = shortcuts.Listener()
+
+  <div
+    class="app"
+    on.keydown={
+      if @keys.press(event, commands.available) is some(command) { commands.run(command) }
+    }
+  >
     <header class="masthead dark">
       <Icon name={icons.ship} class="logo"/>
       <hgroup><h1>"Blackout Card"</h1><p>{document.ship.name}</p></hgroup>
+      <div class="tools">
+        <CommandButton command={:undo} icon={icons.undo_2}/>
+        <CommandButton command={:redo} icon={icons.redo_2}/>
+      </div>
     </header>
     <Verdict/>
     <main><Workbench/></main>

@@ -1,6 +1,7 @@
 // The ship that's open, and all that's worked out from it. Every change goes through `change`.
 import json
 import storage
+import extra/undo { History }
 import extra/viewers/nesting { Move }
 import widgets/toasts
 import ./example
@@ -9,13 +10,19 @@ import ./rules/edits
 import ./rules/findings
 import ./rules/network { Network }
 import ./rules/plan { Plan }
-import ./rules/ship { Item, Machine, Ship }
+import ./rules/ship { Item, Kind, Machine, Ship }
 
-live saved = storage.slot("ship", example.ship(), from_text: read_saved)
+var history = History<Ship>.new(max_steps: 200)
+
+// Another tab's change clears the history, since Undo would otherwise erase it.
+live saved =
+  storage.slot("ship", example.ship(), from_text: read_saved, on.outside_change: @history.clear())
 
 pub live ship = @saved.value
 pub live plan = Plan.of(@ship) catch _ { panic("only a ship that can be planned is kept") }
 pub live found = findings.find_all(@plan)
+pub live can_undo = @history.can_undo()
+pub live can_redo = @history.can_redo()
 
 pub var selected_id: Text? = none
 
@@ -41,7 +48,20 @@ pub fn change(make_change: fn(edit Ship)) {
     return
   }
 
+  @history.record(@ship)
   @saved.set(next)
+}
+
+pub fn undo() {
+  @saved.read_again()
+  var next = copy @ship
+  if @history.undo(edit next) { @saved.set(next) }
+}
+
+pub fn redo() {
+  @saved.read_again()
+  var next = copy @ship
+  if @history.redo(edit next) { @saved.set(next) }
 }
 
 pub fn change_item(id: Str, make_change: fn(edit Item)) {
@@ -57,3 +77,29 @@ pub fn change_machine(id: Str, make_change: fn(edit Machine)) {
 }
 
 pub fn move(to: Move) { change(it => edits.move(edit it.items, to)) }
+
+// Adds an item at the selection. A battery goes on the mains, which is where most are plugged in.
+pub fn add(name: Str, kind: Kind) {
+  add_near(if kind is :battery(_) { none } else { @selected_id }, name, kind)
+}
+
+pub fn duplicate_selected() {
+  item = copy @ship.items[@selected else return]
+  add_near(item.parent, item.name, item.kind)
+}
+
+fn add_near(take near: Text?, name: Str, kind: Kind) {
+  var id = ""
+  change(it => id = edits.add(edit it.items, name, kind, near))
+  if @ship.items.any(item => item.id == id) {
+    select(id)
+    Window.focus("item-name")
+  }
+}
+
+pub fn remove_selected() {
+  item = copy @ship.items[@selected else return]
+  change(it => edits.remove(edit it.items, item.id))
+  select(none)
+  toasts.show("Removed {item.name}. Undo brings it back.")
+}

@@ -38,3 +38,5 @@
 
 .verdict.is-note { --tone: var(--charged) }
 .verdict svg { flex: none; color: var(--tone) }
+
+.tools { display: flex; align-items: center; gap: 0.15rem; margin-left: auto }

@@ -7,6 +7,8 @@
   background: var(--card);
 }
 
+.toolbar { display: flex; flex-wrap: wrap; align-items: center; gap: 0.5rem; padding: 0.65rem 1rem }
+
 .outline-head {
   position: relative;
   padding: 0.4rem 1rem;

@@ -31,8 +31,8 @@
 .findings p { grid-column: 2; margin: 0; font-size: 0.83rem }
 .findings button { color: inherit; font-weight: inherit; text-align: start; white-space: normal }
 
-.panel > header { display: flex; align-items: center; gap: 0.5rem }
-.panel > header h2 { flex: 1 }
+.panel > header { display: flex; align-items: center; gap: 0.1rem }
+.panel > header h2 { flex: 1; margin-left: 0.4rem }
 .panel > h2:not(:first-child) { margin-top: 0.5rem }
 .panel :is(label, legend) { font-size: 0.82rem }
 .panel :is(input, select) { min-width: 0 }
@@ -43,9 +43,9 @@
 .pair { grid-template-columns: repeat(2, minmax(0, 1fr)) }
 .trio { grid-template-columns: minmax(0, 1.3fr) minmax(0, 0.8fr) minmax(0, 1fr) }
 
-/* The story has a fixed room, so that the fields don't move under the pointer as it changes. */
-.story { min-height: 3lh }
+.story { padding-top: 0.85rem; border-top: 1px solid var(--border) }
 
-.policy { display: grid; gap: 0.1rem; margin: 0; padding: 0; border: 0 }
-.policy > :not(legend) { min-height: 1.9rem; margin: 0; align-items: center }
+.policy { display: grid; gap: 0; margin: 0; padding: 0; border: 0 }
+.policy label { display: flex; align-items: center; min-height: 1.9rem }
+.policy [type=radio] { align-self: center; margin-block: 0 }
 .policy .row > input { width: 4rem; height: 1.9rem; min-height: 0 }

@@ -1,10 +1,11 @@
 // The selected item's details. Each field takes effect when it's left, or on Enter.
-import icons { Icon }
+import icons
 import extra/viewers/nesting { Move }
+import ../commands { CommandButton }
 import ../document
 import ../explain
 import ../rules/edits
-import ../rules/ship { Battery }
+import ../rules/ship { Battery, Item }
 import ./findings_list { FindingsList }
 import ./item_icon { ItemIcon }
 import ./machine_fields { MachineFields }
@@ -16,11 +17,10 @@ pub view Inspector(at: Size) {
     <header>
       <ItemIcon item={item}/>
       <h2>{item.name}</h2>
-      <button class="ghost icon small" aria-label="Close details" on.click={document.select(none)}>
-        <Icon name={icons.x}/>
-      </button>
+      <CommandButton command={:duplicate} icon={icons.copy_icon}/>
+      <CommandButton command={:remove} icon={icons.trash_2}/>
+      <CommandButton command={:deselect} icon={icons.x}/>
     </header>
-    <p class="story">{explain.story(document.plan, at)}</p>
     <div class="pair">
       <label>
         "Name"
@@ -32,36 +32,30 @@ pub view Inspector(at: Size) {
           }
         />
       </label>
-      <OutletField at={at}/>
+      <OutletField at={at} item={item}/>
     </div>
     match item.kind {
       :battery(battery) => <BatteryFields id={item.id} battery={battery}/>
       :machine(machine) => <MachineFields at={at} id={item.id} machine={machine}/>
       :strip => {}
     }
+    <p class="story">{explain.story(document.plan, at)}</p>
     <FindingsList found={document.found.filter(finding => finding.subject == at)}/>
   </aside>
 }
 
-// An option's value is the outlet's position, and the empty one is the mains.
-view OutletField(at: Size) {
-  fn plug_into(outlet: Size?) {
-    items = document.ship.items
-    document.move(Move {
-      id: items[at].id,
-      parent: outlet.map(it => copy items[it].id),
-      before: none,
-    })
-  }
-
+view OutletField(at: Size, item: Item) {
   network = document.plan.network
 
   <label>
     "Plugged into"
-    <select value={network.parents[at]} on.change={plug_into(value)}>
+    <select
+      value={item.parent}
+      on.change={document.move(Move { id: item.id, parent: value, before: none })}
+    >
       <option value="">"Ship's mains"</option>
-      for outlet in edits.possible_outlets(network, at) {
-        <option value="{outlet}">{network.items[outlet].name}</option>
+      for outlet in edits.possible_outlets(network, at).map(it => network.items[it]) {
+        <option value={outlet.id}>{outlet.name}</option>
       }
     </select>
   </label>

@@ -56,7 +56,7 @@ view NeedsField(at: Size, needs: [Text], on.change: List<Text>) {
     <label for="needs">"Needs these machines"</label>
     <MultiSelect
       id="needs"
-      placeholder="Add one"
+      placeholder="Add"
       no_options="No other machine fits. Those that rely on this one aren't offered."
       chosen={plan.network.items.filter(item => needs.has(item.id)).map(as_option)}
       options={offered.filter(option => text_search.contains(option.label, @search))}

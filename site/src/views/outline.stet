@@ -1,6 +1,9 @@
 // What plugs into what, with each item's part in the blackout drawn beside it.
+import icons { Icon }
 import extra/tree_view
+import extra/tree_view/movable { Movable }
 import extra/viewers/trees
+import ../commands { Command, run }
 import ../document
 import ../explain
 import ../rules/plan { Plan }
@@ -31,17 +34,37 @@ pub view Outline() {
   )
 
   <section class="outline" aria-label="Outline and timeline">
+    <div class="toolbar">
+      for (command, noun) in [
+        (Command.add_battery, "Battery"),
+        (:add_strip, "Strip"),
+        (:add_machine, "Machine"),
+      ]
+          key noun {
+        <button class="small" aria-label={command.label} on.click={run(command)}>
+          <Icon name={icons.plus}/>{noun}
+        </button>
+      }
+      <span class="hint wide-only">"Click a row to edit it, or drag it to another outlet."</span>
+    </div>
     <div class="outline-head">
       <span>"Ship's mains"</span>
       <span class="figures"><span>"Load"</span><span>"Stop at"</span><Axis scale={@scale}/></span>
     </div>
-    <tree_view.Rows tree={@tree} label="What plugs into what" class="outline-rows">
-      view row(it) {
-        <tree_view.TreeRow tree={@tree} row={it}>
-          <Row plan={document.plan} id={it.id} scale={@scale}/>
-        </tree_view.TreeRow>
-      }
-    </tree_view.Rows>
+    if document.ship.items.is_empty() {
+      <p class="empty outline-rows">
+        "Nothing is plugged in yet. Add a battery, and then the machines that it carries."
+      </p>
+    } else {
+      <Movable
+        tree={@tree}
+        label="What plugs into what"
+        class="outline-rows"
+        on.move={document.move(value)}
+      >
+        view text(row) { <Row plan={document.plan} id={row.id} scale={@scale}/> }
+      </Movable>
+    }
     <Legend/>
   </section>
 }

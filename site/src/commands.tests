@@ -1,0 +1,77 @@
+import test_tabs { BrowserTab, css, open_tab }
+import ./lab { enter, lab, open_with, row, stop_times }
+import ./rules/fixtures { strip }
+
+with test_tabs
+
+fn names(tab: BrowserTab) -> List<Text> { tab.texts(css(".item-name")) }
+
+// A new battery has 160 usable watt-hours, which carry 115 W for 1:23:28.
+test "an outline is built from nothing" {
+  tab = open_with([])
+  expect tab.texts(css(".verdict")) == ["There are no machines to shut down yet."]
+  tab.click("Add a battery")
+  tab.click("Add a strip")
+  tab.click("Add a machine")
+  expect tab.is_focused("Name")
+  enter(tab, "Name", " Logger ")
+  expect names(tab) == ["Battery", "Strip", "Logger"]
+  expect tab.texts(css(".watts")) == ["115 W", "100 W", "100 W"]
+  expect stop_times(tab) == ["1:22:15"]
+}
+
+test "a machine that's dragged to another battery leaves the first" {
+  tab = open_with(lab())
+  tab.drag(row("Wall"), row("Small UPS"))
+  expect names(tab)[4..] == ["Small UPS", "Switch", "Wall"]
+  watts = tab.texts(css(".watts"))
+  expect (watts[0], watts[4]) == ("200 W", "260 W")
+}
+
+test "a removal frees what needed the machine, and can be undone and redone" {
+  tab = open_with(lab())
+  expect tab.is_disabled("Undo")
+  tab.click(row("Switch"))
+  tab.press("delete")
+  tab.press("delete")
+  expect stop_times(tab) == ["13:00", "14:00", "15:00"]
+  tab.press("ctrl+z")
+  expect stop_times(tab) == ["7:30", "15:45", "16:45", "9:30"]
+  tab.click("Redo")
+  expect stop_times(tab) == ["13:00", "14:00", "15:00"]
+}
+
+test "Delete in a field doesn't remove the item" {
+  tab = open_with(lab())
+  tab.click(row("Recorder"))
+  tab.press_in("Name", "delete")
+  tab.press_in(css(".chip-remove"), "delete")
+  expect names(tab).has("Recorder")
+}
+
+test "a duplicate goes in the same outlet, under a name of its own" {
+  tab = open_with(lab())
+  tab.click(row("PC"))
+  tab.click("Duplicate")
+  expect names(tab)[3..5] == ["PC", "PC 2"] and tab.texts(css(".watts"))[1] == "300 W"
+}
+
+test "two tabs keep each other's changes, and neither can undo the other's" {
+  first = open_with(lab())
+  second = open_tab("/")
+  first.click(row("PC"))
+  second.click(row("PC"))
+  enter(first, "Load (W)", "150")
+  enter(second, "Name", "Laptop")
+  expect first.value("Name") == "Laptop" and second.value("Load (W)") == "150"
+  expect first.is_disabled("Undo")
+  second.click("Remove")
+  expect first.is_visible("Findings") and not names(first).has("Laptop")
+}
+
+test "a full outline takes no more" {
+  tab = open_with(List.filled_by(200, at => strip("{at}", "")))
+  tab.click("Add a strip")
+  expect tab.has_text(css(".toast"), "An outline can have up to 200 items.")
+    and tab.is_disabled("Undo")
+}
