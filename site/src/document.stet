@@ -10,13 +10,16 @@ import ./rules/edits
 import ./rules/findings
 import ./rules/network { Network }
 import ./rules/plan { Plan }
+import ./rules/readings
 import ./rules/ship { Item, Kind, Machine, Ship }
 
 var history = History<Ship>.new(max_steps: 200)
 
-// Another tab's change clears the history, since Undo would otherwise erase it.
+// Each machine's time to stop before the latest change, by its id.
+var earlier_starts = Map<Text, Int>()
+
 live saved =
-  storage.slot("ship", example.ship(), from_text: read_saved, on.outside_change: @history.clear())
+  storage.slot("ship", example.ship(), from_text: read_saved, on.outside_change: forget_changes())
 
 pub live ship = @saved.value
 pub live plan = Plan.of(@ship) catch _ { panic("only a ship that can be planned is kept") }
@@ -49,19 +52,36 @@ pub fn change(make_change: fn(edit Ship)) {
   }
 
   @history.record(@ship)
+  save(next)
+}
+
+fn save(next: Ship) {
+  @earlier_starts =
+    Map.of(readings.machines(@plan), at => (copy @plan.item(at).id, @plan.start(at)))
   @saved.set(next)
+}
+
+// This follows another tab's change, which Undo would otherwise erase.
+fn forget_changes() {
+  @history.clear()
+  @earlier_starts.clear()
+}
+
+// How many seconds the latest change gave a machine, which is negative if it took some away.
+pub fn latest_gain(at: Size) -> Int {
+  @plan.start(at) - (@earlier_starts.get(@plan.item(at).id) else return 0)
 }
 
 pub fn undo() {
   @saved.read_again()
   var next = copy @ship
-  if @history.undo(edit next) { @saved.set(next) }
+  if @history.undo(edit next) { save(next) }
 }
 
 pub fn redo() {
   @saved.read_again()
   var next = copy @ship
-  if @history.redo(edit next) { @saved.set(next) }
+  if @history.redo(edit next) { save(next) }
 }
 
 pub fn change_item(id: Str, make_change: fn(edit Item)) {

@@ -14,7 +14,7 @@ pub fn headline(plan: Plan, finding: Finding) -> Text {
     :strands => "{name} dies while it's still needed"
     :overloaded => "{name} is overloaded"
     :tight => "{name} only just makes it"
-    :outlived => "{name} would be outlived"
+    :outlived => "{names(plan, findings.victims(plan, finding))} would outlive {name}"
     :early => "{name} has to stop early"
     :dropped => "{name} simply goes dark"
   }
@@ -28,17 +28,15 @@ pub fn detail(plan: Plan, finding: Finding) -> Text {
     :strands => "Its power ends at {clock(end)}, with {names(plan, findings.stranded(plan, at))} still running."
     :overloaded => "It would have to carry {findings.first_load(plan, at).with_commas()} W, which is over its rating, so it trips at {clock(end)}."
     :tight => "It's off at {clock(off)}, but only by using the safety margin. Weaker batteries would end its power at {clock(plan.weak_ends[at])}."
-    :outlived => "If nobody acts, it dies at {clock(plan.unattended_ends[at])}, ahead of {outlivers(plan, at)}. Following the card prevents that."
+    :outlived => "If nobody acts, {plan.item(at).name} dies at {clock(plan.unattended_ends[at])}, but is relied on until {clock(last_outliver(plan, at))}. Following the card prevents that."
     :early => "It's wanted until {clock(plan.item(at).wanted_until())}, but the batteries only allow it until {clock(plan.start(at))}."
     :dropped => "Its power ends at {clock(end)}, before its turn. It needs no shutdown."
   }
 }
 
-fn outlivers(plan: Plan, support: Size) -> Text {
-  listed(
-    findings.outliving(plan, support)
-      .map(at => "{plan.item(at).name} at {clock(plan.unattended_ends[at])}")
-  )
+fn last_outliver(plan: Plan, support: Size) -> Int {
+  findings.outliving(plan, support).map(at => plan.unattended_ends[at]).max()
+    else panic("it's outlived")
 }
 
 pub data Verdict { severity: Severity, sentence: Text }

@@ -21,6 +21,10 @@ pub fn span(seconds: Int) -> Text {
 
 expect [0, 45, 120, 150, 3660].map(span) == ["0 s", "45 s", "2 min", "2 min 30 s", "1 h 1 min"]
 
+pub fn signed_span(seconds: Int) -> Text {
+  if seconds < 0 { "−{span(-seconds)}" } else { "+{span(seconds)}" }
+}
+
 pub fn listed(names: [Text]) -> Text {
   if names.size < 2 { return names.join("") }
   "{names[..names.size - 1].join(", ")} and {names[names.size - 1]}"

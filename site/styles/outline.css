@@ -8,6 +8,7 @@
 }
 
 .toolbar { display: flex; flex-wrap: wrap; align-items: center; gap: 0.5rem; padding: 0.65rem 1rem }
+.toolbar select { width: auto; min-height: 0; height: 1.8rem; margin-left: auto; padding-block: 0; font-size: 0.8rem }
 
 .outline-head {
   position: relative;
@@ -42,11 +43,17 @@
 .watts { color: var(--muted-foreground); font-size: 0.8rem }
 .stop-time { font-weight: 600 }
 
+.axis, .track, .tags { grid-area: 1 / 3 }
 .axis, .track { position: relative; align-self: stretch }
 .axis > span { position: absolute; bottom: 0; padding: 0 0.3rem 0.4rem; border-left: 1px solid var(--border) }
 .track { background-image: linear-gradient(to right, var(--border) 1px, transparent 1px) }
 
 .bar { position: absolute; top: 28%; height: 44%; min-width: 2px }
+
+@media (prefers-reduced-motion: no-preference) {
+  .bar { transition: left 0.25s, width 0.25s }
+}
+
 .running { background: var(--running) }
 .stopping { background: var(--stopping) }
 .charged { background: color-mix(in srgb, var(--charged) 35%, transparent) }
@@ -66,6 +73,21 @@
   stroke: var(--charged);
   vector-effect: non-scaling-stroke;
 }
+
+.tags { z-index: 1; display: flex; gap: 0.25rem; width: 0; min-width: 100%; padding-left: 0.3rem; overflow: hidden }
+
+.gain, .tie {
+  padding: 0 0.45rem;
+  border: 1px solid;
+  border-radius: 1rem;
+  background: var(--card);
+  font-size: 0.72rem;
+  line-height: 1.05rem;
+  white-space: nowrap;
+}
+
+.gain { color: light-dark(#17703f, #5bcf93); font-weight: 600 }
+.gain.is-loss { color: light-dark(#945a00, #f7b955) }
 
 .legend {
   display: flex;

@@ -64,6 +64,19 @@ pub fn has_trouble(plan: Plan, trouble: Trouble, at: Size) -> Bool {
   }
 }
 
+// The other machines that a finding puts at risk.
+pub fn victims(plan: Plan, finding: Finding) -> List<Size> {
+  match finding.trouble {
+    :strands => stranded(plan, finding.subject)
+    :outlived => outliving(plan, finding.subject)
+    else => []
+  }
+}
+
+pub fn Finding.concerns(self, plan: Plan, at: Size) -> Bool {
+  @subject == at or victims(plan, self).has(at)
+}
+
 // When a machine is off, whether by its own shutdown or for want of power.
 pub fn goes_dark(plan: Plan, at: Size) -> Int { min(plan.off(at), plan.ends[at]) }
 

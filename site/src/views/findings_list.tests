@@ -7,11 +7,13 @@ with test_tabs
 test "a recorder that would outlive its switch is exposed" {
   tab = open_with(lab())
   expect tab.texts(css(".verdict")) == ["Follow the card, and every machine stops cleanly."]
-  expect tab.texts(css(".findings strong")) == ["Switch would be outlived"]
+  expect tab.texts(css(".findings strong")) == ["Recorder would outlive Switch"]
   expect tab.texts(css(".findings p")) == [
-    "If nobody acts, it dies at 10:00, ahead of Recorder at 15:00. Following the card prevents that.",
+    "If nobody acts, Switch dies at 10:00, but is relied on until 15:00. Following the card prevents that.",
   ]
-  expect tab.name_of(css(".flag")) == "Switch would be outlived"
+  expect tab.texts(css(".item:has(.flag)")) == ["Recorder", "Switch"]
+  tab.click(css(".findings button"))
+  expect tab.value("Name") == "Switch"
 }
 
 test "everything that can't stop cleanly is named, with its shortfall" {

@@ -40,7 +40,7 @@ pub view Inspector(at: Size) {
       :strip => {}
     }
     <p class="story">{explain.story(document.plan, at)}</p>
-    <FindingsList found={document.found.filter(finding => finding.subject == at)}/>
+    <FindingsList found={document.found.filter(finding => finding.concerns(document.plan, at))}/>
   </aside>
 }
 

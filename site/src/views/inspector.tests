@@ -17,10 +17,13 @@ test "a set time is kept to, or else the page says that it can't be" {
   tab = open_with(lab())
   tab.click(row("Recorder"))
   tab.click("Keep it for a set time")
-  expect tab.texts(css(".findings p"))
-    == ["It's wanted until 10:00, but the batteries only allow it until 7:30."]
+  expect tab.texts(css(".findings strong"))
+    == ["Recorder would outlive Switch", "Recorder has to stop early"]
+  expect tab.texts(css(".findings p"))[1]
+    == "It's wanted until 10:00, but the batteries only allow it until 7:30."
   enter(tab, "Minutes to keep it", "5")
-  expect stop_times(tab)[0] == "5:00" and tab.count(css(".findings p")) == 0
+  expect stop_times(tab)[0] == "5:00"
+  expect tab.texts(css(".findings strong")) == ["Recorder would outlive Switch"]
 }
 
 test "a new need brings a machine's stop forward, and a circle isn't offered" {

@@ -5,17 +5,18 @@ import extra/tree_view/movable { Movable }
 import extra/viewers/trees
 import ../commands { Command, run }
 import ../document
-import ../explain
-import ../rules/plan { Plan }
+import ../rules/power { Time }
 import ../rules/readings
-import ../words { clock }
-import ./findings_list { SeverityIcon }
-import ./item_icon { ItemIcon }
+import ../words { span }
+import ./outline_row { Row }
 import ./scale { Scale }
-import ./timeline { Axis, Legend, Track }
+import ./timeline { Axis, Legend }
+
+const zooms: List<Time> = [360, 1800, 7200]
 
 pub view Outline() {
-  live scale = Scale.fitting(readings.finish(document.plan))
+  var zoom: Time? = none
+  live scale = Scale.fitting(@zoom else readings.finish(document.plan))
   live content = trees.from_records(
     document.ship.items,
     item => trees.Item {
@@ -46,6 +47,10 @@ pub view Outline() {
         </button>
       }
       <span class="hint wide-only">"Click a row to edit it, or drag it to another outlet."</span>
+      <select aria-label="Timeline shows" value={edit @zoom}>
+        <option value="">"The whole plan"</option>
+        for time in zooms { <option value="{time}">"The first {span(time)}"</option> }
+      </select>
     </div>
     <div class="outline-head">
       <span>"Ship's mains"</span>
@@ -67,27 +72,4 @@ pub view Outline() {
     }
     <Legend/>
   </section>
-}
-
-view Row(plan: Plan, id: Str, scale: Scale) {
-  at = plan.network.items.find_where(it => it.id == id) else return
-  item = plan.item(at)
-
-  <span class="item" class.is-battery={item.is_battery()}>
-    <ItemIcon item={item}/>
-    <span class="item-name">{item.name}</span>
-    if document.found.first_where(it => it.subject == at) is some(worst) {
-      headline = explain.headline(plan, worst)
-      <span class="flag" role="img" aria-label={headline} data-tip={headline}>
-        <SeverityIcon severity={worst.trouble.severity}/>
-      </span>
-    }
-  </span>
-  <span class="figures">
-    <span class="watts">"{readings.full_load(plan, at).with_commas()} W"</span>
-    <span class="stop-time">
-      if item.is_machine() { {clock(plan.start(at))} }
-    </span>
-    <Track plan={plan} at={at} scale={scale}/>
-  </span>
 }

@@ -1,5 +1,5 @@
 import test_tabs { css }
-import ../lab { lab, open_with, stop_times }
+import ../lab { lab, open_with, row, stop_times }
 import ../rules/fixtures { battery, machine }
 
 with test_tabs
@@ -29,4 +29,29 @@ test "the timeline draws running, stopping, the time that's lacking and the char
   expect (mark.x - track.x - track.width * 0.75).abs() < 1.0
   expect tab.attribute(css(".charge polygon"), "points")
     == "0,100 0.0,0.0 74.8,99.7 75.0,100.0 100.0,100.0 100,100"
+}
+
+test "the rows show what the latest change gave and took" {
+  tab = open_with(lab())
+  tab.click(row("Wall"))
+  expect tab.count(css(".gain")) == 0
+  tab.click("Shed it once nothing needs it")
+  expect tab.texts(css(".gain")) == ["+31 min 45 s", "−15 min 45 s"]
+  tab.click("Undo")
+  expect tab.texts(css(".gain")) == ["−31 min 45 s", "+15 min 45 s"]
+}
+
+test "the rows show how they're tied to the selected machine" {
+  tab = open_with(lab())
+  tied = css("[role=treeitem]:has(.tie) .item-name")
+  tab.click(row("Switch"))
+  expect tab.texts(css(".tie")) == ["needs Switch"] and tab.texts(tied) == ["Recorder"]
+  tab.click(row("Recorder"))
+  expect tab.texts(css(".tie")) == ["needed by Recorder"] and tab.texts(tied) == ["Switch"]
+}
+
+test "the timeline can show just the first minutes" {
+  tab = open_with(lab())
+  tab.type("Timeline shows", "The first 6 min")
+  expect tab.texts(css(".axis > span")).last() == "5:00" and tab.count(css(".bar.stopping")) == 0
 }

@@ -1,0 +1,49 @@
+import ../document
+import ../explain
+import ../rules/plan { Plan }
+import ../rules/readings
+import ../words { clock, signed_span }
+import ./findings_list { SeverityIcon }
+import ./item_icon { ItemIcon }
+import ./scale { Scale }
+import ./timeline { Track }
+
+pub view Row(plan: Plan, id: Str, scale: Scale) {
+  at = plan.network.items.find_where(it => it.id == id) else return
+  item = plan.item(at)
+
+  <span class="item" class.is-battery={item.is_battery()}>
+    <ItemIcon item={item}/>
+    <span class="item-name">{item.name}</span>
+    if document.found.first_where(it => it.concerns(plan, at)) is some(worst) {
+      headline = explain.headline(plan, worst)
+      <span class="flag" role="img" aria-label={headline} data-tip={headline}>
+        <SeverityIcon severity={worst.trouble.severity}/>
+      </span>
+    }
+  </span>
+  <span class="figures">
+    <span class="watts">"{readings.full_load(plan, at).with_commas()} W"</span>
+    <span class="stop-time">
+      if item.is_machine() { {clock(plan.start(at))} }
+    </span>
+    <Track plan={plan} at={at} scale={scale}/>
+    <Tags plan={plan} at={at}/>
+  </span>
+}
+
+// What the latest change did to a machine, and how it's tied to the selected one.
+view Tags(plan: Plan, at: Size) {
+  gain = document.latest_gain(at)
+
+  <span class="tags">
+    if gain != 0 {
+      <span class="gain" class.is-loss={gain < 0}>{signed_span(gain)}</span>
+    }
+    if document.selected is some(selected) {
+      name = plan.item(selected).name
+      if plan.network.reliants[at].has(selected) { <span class="tie">"needed by {name}"</span> }
+      if plan.network.reliants[selected].has(at) { <span class="tie">"needs {name}"</span> }
+    }
+  </span>
+}
