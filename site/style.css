@@ -2,6 +2,7 @@
 @import "./styles/frame.css";
 @import "./styles/outline.css";
 @import "./styles/panel.css";
+@import "./styles/sheets.css";
 
 @palette { color: #0f6f86; gray: cool }
 

@@ -1,11 +1,14 @@
 // Blackout Card works out when each machine on a research ship must shut down if the mains fail.
 import icons { Icon }
 import widgets/shortcuts
+import widgets/tabs
 import widgets/toasts
 import widgets/tooltips
 import ./commands { CommandButton }
 import ./document
+import ./sections { Section }
 import ./views/findings_list { Verdict }
+import ./views/trades { Trades }
 import ./views/workbench { Workbench }
 
 view Page() {
@@ -20,13 +23,29 @@ view Page() {
     <header class="masthead dark">
       <Icon name={icons.ship} class="logo"/>
       <hgroup><h1>"Blackout Card"</h1><p>{document.ship.name}</p></hgroup>
+      <tabs.Tabs
+        id="sections"
+        aria-label="Sections"
+        items={Section.all}
+        selected={sections.current}
+        on.select={sections.show(value)}
+      >
+        view label(section) { {section.label} }
+      </tabs.Tabs>
       <div class="tools">
         <CommandButton command={:undo} icon={icons.undo_2}/>
         <CommandButton command={:redo} icon={icons.redo_2}/>
       </div>
     </header>
     <Verdict/>
-    <main><Workbench/></main>
+    <main>
+      <tabs.Panel id="sections">
+        match sections.current {
+          :outline => <Workbench/>
+          :shedding => <Trades/>
+        }
+      </tabs.Panel>
+    </main>
     <toasts.ToastList/>
     <tooltips.Tooltips/>
   </div>

@@ -3,6 +3,7 @@ import icons { Icon }
 import widgets/shortcuts
 import ./document
 import ./rules/ship { Battery, Machine }
+import ./sections
 
 pub table Command | label: Str      | keys: Str {
   add_battery     | "Add a battery" | "alt+b"
@@ -16,7 +17,7 @@ pub table Command | label: Str      | keys: Str {
 }
 
 const new_battery = Battery { watt_hours: 200, usable_percent: 80, own_watts: 15, max_watts: 900 }
-const new_machine = Machine { role: :computer, watts: 100, shutdown_seconds: 60, policy: :keep }
+const new_machine = Machine { role: :computer, watts: 100, shutdown_seconds: 60 }
 
 pub live available = Command.all.filter(command => is_available(command)).map(as_shortcut)
 
@@ -25,9 +26,10 @@ pub fn as_shortcut(command: Command) -> shortcuts.Command<Command> {
 }
 
 fn is_available(command: Command) -> Bool {
+  shows_outline = sections.current == :outline
   match command {
-    :add_battery | :add_strip | :add_machine => true
-    :duplicate | :remove | :deselect => document.selected is not none
+    :add_battery | :add_strip | :add_machine => shows_outline
+    :duplicate | :remove | :deselect => shows_outline and document.selected is not none
     :undo => document.can_undo
     :redo => document.can_redo
   }

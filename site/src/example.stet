@@ -15,7 +15,6 @@ fn main_lab() -> List<Item> {
       role: :storage,
       watts: 320,
       shutdown_seconds: 240,
-      policy: :keep,
       needs: ["switch"],
       instruction: "Run poweroff, and wait for the disk lights to go out.",
     }),
@@ -23,7 +22,6 @@ fn main_lab() -> List<Item> {
       role: :recorder,
       watts: 260,
       shutdown_seconds: 120,
-      policy: :keep,
       needs: ["server", "gps"],
       instruction: "Stop pinging, close the survey line, then shut down.",
     }),
@@ -59,7 +57,6 @@ fn gravity_lab() -> List<Item> {
       role: :instrument,
       watts: 220,
       shutdown_seconds: 300,
-      policy: :keep,
       instruction: "Clamp the beam before the platform stops.",
     }),
     Item { ..battery("nav-pack", "Navigation pack", 38, 90, 5, 150), parent: "gravity-ups" },
@@ -100,5 +97,5 @@ fn load(
   policy: Policy,
   needs: List<Text> = [],
 ) -> Machine {
-  Machine { role, watts, shutdown_seconds, policy, needs }
+  Machine { role, watts, shutdown_seconds, needs }.with_policy(policy)
 }

@@ -40,3 +40,6 @@
 .verdict svg { flex: none; color: var(--tone) }
 
 .tools { display: flex; align-items: center; gap: 0.15rem; margin-left: auto }
+
+.masthead [role=tablist] { margin: 0 0 0 1.5rem; border: 0; box-shadow: none }
+.app > main > [role=tabpanel] { height: 100%; margin: 0; padding: 0; overflow: auto; background: var(--ground) }

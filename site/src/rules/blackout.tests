@@ -116,7 +116,7 @@ test "the plan is as safe as the quickest, and no kept machine could have two mo
     }
 
     expect 0 <= exact.timetable.starts[at] - plan.start(at) < 15
-    if it.policy is :keep {
+    if it.policy() is :keep {
       var later = copy exact.timetable.starts
       later[at] += 120
       expect not Outcome.of(network, 10, later).is_as_safe_as(quickest, network)

@@ -25,7 +25,11 @@ pub fn machine(
   needs: List<Text> = [],
   policy: Policy = :keep,
 ) -> Item {
-  item(id, parent, :machine(Machine { role: :computer, watts, shutdown_seconds, policy, needs }))
+  item(
+    id,
+    parent,
+    :machine(Machine { role: :computer, watts, shutdown_seconds, needs }.with_policy(policy)),
+  )
 }
 
 // The crew takes a minute to react.

@@ -32,7 +32,9 @@ pub data Machine {
   role: Role,
   watts: Watts,
   shutdown_seconds: Seconds,
-  policy: Policy,
+  // These two make up the policy. They're apart so that shedding doesn't forget a set time.
+  is_shed: Bool = false,
+  wanted_minutes: Minutes? = none,
   needs: List<Text> = [],
   instruction: Text = "",
 }
@@ -52,6 +54,20 @@ pub data Ship {
 }
 
 pub Ship is Json
+
+pub fn Machine.policy(self) -> Policy {
+  if @is_shed { :shed } else if @wanted_minutes is some(minutes) { :until(minutes) } else { :keep }
+}
+
+pub fn Machine.with_policy(self, policy: Policy) -> Machine {
+  claim result.policy() == policy
+
+  match policy {
+    :shed => Machine { ..self, is_shed: true }
+    :until(minutes) => Machine { ..self, is_shed: false, wanted_minutes: minutes }
+    :keep => Machine { ..self, is_shed: false, wanted_minutes: none }
+  }
+}
 
 pub fn Item.is_machine(self) -> Bool { @kind is :machine(_) }
 
@@ -76,7 +92,9 @@ pub fn Item.needs(self, other: Item) -> Bool {
 
 // In seconds, or 0 if no time is set.
 pub fn Item.wanted_until(self) -> Int {
-  if @kind is :machine(machine) and machine.policy is :until(minutes) { minutes * 60 } else { 0 }
+  if @kind is :machine(machine) and machine.policy() is :until(minutes) { minutes * 60 } else { 0 }
 }
 
-pub fn Item.is_kept(self) -> Bool { @kind is :machine(machine) and machine.policy is :keep }
+pub fn Item.is_kept(self) -> Bool { @kind is :machine(machine) and machine.policy() is :keep }
+
+pub fn Item.is_shed(self) -> Bool { @kind is :machine(machine) and machine.is_shed }

@@ -30,7 +30,7 @@ pub view MachineFields(at: Size, id: Str, machine: Machine) {
     </label>
   </div>
   <NeedsField at={at} needs={machine.needs} on.change={change(it => it.needs = value)}/>
-  <PolicyField policy={machine.policy} on.change={change(it => it.policy = value)}/>
+  <PolicyField policy={machine.policy()} on.change={change(it => it = it.with_policy(value))}/>
   <label>
     "Note for the card"
     <input

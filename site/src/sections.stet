@@ -1,0 +1,9 @@
+// Which of the page's tabs is showing.
+pub table Section | label: Str {
+  outline         | "Outline"
+  shedding        | "Shedding"
+}
+
+pub var current = Section.outline
+
+pub fn show(section: Section) { @current = section }

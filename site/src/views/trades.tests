@@ -1,0 +1,37 @@
+import test_tabs { css, wait }
+import ../lab { enter, lab, open_with, row, stop_times }
+
+with test_tabs
+
+// Without PC, Wall has 291,000 watt-seconds, or 24:15. Without Recorder, those two share 342,000,
+// which is 19:00.
+test "each machine's trade is listed, largest load first, and can be taken" {
+  tab = open_with(lab())
+  tab.click("Shedding")
+  wait(1s)
+  expect tab.texts(css(".trades strong")) == ["Wall", "Recorder", "PC", "Switch"]
+  expect tab.texts(css(".cost")) == ["15 min 45 s", "6 min 30 s", "14 min 45 s", "0 s"]
+  expect tab.texts(css(".effects > span"))
+    == ["+31 min 45 s", "PC", "+2 min 15 s", "PC and Wall", "+7 min 30 s", "Wall", "Nothing"]
+  tab.click("Shed Wall")
+  wait(1s)
+  expect tab.texts(css(".gain"))[..2] == ["+31 min 45 s", "+6 min 30 s"]
+  tab.click("Outline")
+  expect stop_times(tab) == ["7:30", "47:30", "1:00", "9:30"]
+}
+
+test "a machine that's shed and then restored gets its set time back" {
+  tab = open_with(lab())
+  tab.click(row("Wall"))
+  tab.click("Keep it for a set time")
+  enter(tab, "Minutes to keep it", "4")
+  tab.click("Shedding")
+  tab.click("Shed Wall")
+  tab.reload()
+  tab.click("Shedding")
+  wait(1s)
+  expect tab.texts(css(".cost"))[0] == "3 min"
+  tab.click("Shed Wall")
+  tab.click("Outline")
+  expect stop_times(tab)[2] == "4:00"
+}
