@@ -7,6 +7,7 @@ import widgets/tooltips
 import ./commands { CommandButton }
 import ./document
 import ./sections { Section }
+import ./views/card { Card }
 import ./views/findings_list { Verdict }
 import ./views/trades { Trades }
 import ./views/workbench { Workbench }
@@ -43,6 +44,7 @@ view Page() {
         match sections.current {
           :outline => <Workbench/>
           :shedding => <Trades/>
+          :card => <Card/>
         }
       </tabs.Panel>
     </main>

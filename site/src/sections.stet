@@ -2,6 +2,7 @@
 pub table Section | label: Str {
   outline         | "Outline"
   shedding        | "Shedding"
+  card            | "Card"
 }
 
 pub var current = Section.outline

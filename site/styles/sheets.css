@@ -18,3 +18,21 @@
 .effects { display: grid; grid-template-columns: minmax(6rem, max-content) 1fr; gap: 0.2rem 0.5rem; align-items: baseline; text-align: start }
 .effects .gain { text-align: center }
 .is-working :is(.effects, .cost) { opacity: 0.4 }
+
+.shutdown-card {
+  border-top: 0.7rem solid transparent;
+  background:
+    linear-gradient(var(--background) 0 0) padding-box,
+    repeating-linear-gradient(135deg, #f0a020 0 14px, #0c2733 14px 28px) top / 100% 0.7rem no-repeat border-box;
+}
+
+.shutdown-card > header { display: flex; align-items: start; justify-content: space-between; gap: 1rem }
+.shutdown-card small { display: block; color: var(--muted-foreground) }
+.step-start { font-size: 1.15rem; font-weight: 700; font-variant-numeric: tabular-nums }
+.step-off.is-danger { color: var(--tone); font-weight: 700 }
+
+@media print {
+  .masthead, .verdict, .shutdown-card > header button { display: none }
+  .app, .app > main > [role=tabpanel] { display: block; height: auto; overflow: visible; background: none }
+  .sheet { margin: 0; padding: 0; border: 0; background: none }
+}

@@ -59,7 +59,7 @@ pub fn Machine.policy(self) -> Policy {
   if @is_shed { :shed } else if @wanted_minutes is some(minutes) { :until(minutes) } else { :keep }
 }
 
-pub fn Machine.with_policy(self, policy: Policy) -> Machine {
+pub fn Machine.with_policy(take self, policy: Policy) -> Machine {
   claim result.policy() == policy
 
   match policy {

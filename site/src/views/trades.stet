@@ -69,14 +69,13 @@ pub view Trades() {
 
 fn line_for(at: Size, trades: Map<Text, Trade>) -> Line {
   item = document.plan.item(at)
-  trade = trades.get(item.id)
   Line {
     id: item.id,
     name: item.name,
     is_shed: item.is_shed(),
     watts: item.watts(),
     start: document.plan.start(at),
-    given_up: trade?.given_up,
+    given_up: trades.get(item.id)?.given_up,
   }
 }
 

@@ -1,0 +1,105 @@
+// The timed shutdown card, to print and hang beside the rack.
+import fields
+import icons { Icon }
+import locale
+import extra/data_table { Query, column }
+import ../document
+import ../explain
+import ../rules/network { max_items }
+import ../rules/plan { Plan }
+import ../rules/ship { Item }
+import ../rules/steps
+import ../words { clock }
+import ./findings_list { FindingsList }
+
+data Step { at: Int }
+Step is fields.Fields
+
+// The ids of the machines that are ticked off, which are kept while another tab is showing.
+var ticked = Set<Text>()
+
+pub view Card() {
+  var today = locale.local_date(Clock.now())
+
+  live lines = steps.in_card_order(document.plan).map(at => Step { at })
+  live columns = [
+    column("start", "Start at", has_data: false),
+    column("name", "Shut down", cell_class: "wrap", has_data: false),
+    column("after", "Once these are off", cell_class: "wrap", has_data: false),
+    column("outlet", "Plugged into", cell_class: "wrap", has_data: false),
+    column("off", "Off by", has_data: false),
+    column("done", "Done", cell_class: "card-top", has_data: false),
+  ]
+  live table =
+    data_table.table(@lines, step => "{step.at}", @columns, Query { page_size: max_items })
+
+  ship = document.ship
+
+  <article class="sheet shutdown-card">
+    <header>
+      <hgroup>
+        <h2>"Blackout shutdown card"</h2>
+        <p>
+          "{ship.name} · {ship.margin_percent}% safety margin"
+          if @today is some(day) { " · {locale.date(day)}" }
+        </p>
+      </hgroup>
+      <button class="primary" on.click={Window.print()}><Icon name={icons.printer}/>"Print"</button>
+    </header>
+    <p>
+      "Start a stopwatch when the mains fail, and work down the list. Early is safe if you keep the order. Late isn't, since each time counts on the steps before it."
+    </p>
+    <FindingsList
+      found={document.found.filter(it => it.trouble.severity == :danger or it.trouble == :tight)}
+    />
+    <data_table.Table
+      table={@table}
+      label="Shutdown steps"
+      empty="Add some machines to the outline first."
+    >
+      view cell(step, field) {
+        <Cell plan={document.plan} at={step.at} field={field}/>
+      }
+    </data_table.Table>
+  </article>
+}
+
+view Cell(plan: Plan, at: Size, field: Str) {
+  :machine(machine) = (plan.network.items.get(at) else return).kind else return
+
+  match field {
+    "start" => <span class="step-start">{clock(plan.start(at))}</span>
+    "name" => <div>
+      <strong class="step-name">{plan.item(at).name}</strong><small>{machine.instruction}</small>
+    </div>
+    "after" => {
+      dependents = plan.network.dependents[at]
+      <span class="step-after">
+        if dependents.is_empty() { "–" } else { {explain.names(plan, dependents)} }
+      </span>
+    }
+    "outlet" => <span class="step-outlet">
+      if plan.network.parents[at] is some(outlet) {
+        {plan.item(outlet).name}
+      } else {
+        "Ship's mains"
+      }
+    </span>
+    "off" => {
+      is_cut = plan.off(at) > plan.ends[at]
+      <span class="step-off" class.is-danger={is_cut}>
+        if is_cut { "Cut at {clock(plan.ends[at])}" } else { {clock(plan.off(at))} }
+      </span>
+    }
+    else => <Tick item={plan.item(at)}/>
+  }
+}
+
+view Tick(item: Item) {
+  <input
+    type="checkbox"
+    aria-label="{item.name} is off"
+    checked={@ticked.has(item.id)}
+    on.change={if checked { @ticked.add(item.id) } else { @ticked.swap_remove(item.id) }}
+  />
+}

@@ -1,0 +1,45 @@
+import test_tabs { css }
+import ../lab { enter, lab, open_with, row }
+import ../rules/fixtures { battery, machine }
+
+with test_tabs
+
+test "the card lists each machine in the order of its time, with its note" {
+  tab = open_with(lab())
+  tab.click(row("PC"))
+  enter(tab, "Note for the card", "Save first.")
+  tab.click("Card")
+  expect tab.texts(css(".step-name")) == ["Recorder", "Switch", "PC", "Wall"]
+  expect tab.texts(css(".step-start")) == ["7:30", "9:30", "15:45", "16:45"]
+  expect tab.texts(css(".step-off")) == ["9:30", "10:00", "16:45", "16:45"]
+  expect tab.texts(css(".step-after")) == ["–", "Recorder", "–", "–"]
+  expect tab.texts(css(".step-outlet")) == ["Strip", "Small UPS", "Strip", "Big UPS"]
+  expect tab.is_visible("Save first.")
+  tab.click("PC is off")
+  tab.click("Outline")
+  tab.click("Card")
+  expect tab.is_checked("PC is off") and not tab.is_checked("Wall is off")
+}
+
+test "machines that share a time are listed ahead of what they need, and a lost one is marked" {
+  tab = open_with([
+    battery("UPS", "", 100),
+    machine("Switch", "UPS", 10, 0, policy: :shed),
+    machine("Camera", "UPS", 10, 0, needs: ["Switch"], policy: :until(5)),
+    machine("PC", "", 10, 30),
+  ])
+  tab.click("Card")
+  expect tab.texts(css(".step-name")) == ["PC", "Camera", "Switch"]
+  expect tab.texts(css(".step-off")) == ["Cut at 0:00", "5:00", "5:00"]
+  tab.set_printing(true)
+  expect tab.is_visible("PC can't stop cleanly") and not tab.is_visible(css(".masthead"))
+}
+
+test "the card of the largest ship leaves nothing out" {
+  set_time_limit(120s)
+  tab = open_with(
+    [battery("UPS", "", 5000)] + List.filled_by(199, at => machine("{at}", "UPS", 50, at))
+  )
+  tab.click("Card")
+  expect tab.count(css(".step-name")) == 199
+}
