@@ -3,6 +3,7 @@
 @import "./styles/outline.css";
 @import "./styles/panel.css";
 @import "./styles/sheets.css";
+@import "./styles/drill.css";
 
 @palette { color: #0f6f86; gray: cool }
 

@@ -8,6 +8,7 @@ import ./commands { CommandButton }
 import ./document
 import ./sections { Section }
 import ./views/card { Card }
+import ./views/drill { Drill }
 import ./views/findings_list { Verdict }
 import ./views/trades { Trades }
 import ./views/workbench { Workbench }
@@ -45,6 +46,7 @@ view Page() {
           :outline => <Workbench/>
           :shedding => <Trades/>
           :card => <Card/>
+          :drill => <Drill/>
         }
       </tabs.Panel>
     </main>

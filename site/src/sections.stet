@@ -3,6 +3,7 @@ pub table Section | label: Str {
   outline         | "Outline"
   shedding        | "Shedding"
   card            | "Card"
+  drill           | "Drill"
 }
 
 pub var current = Section.outline

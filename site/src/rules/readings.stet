@@ -44,3 +44,23 @@ pub fn sources(plan: Plan, load: Size, until: Int) -> List<Size> {
     start < until and power.feeds(plan.network, plan.ends, battery, load, start)
   })
 }
+
+pub type Phase = running | stopping | off | cut_off
+
+pub fn phase(plan: Plan, machine: Size, time: Time) -> Phase {
+  if plan.ends[machine] < plan.off(machine) and plan.ends[machine] <= time { return :cut_off }
+  if time < plan.start(machine) {
+    :running
+  } else if time < plan.off(machine) {
+    :stopping
+  } else {
+    :off
+  }
+}
+
+// The machines that are drawing from a battery.
+pub fn loads_on(plan: Plan, battery: Size, time: Time) -> List<Size> {
+  machines(plan).filter(
+    load => time < plan.off(load) and power.feeds(plan.network, plan.ends, battery, load, time)
+  )
+}

@@ -1,0 +1,57 @@
+import test_tabs { css, role, wait }
+import ../lab { lab, open_with }
+import ../rules/fixtures { battery, machine }
+
+with test_tabs
+
+// By 8:00, Big UPS has given 192,000 of its 360,000 watt-seconds, and Small UPS four fifths.
+test "the drill shows each battery and machine at a chosen time" {
+  tab = open_with(lab() + [machine("Laptop", "", 10, 10)])
+  tab.click("Drill")
+  tab.type("Time", "480")
+  expect tab.texts(css(".cell")) == ["47%", "20%"]
+  expect tab.texts(css(".gauge p")) == ["Supplying 400 W", "Supplying 60 W"]
+  expect tab.texts(css(".phase-cut_off span")) == ["Laptop", "at 0:00"]
+  expect tab.texts(css(".phase-stopping span")) == ["Recorder", "1:30 to go"]
+  expect tab.texts(css(".phase-running span"))
+    == ["Switch", "in 1:30", "PC", "in 7:45", "Wall", "in 8:45"]
+  tab.type("Time", "570")
+  expect tab.texts(css(".phase-off span")) == ["Recorder", "at 9:30"]
+  expect tab.texts(css(".gauge li")) == ["PC", "Wall", "Switch"]
+}
+
+test "a load passes from one battery to the next, and is never on both" {
+  tab = open_with([
+    battery("Outer", "", 10), battery("Inner", "Outer", 10), machine("GPS", "Inner", 60, 0),
+  ])
+  tab.click("Drill")
+  tab.type("Time", "599")
+  expect tab.texts(css(".gauge:has(li) h3")) == ["Outer"]
+  expect tab.texts(css(".gauge p")) == ["Supplying 60 W", "Standing by, since its outlet has power"]
+  tab.type("Time", "600")
+  expect tab.texts(css(".gauge:has(li) h3")) == ["Inner"]
+  expect tab.texts(css(".gauge p")) == ["Out since 10:00", "Supplying 60 W"]
+}
+
+test "the clock runs behind other tabs, pauses, stops at the end and starts over" {
+  tab = open_with(lab())
+  tab.click("Drill")
+  tab.click("1×")
+  tab.click("Cut the mains")
+  tab.click("Card")
+  wait(5.5s)
+  tab.click("Drill")
+  tab.click("Pause")
+  wait(10s)
+  expect tab.texts(role(:timer)) == ["0:05"]
+  tab.click("60×")
+  tab.click("Resume")
+  wait(18s)
+  expect tab.texts(role(:timer)) == ["16:45"]
+  tab.click("Cut the mains")
+  wait(1s)
+  expect tab.texts(role(:timer)) == ["1:00"]
+  tab.click("Reset")
+  wait(1s)
+  expect tab.texts(role(:timer)) == ["0:00"]
+}
