@@ -1,15 +1,17 @@
 // Blackout Card works out when each machine on a research ship must shut down if the mains fail.
-import icons { Icon }
+import widgets/dialog
 import widgets/shortcuts
 import widgets/tabs
 import widgets/toasts
 import widgets/tooltips
-import ./commands { CommandButton }
+import ./commands
 import ./document
-import ./sections { Section }
+import ./sections
 import ./views/card { Card }
 import ./views/drill { Drill }
 import ./views/findings_list { Verdict }
+import ./views/help { Help }
+import ./views/masthead { Masthead }
 import ./views/trades { Trades }
 import ./views/workbench { Workbench }
 
@@ -22,23 +24,12 @@ view Page() {
       if @keys.press(event, commands.available) is some(command) { commands.run(command) }
     }
   >
-    <header class="masthead dark">
-      <Icon name={icons.ship} class="logo"/>
-      <hgroup><h1>"Blackout Card"</h1><p>{document.ship.name}</p></hgroup>
-      <tabs.Tabs
-        id="sections"
-        aria-label="Sections"
-        items={Section.all}
-        selected={sections.current}
-        on.select={sections.show(value)}
-      >
-        view label(section) { {section.label} }
-      </tabs.Tabs>
-      <div class="tools">
-        <CommandButton command={:undo} icon={icons.undo_2}/>
-        <CommandButton command={:redo} icon={icons.redo_2}/>
-      </div>
-    </header>
+    <Masthead/>
+    if document.is_unreadable {
+      <p class="verdict is-warning" role="alert">
+        "The outline that was saved in this browser couldn't be read, so this is the example."
+      </p>
+    }
     <Verdict/>
     <main>
       <tabs.Panel id="sections">
@@ -50,6 +41,8 @@ view Page() {
         }
       </tabs.Panel>
     </main>
+    if commands.shows_help { <Help on.close={commands.close_help()}/> }
+    <dialog.ConfirmDialog/>
     <toasts.ToastList/>
     <tooltips.Tooltips/>
   </div>

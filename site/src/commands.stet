@@ -4,20 +4,27 @@ import widgets/shortcuts
 import ./document
 import ./rules/ship { Battery, Machine }
 import ./sections
+import ./ship_file
 
-pub table Command | label: Str      | keys: Str {
-  add_battery     | "Add a battery" | "alt+b"
-  add_strip       | "Add a strip"   | "alt+s"
-  add_machine     | "Add a machine" | "alt+m"
-  duplicate       | "Duplicate"     | "alt+c"
-  remove          | "Remove"        | "delete"
-  deselect        | "Close details" | "escape"
-  undo            | "Undo"          | "mod+z"
-  redo            | "Redo"          | "mod+shift+z"
+pub table Command | label: Str        | keys: Str {
+  add_battery     | "Add a battery"   | "alt+b"
+  add_strip       | "Add a strip"     | "alt+s"
+  add_machine     | "Add a machine"   | "alt+m"
+  duplicate       | "Duplicate"       | "alt+c"
+  remove          | "Remove"          | "delete"
+  deselect        | "Close details"   | "escape"
+  undo            | "Undo"            | "mod+z"
+  redo            | "Redo"            | "mod+shift+z"
+  download        | "Download a copy" | "mod+s"
+  help            | "How it works"    | "?"
 }
 
 const new_battery = Battery { watt_hours: 200, usable_percent: 80, own_watts: 15, max_watts: 900 }
 const new_machine = Machine { role: :computer, watts: 100, shutdown_seconds: 60 }
+
+pub var shows_help = false
+
+pub fn close_help() { @shows_help = false }
 
 pub live available = Command.all.filter(command => is_available(command)).map(as_shortcut)
 
@@ -32,6 +39,7 @@ fn is_available(command: Command) -> Bool {
     :duplicate | :remove | :deselect => shows_outline and document.selected is not none
     :undo => document.can_undo
     :redo => document.can_redo
+    :download | :help => true
   }
 }
 
@@ -45,6 +53,8 @@ pub fn run(command: Command) {
     :deselect => document.select(none)
     :undo => document.undo()
     :redo => document.redo()
+    :download => ship_file.download()
+    :help => @shows_help = true
   }
 }
 

@@ -22,6 +22,7 @@ live saved =
   storage.slot("ship", example.ship(), from_text: read_saved, on.outside_change: forget_changes())
 
 pub live ship = @saved.value
+pub live is_unreadable = @saved.is_unreadable
 pub live plan = Plan.of(@ship) catch _ { panic("only a ship that can be planned is kept") }
 pub live found = findings.find_all(@plan)
 pub live can_undo = @history.can_undo()
@@ -82,6 +83,12 @@ pub fn redo() {
   @saved.read_again()
   var next = copy @ship
   if @history.redo(edit next) { save(next) }
+}
+
+pub fn replace_with(other: Ship) {
+  change(it => it = other)
+  select(none)
+  @earlier_starts.clear()
 }
 
 pub fn change_item(id: Str, make_change: fn(edit Item)) {

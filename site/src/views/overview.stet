@@ -1,5 +1,6 @@
 // What's beside the outline while nothing is selected.
 import ../document
+import ../example
 import ./findings_list { FindingsList, Headline }
 
 pub view Overview() {
@@ -15,6 +16,11 @@ pub view Overview() {
         </button>
       }
     </FindingsList>
+    if document.ship == example.ship() {
+      <p class="hint">
+        "This is an example ship. Try dragging the ADCP recorder onto the Bench strip, or shedding the Video wall. New outline, at the top, starts your own."
+      </p>
+    }
     <h2>"This ship"</h2>
     <ShipFields/>
   </aside>
