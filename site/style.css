@@ -4,6 +4,7 @@
 @import "./styles/panel.css";
 @import "./styles/sheets.css";
 @import "./styles/drill.css";
+@import "./styles/narrow.css";
 
 @palette { color: #0f6f86; gray: cool }
 

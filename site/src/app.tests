@@ -1,5 +1,5 @@
 import test_tabs { css, open_tab }
-import ./lab { row }
+import ./lab { enter, row }
 
 with test_tabs
 
@@ -22,4 +22,24 @@ test "the help opens by its key" {
   expect tab.is_visible("How the card is worked out")
   tab.click("Close")
   expect not tab.is_visible("How the card is worked out")
+}
+
+test "every tab fits a phone, where an item is edited in a sheet" {
+  tab = open_tab("/")
+  tab.resize(390, 800)
+  tab.click(row("Video wall"))
+  enter(tab, "Name", "A video wall whose name is far too long for its row")
+  tab.click("Close details")
+  expect not tab.is_visible("Name")
+  expect not tab.bounding_boxes(css(".item"))[8].overlaps(tab.bounding_boxes(css(".stop-time"))[8])
+  for section in ["Outline", "Shedding", "Card", "Drill"] {
+    tab.click(css("[role=tab]", text: section))
+    expect not tab.overflows_horizontally(css("html"))
+    expect not tab.overflows_horizontally(css("[role=tabpanel]"))
+  }
+}
+
+test "the page survives being used at random" {
+  set_time_limit(120s)
+  open_tab("/").run_random_steps(100)
 }

@@ -43,3 +43,6 @@
 
 .masthead [role=tablist] { margin: 0 0 0 1.5rem; border: 0; box-shadow: none }
 .app > main > [role=tabpanel] { height: 100%; margin: 0; padding: 0; overflow: auto; background: var(--ground) }
+
+.help { width: 38rem }
+.help h2 { outline: none }

@@ -19,11 +19,14 @@
 }
 
 .outline-rows { flex: 1; min-height: 0 }
-.outline-rows [role=treeitem] { position: relative }
+.outline-rows [role=treeitem] { position: relative; padding-right: calc(100% - var(--names-width)) }
 
-.item { display: inline-flex; align-items: center; gap: 0.4rem; min-width: 0; vertical-align: middle }
+/* The axis leaves room for the rows' scroll bar, so that the two stay in line. */
+.outline-head, .outline-rows { overflow-y: auto; scrollbar-gutter: stable }
+
+.item { display: inline-flex; align-items: center; gap: 0.4rem; max-width: 100%; vertical-align: middle }
 .item-icon { flex: none; color: var(--muted-foreground) }
-.item-name { overflow: hidden; text-overflow: ellipsis }
+.item-name { overflow: hidden; text-overflow: ellipsis; white-space: nowrap }
 .flag { z-index: 1; display: flex }
 .is-battery { font-weight: 600 }
 .is-battery .item-icon { color: var(--charged) }
@@ -76,6 +79,8 @@
 
 .tags { z-index: 1; display: flex; gap: 0.25rem; width: 0; min-width: 100%; padding-left: 0.3rem; overflow: hidden }
 
+.tags.at-end { justify-content: safe flex-end }
+
 .gain, .tie {
   padding: 0 0.45rem;
   border: 1px solid;
@@ -86,6 +91,7 @@
   white-space: nowrap;
 }
 
+.tie { max-width: 38%; overflow: hidden; text-overflow: ellipsis }
 .gain { color: light-dark(#17703f, #5bcf93); font-weight: 600 }
 .gain.is-loss { color: light-dark(#945a00, #f7b955) }
 

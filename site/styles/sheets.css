@@ -34,5 +34,6 @@
 @media print {
   .masthead, .verdict, .shutdown-card > header button { display: none }
   .app, .app > main > [role=tabpanel] { display: block; height: auto; overflow: visible; background: none }
+  :root { --background: white }
   .sheet { margin: 0; padding: 0; border: 0; background: none }
 }

@@ -24,7 +24,7 @@ pub view Card() {
   live lines = steps.in_card_order(document.plan).map(at => Step { at })
   live columns = [
     column("start", "Start at", has_data: false),
-    column("name", "Shut down", cell_class: "wrap", has_data: false),
+    column("name", "Shut down", cell_class: "wrap card-top", has_data: false),
     column("after", "Once these are off", cell_class: "wrap", has_data: false),
     column("outlet", "Plugged into", cell_class: "wrap", has_data: false),
     column("off", "Off by", has_data: false),

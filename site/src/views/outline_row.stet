@@ -28,15 +28,16 @@ pub view Row(plan: Plan, id: Str, scale: Scale) {
       if item.is_machine() { {clock(plan.start(at))} }
     </span>
     <Track plan={plan} at={at} scale={scale}/>
-    <Tags plan={plan} at={at}/>
+    <Tags plan={plan} at={at} has_short_bar={plan.off(at) < scale.span * 3 / 5}/>
   </span>
 }
 
-// What the latest change did to a machine, and how it's tied to the selected one.
-view Tags(plan: Plan, at: Size) {
+// What the latest change did to a machine, and how it's tied to the selected one. These go at
+// the end of the track that's farther from its shutdown.
+view Tags(plan: Plan, at: Size, has_short_bar: Bool) {
   gain = document.latest_gain(at)
 
-  <span class="tags">
+  <span class="tags" class.at-end={has_short_bar}>
     if gain != 0 {
       <span class="gain" class.is-loss={gain < 0}>{signed_span(gain)}</span>
     }
