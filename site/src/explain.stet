@@ -1,6 +1,6 @@
 // The plan and its findings, in words.
 import ./rules/findings { Finding, Severity }
-import ./rules/network { Flaw, max_items }
+import ./rules/network { Flaw, max_chained_batteries, max_items }
 import ./rules/plan { Plan }
 import ./rules/readings
 import ./words { clock, listed, span }
@@ -76,6 +76,8 @@ pub fn verdict(plan: Plan, found: [Finding]) -> Verdict {
 pub fn refusal(flaw: Flaw) -> Text {
   match flaw {
     :too_many_items => "An outline can have up to {max_items} items."
+    :long_chain =>
+      "A chain can have up to {max_chained_batteries} batteries, each plugged into the last."
     :repeated_id => "Two items have the same id."
     :bad_outlet => "An item has to be plugged into a strip or a battery that's listed before it."
     :bad_need => "A machine can only need other machines in the outline."

@@ -4,10 +4,12 @@ import ./needs
 import ./ship { Item }
 import ./wiring
 
-// Planning takes longer with each item, so this keeps a file from freezing the page.
+// Planning takes longer with each item, and with each battery in a chain. These limits keep an
+// outline from freezing the page.
 pub const max_items = 200
+pub const max_chained_batteries = 8
 
-pub type Flaw = too_many_items | repeated_id | bad_outlet | bad_need | circular_needs
+pub type Flaw = too_many_items | long_chain | repeated_id | bad_outlet | bad_need | circular_needs
 
 pub type Network {
   pub readonly items: List<Item>,
@@ -33,6 +35,11 @@ pub fn Network.of(items: [Item]) -> Network {
   if items.size > max_items { fail Flaw.too_many_items }
   if Set.of(items.map(item => item.id)).size < items.size { fail Flaw.repeated_id }
   parents = wiring.find_parents(items) else fail Flaw.bad_outlet
+  if wiring.positions(items.size)
+      .any(at => batteries_over(items, parents, at) > max_chained_batteries) {
+    fail Flaw.long_chain
+  }
+
   if items.any(item => has_bad_need(item, items)) { fail Flaw.bad_need }
   dependents = needs.find_dependents(items)
   stop_order = needs.find_stop_order(dependents) else fail Flaw.circular_needs
@@ -45,6 +52,11 @@ pub fn Network.of(items: [Item]) -> Network {
     reliants,
     stop_order,
   }
+}
+
+fn batteries_over(items: [Item], parents: [Size?], load: Size) -> Int {
+  wiring.positions(items.size)
+    .count(at => items[at].is_battery() and wiring.is_under(parents, load, at))
 }
 
 fn has_bad_need(item: Item, items: [Item]) -> Bool {

@@ -43,3 +43,9 @@ test "needs that could never be met are refused" {
   expect Network.of([a, machine("b", "", 1, 1, needs: ["a"])]) fails Flaw.circular_needs
   expect Network.of([machine("b", "", 1, 1, needs: ["b"])]) fails Flaw.circular_needs
 }
+
+test "a chain has up to eight batteries" {
+  chain = List.filled_by(9, at => battery("{at}", if at == 0 { "" } else { "{at - 1}" }, 10))
+  expect Network.of(chain[..8]).size() == 8
+  expect Network.of(chain) fails Flaw.long_chain
+}

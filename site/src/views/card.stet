@@ -18,6 +18,13 @@ Step is fields.Fields
 // The ids of the machines that are ticked off, which are kept while another tab is showing.
 var ticked = Set<Text>()
 
+// A changed outline makes a new card, on which nothing has been done yet.
+task clear_ticks {
+  restart on document.ship
+
+  @ticked.clear()
+}
+
 pub view Card() {
   var today = locale.local_date(Clock.now())
 

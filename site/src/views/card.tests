@@ -19,6 +19,8 @@ test "the card lists each machine in the order of its time, with its note" {
   tab.click("Outline")
   tab.click("Card")
   expect tab.is_checked("PC is off") and not tab.is_checked("Wall is off")
+  tab.click("Undo")
+  expect not tab.is_checked("PC is off")
 }
 
 test "machines that share a time are listed ahead of what they need, and a lost one is marked" {
