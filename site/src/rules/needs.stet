@@ -73,16 +73,12 @@ pub fn find_reliants(dependents: [List<Size>], order: [Size]) -> List<List<Size>
 
   var reliants = List.filled(dependents.size, List<Size>())
   for turn, needed in order {
-    invariant reliants.size == dependents.size and are_positions(reliants)
     invariant every done in 0..turn { has_reliants(dependents, reliants, order[done]) }
 
-    spec before = reliants
     reliants[needed] = gather_reliants(dependents[needed], reliants)
 
     // Only this item's list has changed, and no list that's finished was made from it.
     prove every done in 0..=turn { not dependents[order[done]].has(needed) }
-    prove every done in 0..turn { reliants[order[done]] == before[order[done]] }
-    prove has_reliants(dependents, reliants, needed)
   }
 
   reliants

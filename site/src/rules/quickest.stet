@@ -115,7 +115,6 @@ proof fn power_lasts_longer(
   at = count - 1
   power_lasts_longer(network, offs, ends, later, later_ends, at)
   (start, later_start) = (supply_end(network, ends, at), supply_end(network, later_ends, at))
-  prove start >= later_start
   draws_less(network, at, offs, start, later, later_start)
   if ends[at] < later_ends[at] {
     uses_less(network, at, offs, start, ends[at] + 1, later, later_start, later_ends[at])

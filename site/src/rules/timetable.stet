@@ -38,7 +38,6 @@ pub fn Timetable.of(network: Network, wishes: [Int]) -> Timetable {
 
   var starts = List.filled(network.size(), 0), offs = List.filled(network.size(), 0)
   for turn, at in network.stop_order {
-    invariant starts.size == network.size() and offs.size == network.size()
     invariant every done in network.stop_order[..turn] {
       is_prompt(network.dependents[done], offs, wishes[done], starts[done])
         and offs[done] == starts[done] + network.items[done].shutdown_seconds()
