@@ -75,3 +75,34 @@ test "a full outline takes no more" {
   expect tab.has_text(css(".toast"), "An outline can have up to 200 items.")
     and tab.is_disabled("Undo")
 }
+
+test "a drag that's canceled moves nothing, and the keys move a row out of its strip" {
+  tab = open_with(lab())
+  tab.point_at(row("Wall"), 5.0, 5.0)
+  tab.pointer_down()
+  tab.point_at(row("Small UPS"), 5.0, 10.0)
+  tab.press("escape")
+  tab.pointer_up()
+  expect tab.is_disabled("Undo")
+  tab.click(row("PC"))
+  tab.press("alt+shift+left")
+  expect tab.value("Plugged into") == "Big UPS" and tab.texts(css(".watts"))[1] == "100 W"
+}
+
+test "an entry that's left for another tab reaches the card" {
+  tab = open_with(lab())
+  tab.click(row("Recorder"))
+  tab.type("Shutdown (s)", "180")
+  tab.click("Card")
+  tab.press("delete")
+  expect tab.texts(css(".step-start"))[..2] == ["6:30", "9:30"]
+}
+
+test "the page goes on working if the browser can't save" {
+  tab = open_with(lab())
+  tab.set_storage_full(true)
+  tab.click(row("PC"))
+  enter(tab, "Load (W)", "150")
+  enter(tab, "Name", "Laptop")
+  expect names(tab)[3] == "Laptop" and tab.texts(css(".watts"))[3] == "150 W"
+}
