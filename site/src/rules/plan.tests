@@ -67,3 +67,16 @@ test "a machine with a second battery isn't stopped to cover a neighbor's long s
   ]))
   expect (plan.off(1), plan.off(3)) == (1800, 5400)
 }
+
+// The switch dies at 300 seconds, while the disk is still waiting for the slow machine.
+test "a recorder stops in time for a switch that's two needs away, even if the disk between can't" {
+  plan = Plan.of(ship_with([
+    battery("small", "", 10),
+    machine("switch", "small", 120, 0),
+    battery("large", "", 1000),
+    machine("disk", "large", 100, 60, needs: ["switch"]),
+    machine("slow", "large", 100, 600, needs: ["disk"]),
+    machine("recorder", "large", 100, 60, needs: ["disk"]),
+  ]))
+  expect plan.off(5) == 300
+}

@@ -40,3 +40,12 @@ test "everything that can't stop cleanly is named, with its shortfall" {
     "Its power ends at 0:00, before its turn. It needs no shutdown.",
   ]
 }
+
+test "a switch that's left on the mains spoils the verdict, though it needs no shutdown" {
+  tab = open_with([
+    battery("UPS", "", 100),
+    machine("Logger", "UPS", 50, 30, needs: ["Hub"]),
+    machine("Hub", "", 10, 0),
+  ])
+  expect tab.texts(css(".verdict")) == ["Hub will lose power while still needed."]
+}

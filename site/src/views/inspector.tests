@@ -1,5 +1,6 @@
 import test_tabs { css }
 import ../lab { enter, lab, open_with, row, stop_times }
+import ../rules/fixtures { battery, machine }
 
 with test_tabs
 
@@ -95,4 +96,19 @@ test "the ship's margin and time to react count" {
   expect tab.texts(css(".verdict")) == ["Switch will stop cleanly only by using the safety margin."]
   expect tab.texts(css(".findings p"))[0]
     == "It's off at 7:30, but only by using the safety margin. Weaker batteries would end its power at 5:00."
+}
+
+// The GPS is off at 4:00, by when it has used two fifths of Outer and none of Inner.
+test "an item's details tell the plan apart from what happens if nobody acts" {
+  tab = open_with([
+    battery("Outer", "", 10),
+    battery("Inner", "Outer", 10),
+    machine("GPS", "Inner", 60, 60, policy: :until(3)),
+  ])
+  tab.click(row("Outer"))
+  expect tab.texts(css(".story")) == [
+    "It carries 60 W. If nobody acts, it lasts until 10:00. With the card, it has 60% left when the last machine is off.",
+  ]
+  tab.click(row("GPS"))
+  expect tab.texts(css(".story")) == ["Its turn comes at 3:00. It draws from Outer."]
 }

@@ -55,3 +55,10 @@ test "the timeline can show just the first minutes" {
   tab.type("Timeline shows", "The first 6 min")
   expect tab.texts(css(".axis > span")).last() == "5:00" and tab.count(css(".bar.stopping")) == 0
 }
+
+test "the dotted line is where the power would end unattended, which the plan outlasts" {
+  tab = open_with(lab())
+  track = tab.bounding_boxes(css(".track"))[0]
+  mark = tab.bounding_boxes(css(".track .unattended"))[0]
+  expect (mark.x - track.x - track.width * 15.0 / 20.0).abs() < 1.0
+}

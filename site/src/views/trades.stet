@@ -90,7 +90,7 @@ view Cell(line: Line, field: Str, trade: Trade?) {
       on.change={document.change_machine(line.id, it => it.is_shed = checked)}
     />
     "watts" => "{line.watts.with_commas()} W"
-    "start" => "{clock(line.start)}"
+    "start" => <span class="stop-time">{clock(line.start)}</span>
     "given_up" => <span class="cost">
       if trade is some(known) { {span(known.given_up)} }
     </span>

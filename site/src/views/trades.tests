@@ -10,6 +10,7 @@ test "each machine's trade is listed, largest load first, and can be taken" {
   tab.click("Shedding")
   wait(1s)
   expect tab.texts(css(".trades strong")) == ["Wall", "Recorder", "PC", "Switch"]
+  expect stop_times(tab) == ["16:45", "7:30", "15:45", "9:30"]
   expect tab.texts(css(".cost")) == ["15 min 45 s", "6 min 30 s", "14 min 45 s", "0 s"]
   expect tab.texts(css(".effects > span"))
     == ["+31 min 45 s", "PC", "+2 min 15 s", "PC and Wall", "+7 min 30 s", "Wall", "Nothing"]
