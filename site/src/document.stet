@@ -92,11 +92,10 @@ pub fn replace_with(other: Ship) {
 }
 
 pub fn change_item(id: Str, make_change: fn(edit Item)) {
-  change(
-    it => for edit item in it.items {
-      if item.id == id { make_change(edit item) }
-    }
-  )
+  change(it => {
+    at = it.items.find_where(item => item.id == id) else return
+    make_change(edit it.items[at])
+  })
 }
 
 pub fn change_machine(id: Str, make_change: fn(edit Machine)) {

@@ -49,28 +49,15 @@ pub fn verdict(plan: Plan, found: [Finding]) -> Verdict {
 
   worst = found.first()?.trouble
   subjects = names(plan, found.filter(it => it.trouble == worst).map(it => it.subject))
-  match worst {
-    some(:cut_off) => Verdict {
-      severity: :danger,
-      sentence: "{subjects} can't stop cleanly before the power ends.",
-    }
-    some(:strands) => Verdict {
-      severity: :danger,
-      sentence: "{subjects} will lose power while still needed.",
-    }
-    some(:overloaded) => Verdict {
-      severity: :danger,
-      sentence: "{subjects} will trip from overload.",
-    }
-    some(:tight) => Verdict {
-      severity: :warning,
-      sentence: "{subjects} will stop cleanly only by using the safety margin.",
-    }
-    else => Verdict {
-      severity: :note,
-      sentence: "Follow the card, and every machine stops cleanly.",
-    }
+  (severity, sentence) = match worst {
+    some(:cut_off) => (Severity.danger, "{subjects} can't stop cleanly before the power ends.")
+    some(:strands) => (:danger, "{subjects} will lose power while still needed.")
+    some(:overloaded) => (:danger, "{subjects} will trip from overload.")
+    some(:tight) => (:warning, "{subjects} will stop cleanly only by using the safety margin.")
+    else => (:note, "Follow the card, and every machine stops cleanly.")
   }
+
+  Verdict { severity, sentence }
 }
 
 pub fn refusal(flaw: Flaw) -> Text {

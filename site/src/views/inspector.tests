@@ -101,9 +101,9 @@ test "the ship's margin and time to react count" {
 // The GPS is off at 4:00, by when it has used two fifths of Outer and none of Inner.
 test "an item's details tell the plan apart from what happens if nobody acts" {
   tab = open_with([
-    battery("Outer", "", 10),
+    battery("Outer", "", 10, own_watts: 20),
     battery("Inner", "Outer", 10),
-    machine("GPS", "Inner", 60, 60, policy: :until(3)),
+    machine("GPS", "Inner", 40, 60, policy: :until(3)),
   ])
   tab.click(row("Outer"))
   expect tab.texts(css(".story")) == [

@@ -35,23 +35,7 @@ pub view Outline() {
   )
 
   <section class="outline" aria-label="Outline and timeline">
-    <div class="toolbar">
-      for (command, noun) in [
-        (Command.add_battery, "Battery"),
-        (:add_strip, "Strip"),
-        (:add_machine, "Machine"),
-      ]
-          key noun {
-        <button class="small" aria-label={command.label} on.click={run(command)}>
-          <Icon name={icons.plus}/>{noun}
-        </button>
-      }
-      <span class="hint wide-only">"Click a row to edit it, or drag it to another outlet."</span>
-      <select aria-label="Timeline shows" value={edit @zoom}>
-        <option value="">"The whole plan"</option>
-        for time in zooms { <option value="{time}">"The first {span(time)}"</option> }
-      </select>
-    </div>
+    <Toolbar zoom={edit @zoom}/>
     <div class="outline-head">
       <span>"Ship's mains"</span>
       <span class="figures"><span>"Load"</span><span>"Stop at"</span><Axis scale={@scale}/></span>
@@ -72,4 +56,23 @@ pub view Outline() {
     }
     <Legend/>
   </section>
+}
+
+view Toolbar(edit zoom: Time?) {
+  <div class="toolbar">
+    <AddButton command={:add_battery} noun="Battery"/>
+    <AddButton command={:add_strip} noun="Strip"/>
+    <AddButton command={:add_machine} noun="Machine"/>
+    <span class="hint wide-only">"Click a row to edit it, or drag it to another outlet."</span>
+    <select aria-label="Timeline shows" value={edit @zoom}>
+      <option value="">"The whole plan"</option>
+      for time in zooms { <option value="{time}">"The first {span(time)}"</option> }
+    </select>
+  </div>
+}
+
+view AddButton(command: Command, noun: Str) {
+  <button class="small" aria-label={command.label} on.click={run(command)}>
+    <Icon name={icons.plus}/>{noun}
+  </button>
 }
