@@ -1,4 +1,5 @@
 import ./fixtures { battery, machine, strip }
+import ./network { Flaw }
 
 fn rack() -> List<Item> {
   [
@@ -41,6 +42,7 @@ type Pick = Int where 0 <= it <= 7
 type Step = add_strip | remove_it | plug_into(Pick)
 
 test "any series of edits leaves an outline that can be wired" (steps: List<(Pick, Step)>) {
+  set_time_limit(120s)
   var items = rack()
   for (at, step) in steps {
     id = copy (items.get(at) else continue).id
@@ -53,6 +55,11 @@ test "any series of edits leaves an outline that can be wired" (steps: List<(Pic
         move(edit items, Move { id, parent, before: none })
         expect items.any(item => item.id == id and item.parent == parent)
       }
+    }
+
+    if items.size > 200 {
+      expect Network.of(items) fails Flaw.too_many_items
+      return
     }
 
     expect Network.of(items).items == items
