@@ -45,3 +45,17 @@ test "the card of the largest ship leaves nothing out" {
   tab.click("Card")
   expect tab.count(css(".step-name")) == 199
 }
+
+test "a server doesn't wait for a machine that died with the mains" {
+  tab = open_with([
+    battery("UPS", "", 20),
+    machine("Server", "UPS", 300, 120),
+    machine("Desk PC", "", 150, 180, needs: ["Server"]),
+  ])
+  expect tab.texts(css(".verdict")) == ["Desk PC can't stop cleanly before the power ends."]
+  tab.click("Card")
+  expect tab.texts(css(".step-name")) == ["Desk PC", "Server"]
+  expect tab.texts(css(".step-start")) == ["1:00", "2:00"]
+  expect tab.texts(css(".step-off")) == ["Cut at 0:00", "4:00"]
+  expect tab.texts(css(".step-after")) == ["–", "Desk PC"]
+}
