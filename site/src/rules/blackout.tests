@@ -3,8 +3,9 @@ import ./findings
 import ./fixtures { battery, machine, ship_with, strip }
 import ./outcome { Outcome, quickest_wishes }
 import ./plan { Plan }
-import ./ship { Item, Policy }
+import ./ship { Item, Policy, Ship }
 import ./stretching
+import ./wiring { positions }
 
 type Small = Int where 0 <= it <= 9
 type Shape = ups(size: Small, rating: Small) | bar | load(watts: Small, time: Small, wanted: Small)
@@ -120,6 +121,49 @@ test "the plan is as safe as the quickest, and no kept machine could have two mo
       var later = copy exact.timetable.starts
       later[at] += 120
       expect not Outcome.of(network, 10, later).is_as_safe_as(quickest, network)
+    }
+  }
+}
+
+fn relies_on(items: [Item], item: Item, support: Item) -> Bool {
+  item.needs(support) or items.any(it => item.needs(it) and relies_on(items, it, support))
+}
+
+// Whether some power that ends at `second` would last longer if `load` went off just then.
+fn puts_off_a_cut(items: [Item], offs: [Int], load: Size, second: Int) -> Bool {
+  var sooner: List<Int> = copy offs
+  sooner[load] = second
+  (ends, other_ends) = (play(items, offs), play(items, sooner))
+  positions(items.size).any(at => ends[at] == second and other_ends[at] > second)
+}
+
+test "a machine waits for all that rely on it to be off, and no longer if it's shed or cut off" (
+  sketches: Sketches,
+  is_crew_instant: Bool,
+) {
+  set_time_limit(120s)
+  items = build(sketches)
+  ship = Ship {
+    ..ship_with(items, margin: 10),
+    reaction_seconds: if is_crew_instant { 0 } else { 60 },
+  }
+
+  plan = Plan.of(ship)
+  ends = play(items, plan.timetable.offs)
+  for at, item in items {
+    if not item.is_machine() { continue }
+    var ready: Int = ship.reaction_seconds
+    for other, reliant in items {
+      if relies_on(items, reliant, item) {
+        // A machine that's cut off still has its row on the card first.
+        ready = max(ready, max(plan.start(other), min(plan.off(other), ends[other])))
+      }
+    }
+
+    expect plan.start(at) >= ready
+    if item.is_shed() or plan.off(at) > ends[at] {
+      expect plan.start(at) == ready
+        or (plan.off(at) == ready + 1 and puts_off_a_cut(items, plan.timetable.offs, at, ready))
     }
   }
 }

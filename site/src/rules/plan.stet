@@ -2,7 +2,7 @@
 import ./network { Network }
 import ./outcome { Outcome, quickest_wishes }
 import ./power { Time, are_ends, horizon }
-import ./quickest { quickest_saves_all_it_can, saves_all_it_can }
+import ./quickest { loses_no_time, quickest_saves_all_it_can, saves_all_it_can }
 import ./ship { Item, Ship }
 import ./stretching
 import ./timetable { Timetable, is_orderly }
@@ -27,6 +27,15 @@ pub fn Plan.of(ship: Ship) -> Plan {
   // The plan never gives up a machine that some other timing would have saved.
   claim if succeeds {
     saves_all_it_can(result.network, ship.reaction_seconds, result.timetable.offs, result.ends)
+  }
+
+  // A machine that runs out of power was never kept waiting for one that's already off.
+  claim if succeeds {
+    every at, item in result.network.items {
+      if item.is_machine() and result.timetable.offs[at] > result.ends[at] {
+        loses_no_time(result.network, ship.reaction_seconds, result.timetable, result.ends, at)
+      }
+    }
   }
 
   network = Network.of(ship.items)

@@ -10,6 +10,22 @@ pub fn soonest_start(item: Item, reaction: Seconds) -> Int {
   if item.is_machine() { reaction } else { horizon }
 }
 
+// A machine waits only for the crew to react, or for one that needs it and is still on or has yet
+// to have its turn. If it needs no shutdown it may take a second more, so as not to put off a cut.
+pub spec fn loses_no_time(
+  network: Network,
+  reaction: Seconds,
+  timetable: Timetable,
+  ends: [Time],
+  at: Size,
+) -> Bool {
+  (item, starts, offs) = (network.items[at], timetable.starts, timetable.offs)
+  waited = if item.shutdown_seconds() == 0 { starts[at] - 1 } else { starts[at] }
+  waited <= soonest_start(item, reaction) or any other in network.dependents[at] {
+    waited <= starts[other] or (waited <= offs[other] and waited <= ends[other])
+  }
+}
+
 // Any timetable that the crew could follow, with the times at which the power would then end.
 pub spec fn is_possible(
   network: Network,
