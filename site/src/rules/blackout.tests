@@ -1,7 +1,7 @@
 // Plays out generated ships one second at a time, with none of the planner's arithmetic.
 import ./findings
 import ./fixtures { battery, machine, ship_with, strip }
-import ./outcome { Outcome, quickest_wishes }
+import ./outcome { Outcome }
 import ./plan { Plan }
 import ./ship { Item, Policy, Ship }
 import ./stretching
@@ -100,10 +100,10 @@ test "the plan is as safe as the quickest, and no kept machine could have two mo
 ) {
   plan = Plan.of(ship_with(build(sketches), margin: 10))
   network = plan.network
-  quickest = Outcome.of(network, 10, quickest_wishes(network, 60))
+  quickest = Outcome.quickest(network, 10, 60)
 
   // Rounding leaves a little energy over, so it's the unrounded times that have no room to spare.
-  exact = Outcome.of(network, 10, stretching.latest_wishes(network, 10, 60, quickest, tick: 1))
+  exact = quickest.delayed(network, 10, stretching.latest_wishes(network, 10, quickest, tick: 1))
   for at, item in network.items {
     :machine(it) = item.kind else continue
     if quickest.timetable.offs[at] <= quickest.weak_ends[at] {
@@ -111,8 +111,8 @@ test "the plan is as safe as the quickest, and no kept machine could have two mo
     }
 
     for reliant in network.reliants[at] {
-      if quickest.timetable.offs[reliant] <= quickest.ends[at] {
-        expect plan.off(reliant) <= plan.ends[at]
+      if min(quickest.timetable.offs[reliant], quickest.ends[reliant]) <= quickest.ends[at] {
+        expect findings.goes_dark(plan, reliant) <= plan.ends[at]
       }
     }
 
@@ -120,7 +120,7 @@ test "the plan is as safe as the quickest, and no kept machine could have two mo
     if it.policy() is :keep {
       var later = copy exact.timetable.starts
       later[at] += 120
-      expect not Outcome.of(network, 10, later).is_as_safe_as(quickest, network)
+      expect not quickest.delayed(network, 10, later).is_as_safe_as(quickest, network)
     }
   }
 }
@@ -149,6 +149,7 @@ test "a machine waits for all that rely on it to be off, and no longer if it's s
   }
 
   plan = Plan.of(ship)
+  quickest = Outcome.quickest(plan.network, 10, ship.reaction_seconds).timetable
   ends = play(items, plan.timetable.offs)
   for at, item in items {
     if not item.is_machine() { continue }
@@ -163,7 +164,7 @@ test "a machine waits for all that rely on it to be off, and no longer if it's s
     expect plan.start(at) >= ready
     if item.is_shed() or plan.off(at) > ends[at] {
       expect plan.start(at) == ready
-        or (plan.off(at) == ready + 1 and puts_off_a_cut(items, plan.timetable.offs, at, ready))
+        or (plan.off(at) == ready + 1 and puts_off_a_cut(items, quickest.offs, at, ready))
     }
   }
 }

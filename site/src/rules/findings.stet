@@ -123,6 +123,14 @@ pub proof fn outliving_is_exposed(plan: Plan, at: Size, support: Size) {
     or (has_trouble(plan, :strands, support) and stranded(plan, support).has(at))
 }
 
+// No machine starts to stop while one that needs it, directly or through others, is still on. Each
+// machine in `chain` needs the next.
+pub proof fn needs_count_through_others(plan: Plan, chain: [Size]) {
+  require chain.size >= 2 and every at in chain { at < plan.network.size() }
+  require every link in 1..chain.size { plan.item(chain[link - 1]).needs(plan.item(chain[link])) }
+  claim every link in 1..chain.size { goes_dark(plan, chain[0]) <= plan.start(chain[link]) }
+}
+
 // Unless the page warns of it, no machine has one that it needs taken from under it, either by the
 // crew or by a flat battery.
 pub proof fn nothing_is_lost_unannounced(plan: Plan, at: Size, support: Size) {

@@ -1,24 +1,45 @@
 // What would happen if each machine began shutting down at a wished time.
+import ./hurrying
 import ./network { Network }
-import ./power { Time }
-import ./quickest { soonest_start }
+import ./power { Time, are_ends }
+import ./quickest { are_sooner, power_lasts_longer }
 import ./ship { Margin, Seconds }
-import ./timetable { Timetable }
+import ./timetable { Timetable, is_orderly }
 
 // `weak_ends` is when the power would end if the batteries held less, by the safety margin.
 pub data Outcome { timetable: Timetable, ends: List<Time>, weak_ends: List<Time> }
 
-pub fn Outcome.of(network: Network, margin: Margin, wishes: [Int]) -> Outcome {
-  timetable = Timetable.of(network, wishes)
+pub fn Outcome.quickest(network: Network, margin: Margin, reaction: Seconds) -> Outcome {
+  (timetable, ends) = hurrying.quickest_timetable(network, reaction)
+  Outcome { ends, weak_ends: power.find_ends(network, timetable.offs, margin), timetable }
+}
+
+// Holds machines back until their wished times. That makes no power last longer, so each cut that
+// this outcome counts on still comes in time.
+pub fn Outcome.delayed(self, network: Network, margin: Margin, wishes: [Int]) -> Outcome {
+  claim are_ends(network, result.timetable.offs, 0, result.ends)
+    and result.weak_ends.size == network.size()
+  claim if is_orderly(network, @timetable, @ends) and are_ends(network, @timetable.offs, 0, @ends) {
+    is_orderly(network, result.timetable, result.ends)
+      and are_sooner(@timetable.offs, result.timetable.offs)
+  } by {
+    power_lasts_longer(
+      network,
+      @timetable.offs,
+      @ends,
+      result.timetable.offs,
+      result.ends,
+      network.size(),
+    )
+  }
+
+  later = List.filled_by(network.size(), at => max(wishes[at], @timetable.starts[at]))
+  timetable = Timetable.of(network, later, @ends)
   Outcome {
     ends: power.find_ends(network, timetable.offs, 0),
     weak_ends: power.find_ends(network, timetable.offs, margin),
     timetable,
   }
-}
-
-pub fn quickest_wishes(network: Network, reaction: Seconds) -> List<Int> {
-  network.items.map(item => soonest_start(item, reaction))
 }
 
 // Whether taking this long costs nothing, compared with stopping everything at once. A machine has
@@ -40,10 +61,12 @@ pub fn Outcome.is_as_safe_as(self, quickest: Outcome, network: Network) -> Bool 
   true
 }
 
-// Compares when `machine` is off with when the power of `support` ends.
+// Compares when `machine` is off with when the power of `support` ends. It wants its own power for
+// its whole shutdown, but has no use for another's once it's cut off.
 fn Outcome.keeps_pace(self, quickest: Outcome, machine: Size, support: Size) -> Bool {
-  off = @timetable.offs[machine]
-  is_soonest = off <= quickest.timetable.offs[machine]
+  finish = @timetable.offs[machine]
+  off = if machine == support { finish } else { min(finish, @ends[machine]) }
+  is_soonest = finish <= quickest.timetable.offs[machine]
   (off <= @ends[support] or (is_soonest and @ends[support] >= quickest.ends[support]))
     and (off <= @weak_ends[support]
       or (is_soonest and @weak_ends[support] >= quickest.weak_ends[support]))

@@ -1,6 +1,6 @@
 // The shutdown plan that the page shows. Other files can read a Plan, and can't make or change one.
 import ./network { Network }
-import ./outcome { Outcome, quickest_wishes }
+import ./outcome { Outcome }
 import ./power { Time, are_ends, horizon }
 import ./quickest { loses_no_time, quickest_saves_all_it_can, saves_all_it_can }
 import ./ship { Item, Ship }
@@ -17,14 +17,14 @@ pub type Plan {
   // When it ends if nobody shuts anything down.
   pub readonly unattended_ends: List<Time>,
 }
-  claim is_orderly(@network, @timetable)
+  claim is_orderly(@network, @timetable, @ends)
   claim are_ends(@network, @timetable.offs, 0, @ends) and @weak_ends.size == @ends.size
   claim are_ends(@network, List.filled(@network.size(), horizon), 0, @unattended_ends)
 
 pub fn Plan.of(ship: Ship) -> Plan {
   claim if succeeds { result.network.items == ship.items }
 
-  // The plan never gives up a machine that some other timing would have saved.
+  // The plan never gives up a machine that waiting out every shutdown would have saved.
   claim if succeeds {
     saves_all_it_can(result.network, ship.reaction_seconds, result.timetable.offs, result.ends)
   }
@@ -40,10 +40,10 @@ pub fn Plan.of(ship: Ship) -> Plan {
 
   network = Network.of(ship.items)
   (margin, reaction) = (ship.margin_percent, ship.reaction_seconds)
-  quickest = Outcome.of(network, margin, quickest_wishes(network, reaction))
-  proof quickest_saves_all_it_can(network, reaction, quickest.timetable, quickest.ends)
-  latest =
-    Outcome.of(network, margin, stretching.latest_wishes(network, margin, reaction, quickest))
+  quickest = Outcome.quickest(network, margin, reaction)
+  proof quickest_saves_all_it_can(network, reaction, quickest.timetable.offs, quickest.ends)
+  wishes = stretching.latest_wishes(network, margin, quickest)
+  latest = quickest.delayed(network, margin, wishes)
   chosen = if latest.is_as_safe_as(quickest, network) { latest } else { quickest }
   unattended_ends = power.find_ends(network, List.filled(network.size(), horizon), 0)
   Plan {

@@ -3,7 +3,7 @@
 import ./network { Network }
 import ./power { Time, are_ends, energy, horizon, is_end, supply_end, watts_at }
 import ./ship { Item, Seconds }
-import ./timetable { Timetable, is_orderly, is_prompt }
+import ./timetable { Timetable, are_dues, is_orderly }
 
 // A machine can stop once the crew has reacted. Nobody switches off a strip or a battery.
 pub fn soonest_start(item: Item, reaction: Seconds) -> Int {
@@ -26,32 +26,19 @@ pub spec fn loses_no_time(
   }
 }
 
-// Any timetable that the crew could follow, with the times at which the power would then end.
-pub spec fn is_possible(
-  network: Network,
-  reaction: Seconds,
-  timetable: Timetable,
-  ends: [Time],
-) -> Bool {
-  is_orderly(network, timetable)
-    and are_ends(network, timetable.offs, 0, ends)
-    and every at in 0..network.size() {
-      timetable.starts[at] >= soonest_start(network.items[at], reaction)
-    }
-}
-
-pub spec fn is_quickest(network: Network, reaction: Seconds, timetable: Timetable) -> Bool {
-  is_orderly(network, timetable) and every at in 0..network.size() {
-    is_prompt(
-      network.dependents[at],
-      timetable.offs,
-      soonest_start(network.items[at], reaction),
-      timetable.starts[at],
-    )
+// Any timetable that the crew could follow if they waited out every shutdown in full, even that of
+// a machine with no power.
+pub spec fn is_patient(network: Network, reaction: Seconds, timetable: Timetable) -> Bool {
+  (items, starts, offs) = (network.items, timetable.starts, timetable.offs)
+  starts.size == offs.size == items.size and every at in 0..items.size {
+    starts[at] >= soonest_start(items[at], reaction)
+      and offs[at] == starts[at] + items[at].shutdown_seconds()
+      and every other in network.dependents[at] { offs[other] <= starts[at] }
   }
 }
 
-// Every machine that some possible timetable stops in time is stopped in time by this one.
+// A machine is only cut off if every patient timetable cuts it off too, and none of them would
+// start it sooner or keep its power on for longer.
 pub spec fn saves_all_it_can(
   network: Network,
   reaction: Seconds,
@@ -60,10 +47,10 @@ pub spec fn saves_all_it_can(
 ) -> Bool {
   every other: Timetable {
     every other_ends: List<Time> {
-      if is_possible(network, reaction, other, other_ends) {
+      if is_patient(network, reaction, other) and are_ends(network, other.offs, 0, other_ends) {
         every at in 0..network.size() {
-          if network.items[at].is_machine() and other.offs[at] <= other_ends[at] {
-            offs[at] <= ends[at]
+          if network.items[at].is_machine() and ends[at] < offs[at] {
+            other_ends[at] <= ends[at] and offs[at] <= other.offs[at]
           }
         }
       }
@@ -71,50 +58,60 @@ pub spec fn saves_all_it_can(
   }
 }
 
-pub proof fn quickest_saves_all_it_can(
-  network: Network,
-  reaction: Seconds,
-  quickest: Timetable,
-  ends: [Time],
-) {
-  require is_quickest(network, reaction, quickest) and are_ends(network, quickest.offs, 0, ends)
-  claim saves_all_it_can(network, reaction, quickest.offs, ends)
-
-  prove every other: Timetable {
-    every other_ends: List<Time> {
-      if is_possible(network, reaction, other, other_ends) {
-        are_sooner(quickest.offs, other.offs)
-          and every at in 0..network.size() { ends[at] >= other_ends[at] }
-      }
-    }
-  } by {
-    quickest_is_off_first(network, reaction, quickest, other, other_ends)
-    power_lasts_longer(network, quickest.offs, ends, other.offs, other_ends, network.size())
+// No patient timetable has anything off sooner.
+pub spec fn beats_patience(network: Network, reaction: Seconds, offs: [Int]) -> Bool {
+  every other: Timetable {
+    if is_patient(network, reaction, other) { are_sooner(offs, other.offs) }
   }
 }
 
-spec fn are_sooner(offs: [Int], later: [Int]) -> Bool {
+pub proof fn quickest_saves_all_it_can(
+  network: Network,
+  reaction: Seconds,
+  offs: [Int],
+  ends: [Time],
+) {
+  require beats_patience(network, reaction, offs) and are_ends(network, offs, 0, ends)
+  claim every other: Timetable {
+    every other_ends: List<Time> {
+      if is_patient(network, reaction, other) and are_ends(network, other.offs, 0, other_ends) {
+        every at in 0..network.size() { offs[at] <= other.offs[at] and ends[at] >= other_ends[at] }
+      }
+    }
+  } by {
+    power_lasts_longer(network, offs, ends, other.offs, other_ends, network.size())
+  }
+}
+
+pub spec fn are_sooner(offs: [Int], later: [Int]) -> Bool {
   offs.size == later.size and every at in 0..offs.size { offs[at] <= later[at] }
 }
 
-proof fn quickest_is_off_first(
+pub proof fn prompt_beats_patience(
   network: Network,
   reaction: Seconds,
-  quickest: Timetable,
-  other: Timetable,
-  other_ends: [Time],
+  prompt: Timetable,
+  ends: [Time],
+  wishes: [Int],
 ) {
-  require is_quickest(network, reaction, quickest)
-    and is_possible(network, reaction, other, other_ends)
-  claim are_sooner(quickest.offs, other.offs)
+  require wishes.size == network.size()
+    and every at, item in network.items { wishes[at] == soonest_start(item, reaction) }
+  require is_orderly(network, prompt, ends)
+    and are_dues(network, prompt, ends, wishes, prompt.starts)
+  claim beats_patience(network, reaction, prompt.offs)
 
-  // This is an induction along the order in which the machines stop.
-  order = network.stop_order
-  prove every turn in 0..order.size { quickest.offs[order[turn]] <= other.offs[order[turn]] }
+  prove every other: Timetable {
+    if is_patient(network, reaction, other) { are_sooner(prompt.offs, other.offs) }
+  } by {
+    // This is an induction along the order in which the machines stop.
+    prove every turn in 0..network.stop_order.size {
+      prompt.offs[network.stop_order[turn]] <= other.offs[network.stop_order[turn]]
+    }
+  }
 }
 
 // Shedding a load sooner never brings the end of anything's power forward.
-proof fn power_lasts_longer(
+pub proof fn power_lasts_longer(
   network: Network,
   offs: [Int],
   ends: [Time],
@@ -134,6 +131,36 @@ proof fn power_lasts_longer(
   draws_less(network, at, offs, start, later, later_start)
   if ends[at] < later_ends[at] {
     uses_less(network, at, offs, start, ends[at] + 1, later, later_start, later_ends[at])
+  }
+}
+
+// Nor does shedding it at `time` or after put off a cut that came before then.
+pub proof fn past_cuts_stand(
+  network: Network,
+  offs: [Int],
+  ends: [Time],
+  later: [Int],
+  later_ends: [Time],
+  time: Int,
+  count: Size,
+) {
+  require offs.size == network.size() and are_sooner(offs, later) and count <= network.size()
+  require are_ends(network, offs, 0, ends) and are_ends(network, later, 0, later_ends)
+  require every at in 0..offs.size { offs[at] == later[at] or offs[at] >= time }
+  claim every at in 0..count {
+    if later_ends[at] < time { ends[at] <= later_ends[at] }
+  }
+
+  decreases count
+
+  if count == 0 { return }
+  at = count - 1
+  past_cuts_stand(network, offs, ends, later, later_ends, time, at)
+  (start, later_start) = (supply_end(network, ends, at), supply_end(network, later_ends, at))
+  if later_ends[at] < time and later_ends[at] < ends[at] {
+    prove watts_at(network, later, at, later_start) <= watts_at(network, offs, at, start)
+    prove energy(network, later, at, later_start, later_ends[at] + 1)
+      <= energy(network, offs, at, start, ends[at])
   }
 }
 

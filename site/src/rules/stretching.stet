@@ -3,9 +3,9 @@
 //
 // Nothing here is proved. Plan.of checks the answer before it uses it.
 import ./network { Network }
-import ./outcome { Outcome, quickest_wishes }
+import ./outcome { Outcome }
 import ./power { horizon }
-import ./ship { Margin, Seconds }
+import ./ship { Margin }
 import ./timetable { Timetable }
 import ./wiring { positions }
 
@@ -19,14 +19,13 @@ type Search { network: read Network, margin: Margin, quickest: read Outcome, wis
 pub fn latest_wishes(
   network: Network,
   margin: Margin,
-  reaction: Seconds,
   quickest: Outcome,
   tick: Int = 15,
 ) -> List<Int> {
-  var search = Search { network, margin, quickest, wishes: quickest_wishes(network, reaction) }
+  var search = Search { network, margin, quickest, wishes: quickest.timetable.starts }
   search.stretch(network.items.map(item => item.wanted_until()))
   search.stretch(network.items.map(item => if item.is_kept() { horizon } else { 0 }))
-  search.wishes.map(wish => max(Int(reaction), wish - wish % tick))
+  search.wishes.map(wish => wish - wish % tick)
 }
 
 fn Search.stretch(edit self, goals: [Int]) {
@@ -62,7 +61,7 @@ fn Search.highest_level(self, rising: [Size], goals: [Int]) -> Int {
 
 // Each trial includes the earlier ones that passed, so two machines can't count on the same energy.
 fn Search.still_rising(self, rising: [Size], goals: [Int]) -> List<Size> {
-  starts = Timetable.of(@network, @wishes).starts
+  starts = Timetable.of(@network, @wishes, @quickest.ends).starts
   var trial = copy @wishes, kept = List<Size>()
   for at in rising {
     if @wishes[at] >= goals[at] { continue }
@@ -74,5 +73,5 @@ fn Search.still_rising(self, rising: [Size], goals: [Int]) -> List<Size> {
 }
 
 fn Search.is_safe(self, wishes: [Int]) -> Bool {
-  Outcome.of(@network, @margin, wishes).is_as_safe_as(@quickest, @network)
+  @quickest.delayed(@network, @margin, wishes).is_as_safe_as(@quickest, @network)
 }
