@@ -22,31 +22,28 @@ pub fn quickest_timetable(network: Network, reaction: Seconds) -> (Timetable, Li
   }
 
   var wishes = network.items.map(item => soonest_start(item, reaction))
-  var timetable = Timetable.of(network, wishes, List.filled(network.size(), Time(horizon)))
+  no_cuts = List.filled(network.size(), Time(horizon))
+  var timetable = Timetable.of(network, wishes, no_cuts)
   var ends = find_ends(network, timetable.offs, 0)
-  proof prompt_beats_patience(
-    network,
-    reaction,
-    timetable,
-    List.filled(network.size(), Time(horizon)),
-    wishes,
-  )
+  proof prompt_beats_patience(network, reaction, timetable, no_cuts, wishes)
   spec unhurried = timetable.offs
   spec var now = 0
   loop {
-    invariant wishes.size == network.size()
     invariant is_orderly(network, timetable, ends) and are_ends(network, timetable.offs, 0, ends)
     invariant are_sooner(timetable.offs, unhurried)
     invariant counts_on_no_cut_after(network, timetable, ends, now)
     invariant every at, item in network.items {
       soonest_start(item, reaction) <= wishes[at] <= timetable.starts[at]
+        and (wishes[at] == soonest_start(item, reaction) or wishes[at] == timetable.starts[at])
     }
 
+    // Nothing is left to move to a time before `now`.
     invariant every at in 0..network.size() {
       time = min(timetable.starts[at], now)
       time <= wishes[at] or is_held_until(network, timetable, ends, at, time)
     }
 
+    // No machine that has moved loses any time.
     invariant every at, item in network.items {
       time = if item.shutdown_seconds() == 0 { wishes[at] - 1 } else { wishes[at] }
       time <= soonest_start(item, reaction)
@@ -55,15 +52,11 @@ pub fn quickest_timetable(network: Network, reaction: Seconds) -> (Timetable, Li
           and is_held_until(network, timetable, ends, at, time))
     }
 
-    invariant every at, item in network.items {
-      wishes[at] == soonest_start(item, reaction) or wishes[at] == timetable.starts[at]
-    }
-
     dues = timetable.dues(network, wishes, ends)
     next = first_overdue(network, timetable, ends, wishes, dues) else return (timetable, ends)
     prove now <= dues[next]
     (timetable, ends) = brought_forward(network, timetable, ends, next, dues[next])
-    wishes[next] = timetable.starts[next]
+    wishes[next] = timetable.starts[next]  // So each machine moves only once.
     spec now = dues[next]
   }
 }
@@ -136,29 +129,31 @@ fn brought_forward(
 
   on_time = (copy timetable).with_start(network, moving, due)
   new_ends = find_ends(network, on_time.offs, 0)
-  proof power_lasts_longer(network, on_time.offs, new_ends, timetable.offs, ends, network.size())
-  proof past_cuts_stand(
-    network,
-    on_time.offs,
-    new_ends,
-    timetable.offs,
-    ends,
-    on_time.offs[moving],
-    network.size(),
-  )
+  proof moving_keeps_past_cuts(network, timetable.offs, ends, moving, on_time.offs, new_ends)
   if counts_on_no_cut_after(network, on_time, new_ends, due) { return (on_time, new_ends) }
 
   held = (copy timetable).with_start(network, moving, due + 1)
   held_ends = find_ends(network, held.offs, 0)
-  proof power_lasts_longer(network, held.offs, held_ends, timetable.offs, ends, network.size())
-  proof past_cuts_stand(
-    network,
-    held.offs,
-    held_ends,
-    timetable.offs,
-    ends,
-    held.offs[moving],
-    network.size(),
-  )
+  proof moving_keeps_past_cuts(network, timetable.offs, ends, moving, held.offs, held_ends)
   (held, held_ends)
+}
+
+// Stopping one machine sooner ends no power sooner, and puts off no cut from before it's off.
+proof fn moving_keeps_past_cuts(
+  network: Network,
+  offs: [Int],
+  ends: [Time],
+  moving: Size,
+  new_offs: [Int],
+  new_ends: [Time],
+) {
+  require are_ends(network, offs, 0, ends) and are_ends(network, new_offs, 0, new_ends)
+  require moving < network.size() and new_offs[moving] <= offs[moving]
+  require every at in 0..network.size() { at == moving or new_offs[at] == offs[at] }
+  claim every at in 0..network.size() {
+    new_ends[at] == ends[at] or new_offs[moving] <= ends[at] < new_ends[at]
+  }
+
+  power_lasts_longer(network, new_offs, new_ends, offs, ends, network.size())
+  past_cuts_stand(network, new_offs, new_ends, offs, ends, new_offs[moving], network.size())
 }

@@ -1,5 +1,5 @@
-// The proof that no timetable beats the quickest one. A machine that it can't stop in time can't be
-// stopped in time at all, since loads that go off sooner never shorten a battery's life.
+// What the quickest timetable achieves, and the facts about power that its proof rests on. Loads
+// that go off sooner never shorten a battery's life, and can't undo a cut that came before.
 import ./network { Network }
 import ./power { Time, are_ends, energy, horizon, is_end, supply_end, watts_at }
 import ./ship { Item, Seconds }
