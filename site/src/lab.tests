@@ -20,6 +20,18 @@ pub fn lab() -> List<Item> {
   ]
 }
 
+// Recorder is cut off at 3:00, so Server is off at 5:00. That leaves 270,000 watt-seconds, which
+// carry Logger until 45:00.
+pub fn lab_with_cut() -> List<Item> {
+  [
+    battery("Small UPS", "", 10),
+    machine("Recorder", "Small UPS", 200, 300, needs: ["Server"]),
+    battery("Big UPS", "", 100),
+    machine("Server", "Big UPS", 300, 120, policy: :shed),
+    machine("Logger", "Big UPS", 100, 60),
+  ]
+}
+
 pub fn open_with(items: List<Item>) -> BrowserTab {
   tab = open_blank_tab()
   tab.store(:local, "ship", json.encode(ship_with(items)))

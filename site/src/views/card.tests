@@ -1,6 +1,7 @@
 import test_tabs { css }
 import ../lab { enter, lab, open_with, row }
 import ../rules/fixtures { battery, machine }
+import ../words { clock }
 
 with test_tabs
 
@@ -58,4 +59,22 @@ test "a server doesn't wait for a machine that died with the mains" {
   expect tab.texts(css(".step-start")) == ["1:00", "2:00"]
   expect tab.texts(css(".step-off")) == ["Cut at 0:00", "4:00"]
   expect tab.texts(css(".step-after")) == ["–", "Desk PC"]
+}
+
+test "the largest chain of needs doesn't wait for a dead machine at its head" {
+  set_time_limit(120s)
+  chain = List.filled_by(
+    198,
+    at => machine(
+      "{at}",
+      "UPS",
+      50,
+      10,
+      needs: if at == 0 { [] } else { ["{at - 1}"] },
+      policy: :shed,
+    ),
+  )
+  tab = open_with([battery("UPS", "", 5000), machine("PC", "", 50, 7200, needs: ["197"])] + chain)
+  tab.click("Card")
+  expect tab.texts(css(".step-start")) == ["1:00"] + List.filled_by(198, at => clock(60 + at * 10))
 }

@@ -1,5 +1,5 @@
 import test_tabs { css, role, wait }
-import ../lab { lab, open_with }
+import ../lab { lab, lab_with_cut, open_with }
 import ../rules/fixtures { battery, machine }
 
 with test_tabs
@@ -54,4 +54,14 @@ test "the clock runs behind other tabs, pauses, stops at the end and starts over
   tab.click("Reset")
   wait(1s)
   expect tab.texts(role(:timer)) == ["0:00"]
+}
+
+test "a server starts to stop as the recorder that needs it loses power" {
+  tab = open_with(lab_with_cut())
+  tab.click("Drill")
+  tab.type("Time", "179")
+  expect tab.texts(css(".phase-running span")) == ["Server", "in 0:01", "Logger", "in 41:01"]
+  tab.type("Time", "180")
+  expect tab.texts(css(".phase-cut_off span")) == ["Recorder", "at 3:00"]
+  expect tab.texts(css(".phase-stopping span")) == ["Server", "2:00 to go"]
 }

@@ -49,3 +49,18 @@ test "a switch that's left on the mains spoils the verdict, though it needs no s
   ])
   expect tab.texts(css(".verdict")) == ["Hub will lose power while still needed."]
 }
+
+test "a server's shortfall counts from when the recorder that needs it is cut off" {
+  tab = open_with([
+    battery("Small", "", 10),
+    machine("Recorder", "Small", 200, 300, needs: ["Server"]),
+    battery("Big", "", 25),
+    machine("Server", "Big", 300, 121),
+  ])
+  expect tab.texts(css(".verdict"))
+    == ["Recorder and Server can't stop cleanly before the power ends."]
+  expect tab.texts(css(".findings p")) == [
+    "Its power ends at 3:00, but it can't be off before 6:00. That's 3 min short, even if everything stops at once.",
+    "Its power ends at 5:00, but it can't be off before 5:01. That's 1 s short, even if everything stops at once.",
+  ]
+}

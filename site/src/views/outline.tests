@@ -1,5 +1,5 @@
 import test_tabs { css }
-import ../lab { lab, open_with, row, stop_times }
+import ../lab { lab, lab_with_cut, open_with, row, stop_times }
 import ../rules/fixtures { battery, machine }
 
 with test_tabs
@@ -61,4 +61,14 @@ test "the dotted line is where the power would end unattended, which the plan ou
   track = tab.bounding_boxes(css(".track"))[0]
   mark = tab.bounding_boxes(css(".track .unattended"))[0]
   expect (mark.x - track.x - track.width * 15.0 / 20.0).abs() < 1.0
+}
+
+test "the timeline starts a shutdown where the machine that it waits for is cut off" {
+  tab = open_with(lab_with_cut())
+  expect stop_times(tab) == ["1:00", "3:00", "44:00"]
+  tab.type("Timeline shows", "The first 6 min")
+  track = tab.bounding_boxes(css(".track"))[3]
+  bar = tab.bounding_boxes(css(".bar.stopping"))[1]
+  expect (bar.x - track.x - track.width * 3.0 / 6.0).abs() < 1.0
+  expect (bar.width - track.width * 2.0 / 6.0).abs() < 1.0
 }

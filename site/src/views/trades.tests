@@ -1,5 +1,5 @@
 import test_tabs { css, wait }
-import ../lab { enter, lab, open_with, row, stop_times }
+import ../lab { enter, lab, lab_with_cut, open_with, row, stop_times }
 
 with test_tabs
 
@@ -35,4 +35,14 @@ test "a machine that's shed and then restored gets its set time back" {
   tab.click("Shed Wall")
   tab.click("Outline")
   expect stop_times(tab)[2] == "4:00"
+}
+
+// If Server were kept, it and Logger would both be off at 15:00.
+test "shedding a server gains from when the machine that needs it is cut off" {
+  tab = open_with(lab_with_cut())
+  tab.click("Shedding")
+  wait(1s)
+  expect tab.texts(css(".trades strong")) == ["Server", "Recorder", "Logger"]
+  expect tab.texts(css(".cost")) == ["10 min", "0 s", "43 min"]
+  expect tab.texts(css(".effects > span")) == ["+30 min", "Logger", "Nothing", "Nothing"]
 }
