@@ -12,6 +12,11 @@ pub fn finish(plan: Plan) -> Time {
   machines(plan).map(at => min(plan.off(at), power.horizon)).max() else 0
 }
 
+// Whether any machine's turn counts on one that needs it losing power.
+pub fn counts_on_a_cut(plan: Plan) -> Bool {
+  machines(plan).any(needed => plan.network.dependents[needed].any(at => plan.start(needed) < plan.off(at)))
+}
+
 // The watts that go through an item before anything is shut down.
 pub fn full_load(plan: Plan, at: Size) -> Int {
   plan.network.carried[at].sum(load => plan.item(load).watts())

@@ -11,6 +11,7 @@ import ../rules/ship { Item }
 import ../rules/steps
 import ../words { clock }
 import ./findings_list { FindingsList }
+import ../rules/readings
 
 data Step { at: Int }
 Step is fields.Fields
@@ -56,6 +57,11 @@ pub view Card() {
     <p>
       "Start a stopwatch when the mains fail, and work down the list. Early is safe if you keep the order. Late isn't, since each time counts on the steps before it."
     </p>
+    if readings.counts_on_a_cut(document.plan) {
+      <p class="cut-advice">
+        "This card counts a machine as off from its “Cut at” time. See that it's dark before you stop what it needs. That brings one risk in starting early: the cut may come later, and so may the steps that wait for it."
+      </p>
+    }
     <FindingsList
       found={document.found.filter(it => it.trouble.severity == :danger or it.trouble == :tight)}
     />

@@ -34,6 +34,7 @@ test "machines that share a time are listed ahead of what they need, and a lost 
   tab.click("Card")
   expect tab.texts(css(".step-name")) == ["PC", "Camera", "Switch"]
   expect tab.texts(css(".step-off")) == ["Cut at 0:00", "5:00", "5:00"]
+  expect not tab.is_visible(css(".cut-advice"))
   tab.set_printing(true)
   expect tab.is_visible("PC can't stop cleanly") and not tab.is_visible(css(".masthead"))
 }
@@ -59,6 +60,7 @@ test "a server doesn't wait for a machine that died with the mains" {
   expect tab.texts(css(".step-start")) == ["1:00", "2:00"]
   expect tab.texts(css(".step-off")) == ["Cut at 0:00", "4:00"]
   expect tab.texts(css(".step-after")) == ["–", "Desk PC"]
+  expect tab.has_text(css(".cut-advice"), "counts a machine as off from its “Cut at” time")
 }
 
 test "the largest chain of needs doesn't wait for a dead machine at its head" {

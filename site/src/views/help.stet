@@ -6,7 +6,9 @@ pub view Help(on.close) {
   <Dialog class="help" aria-label="Help" on.close={on.close()}>
     <h2 tabindex="-1" autofocus>"How the card is worked out"</h2>
     <ul>
-      <li>"A machine stops only after every machine that needs it is off."</li>
+      <li>
+        "A machine stops only after every machine that needs it, directly or through others, is off. A machine is off when its shutdown finishes or its power ends, at its “Cut at” time on the card, whichever comes first."
+      </li>
       <li>
         "A load draws from one battery at a time. A battery that's plugged into another keeps its charge until that one is empty."
       </li>
@@ -14,7 +16,7 @@ pub view Help(on.close) {
         "Machines with a set time are served first. Those that are kept as long as possible share what's left, and those that are shed go as soon as they can."
       </li>
       <li>
-        "If a machine is short of time, all that could help it is stopped at once. If that isn't enough, it's named."
+        "If a machine is short of time, all that could help it is stopped at once. If that isn't enough, it's named. A battery is never drained on purpose to be rid of it sooner."
       </li>
       <li>
         "Loads are taken to be steady, and batteries to start full. A plan looks 24 hours ahead, and is only as good as your figures, so test it in port."
