@@ -14,7 +14,8 @@ pub fn finish(plan: Plan) -> Time {
 
 // Whether any machine's turn counts on one that needs it losing power.
 pub fn counts_on_a_cut(plan: Plan) -> Bool {
-  machines(plan).any(needed => plan.network.dependents[needed].any(at => plan.start(needed) < plan.off(at)))
+  machines(plan)
+    .any(needed => plan.network.dependents[needed].any(at => plan.start(needed) < plan.off(at)))
 }
 
 // The watts that go through an item before anything is shut down.
