@@ -2,7 +2,8 @@
 import ./plan { Plan }
 import ./wiring { positions }
 
-// A machine with no shutdown time can share a time with one that it needs, and still comes first.
+// Each machine comes once. One with no shutdown time can share a time with one that it needs, and
+// still comes first.
 pub fn in_card_order(plan: Plan) -> List<Size> {
   claim every at in result { at < plan.network.size() }
   claim every at, item in plan.network.items { result.has(at) == item.is_machine() }
@@ -25,5 +26,7 @@ pub fn in_card_order(plan: Plan) -> List<Size> {
 }
 
 spec fn may_precede(plan: Plan, first: Size, second: Size) -> Bool {
-  plan.start(first) <= plan.start(second) and not plan.item(second).needs(plan.item(first))
+  first != second
+    and plan.start(first) <= plan.start(second)
+    and not plan.item(second).needs(plan.item(first))
 }
