@@ -1,6 +1,7 @@
 // What's wrong with an outline, or could go wrong.
 import ./plan { Plan }
 import ./power
+import ./reliance { leads_to, reliants_are_exact, relies_on }
 import ./wiring { positions }
 
 pub type Severity = danger | warning | note
@@ -78,7 +79,11 @@ pub fn Finding.concerns(self, plan: Plan, at: Size) -> Bool {
 }
 
 // When a machine is off, whether by its own shutdown or for want of power.
-pub fn goes_dark(plan: Plan, at: Size) -> Int { min(plan.off(at), plan.ends[at]) }
+pub fn goes_dark(plan: Plan, at: Size) -> Int {
+  claim result == min(plan.start(at) + plan.item(at).shutdown_seconds(), plan.ends[at])
+
+  min(plan.off(at), plan.ends[at])
+}
 
 // The watts that a battery is asked for as its shift starts.
 pub fn first_load(plan: Plan, battery: Size) -> Int {
@@ -114,28 +119,70 @@ pub proof fn unclean_stops_are_named(plan: Plan, at: Size) {
     == (seconds > 0 and plan.start(at) + seconds > plan.ends[at])
 }
 
-// A machine that would outlive one that it needs is always listed under that one.
+// A machine is listed under another just when it relies on that one and would outlive it, whether
+// that's with nobody acting or in spite of the card.
 pub proof fn outliving_is_exposed(plan: Plan, at: Size, support: Size) {
   require at < plan.network.size() and support < plan.network.size()
-  require plan.item(at).needs(plan.item(support))
-  require plan.unattended_ends[at] > plan.unattended_ends[support]
-  claim (has_trouble(plan, :outlived, support) and outliving(plan, support).has(at))
-    or (has_trouble(plan, :strands, support) and stranded(plan, support).has(at))
+
+  spec relies = relies_on(plan.network.items, at, support)
+  spec is_despite_card = goes_dark(plan, at) > plan.ends[support]
+  spec is_if_unattended = plan.unattended_ends[at] > plan.unattended_ends[support]
+  claim is_victim(plan, :strands, support, at) == (relies and is_despite_card)
+  claim is_victim(plan, :outlived, support, at)
+    == (relies and is_if_unattended and not is_despite_card)
+
+  reliants_are_exact(plan.network, at, support)
 }
 
-// No machine starts to stop while one that needs it, directly or through others, is still on. Each
-// machine in `chain` needs the next.
-pub proof fn needs_count_through_others(plan: Plan, chain: [Size]) {
-  require chain.size >= 2 and every at in chain { at < plan.network.size() }
-  require every link in 1..chain.size { plan.item(chain[link - 1]).needs(plan.item(chain[link])) }
-  claim every link in 1..chain.size { goes_dark(plan, chain[0]) <= plan.start(chain[link]) }
+spec fn is_victim(plan: Plan, trouble: Trouble, subject: Size, at: Size) -> Bool {
+  has_trouble(plan, trouble, subject) and victims(plan, Finding { trouble, subject }).has(at)
 }
 
-// Unless the page warns of it, no machine has one that it needs taken from under it, either by the
-// crew or by a flat battery.
+// Neither alarm is raised unless it names a machine, which the lemma above shows to be at risk.
+pub proof fn no_alarm_is_empty(plan: Plan, finding: Finding) {
+  require finding.subject < plan.network.size() and finding.trouble is :strands | :outlived
+  claim has_trouble(plan, finding.trouble, finding.subject) == (victims(plan, finding).size > 0)
+  claim every at in victims(plan, finding) { at < plan.network.size() }
+}
+
+// No machine starts to stop while one that needs it, directly or through others, is still on.
+pub proof fn needs_count_through_others(plan: Plan, at: Size, support: Size) {
+  require at < plan.network.size() and support < plan.network.size()
+  require relies_on(plan.network.items, at, support)
+  claim goes_dark(plan, at) <= plan.start(support)
+
+  prove every links: Int {
+    if leads_to(plan.network.items, at, support, links) {
+      goes_dark(plan, at) <= plan.start(support)
+    }
+  } by {
+    waits_along_chain(plan, at, support, links)
+  }
+}
+
+proof fn waits_along_chain(plan: Plan, at: Size, support: Size, links: Int) {
+  require at < plan.network.size() and support < plan.network.size()
+  require leads_to(plan.network.items, at, support, links)
+  claim goes_dark(plan, at) <= plan.start(support)
+  decreases links
+
+  prove every between in 0..plan.network.size() {
+    if leads_to(plan.network.items, at, between, links - 1) {
+      goes_dark(plan, at) <= plan.start(between)
+    }
+  } by {
+    waits_along_chain(plan, at, between, links - 1)
+  }
+}
+
+// Unless the page warns of it, no machine has one that it relies on taken from under it, either by
+// the crew or by a flat battery.
 pub proof fn nothing_is_lost_unannounced(plan: Plan, at: Size, support: Size) {
   require at < plan.network.size() and support < plan.network.size()
-  require plan.item(at).needs(plan.item(support))
+  require relies_on(plan.network.items, at, support)
   claim has_trouble(plan, :strands, support)
     or goes_dark(plan, at) <= min(plan.start(support), plan.ends[support])
+
+  reliants_are_exact(plan.network, at, support)
+  needs_count_through_others(plan, at, support)
 }

@@ -52,3 +52,18 @@ test "a switch on the mains strands all that rely on it" {
   expect troubles(items) == ["switch strands", "switch dropped"]
   expect stranded(Plan.of(ship_with(items)), 1) == [3, 4]
 }
+
+// Both would outlive the switch, and the display shares the recorder's disk.
+test "a machine that doesn't rely on a switch is neither exposed nor stopped for it" {
+  items = [
+    battery("small", "", 10),
+    machine("switch", "small", 60, 0),
+    battery("large", "", 100),
+    machine("disk", "large", 0, 0),
+    machine("recorder", "large", 0, 60, needs: ["switch", "disk"]),
+    machine("display", "large", 100, 0, needs: ["disk"]),
+  ]
+  plan = Plan.of(ship_with(items))
+  expect troubles(items) == ["switch outlived"] and outliving(plan, 1) == [4]
+  expect (plan.off(4), plan.off(5)) == (600, 3600)
+}

@@ -54,11 +54,19 @@ pub fn find_stop_order(dependents: [List<Size>]) -> List<Size>? {
   if is_placed.has(false) { none } else { order }
 }
 
-// An item's list has all that need it, and all that rely on those in turn.
+// `found` has the dependents and all that rely on them, each once, and nothing else.
+spec fn is_gathered(dependents: [Size], reliants: [List<Size>], found: [Size]) -> Bool {
+  (every dependent in dependents {
+    found.has(dependent) and every at in reliants[dependent] { found.has(at) }
+  })
+    and (every at in found {
+      any dependent in dependents { at == dependent or reliants[dependent].has(at) }
+    })
+    and every later in 1..found.size { found[later - 1] < found[later] }
+}
+
 pub spec fn has_reliants(dependents: [List<Size>], reliants: [List<Size>], needed: Int) -> Bool {
-  every dependent in dependents[needed] {
-    reliants[needed].has(dependent) and every at in reliants[dependent] { reliants[needed].has(at) }
-  }
+  is_gathered(dependents[needed], reliants, reliants[needed])
 }
 
 pub spec fn are_reliants(dependents: [List<Size>], reliants: [List<Size>]) -> Bool {
@@ -87,9 +95,7 @@ pub fn find_reliants(dependents: [List<Size>], order: [Size]) -> List<List<Size>
 fn gather_reliants(dependents: [Size], reliants: [List<Size>]) -> List<Size> {
   proved require are_positions(reliants) and every at in dependents { at < reliants.size }
   claim every at in result { at < reliants.size }
-  claim every dependent in dependents {
-    result.has(dependent) and every at in reliants[dependent] { result.has(at) }
-  }
+  claim is_gathered(dependents, reliants, result)
 
   positions(reliants.size).filter(at => dependents.any(it => it == at or reliants[it].has(at)))
 }
