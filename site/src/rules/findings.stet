@@ -67,6 +67,9 @@ pub fn has_trouble(plan: Plan, trouble: Trouble, at: Size) -> Bool {
 
 // The other machines that a finding puts at risk.
 pub fn victims(plan: Plan, finding: Finding) -> List<Size> {
+  require finding.subject < plan.network.size()
+  claim never panics
+
   match finding.trouble {
     :strands => stranded(plan, finding.subject)
     :outlived => outliving(plan, finding.subject)
@@ -80,6 +83,8 @@ pub fn Finding.concerns(self, plan: Plan, at: Size) -> Bool {
 
 // When a machine is off, whether by its own shutdown or for want of power.
 pub fn goes_dark(plan: Plan, at: Size) -> Int {
+  require at < plan.network.size()
+  claim never panics
   claim result == min(plan.start(at) + plan.item(at).shutdown_seconds(), plan.ends[at])
 
   min(plan.off(at), plan.ends[at])

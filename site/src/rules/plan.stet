@@ -57,6 +57,11 @@ pub fn Plan.of(ship: Ship) -> Plan {
 
 pub fn Plan.item(self, at: Size) -> read Item { @network.items[at] }
 
-pub fn Plan.start(self, at: Size) -> Int { @timetable.starts[at] }
+pub fn Plan.start(self, at: Size) -> Int {
+  require at < @network.size()
+  claim never panics
+
+  @timetable.starts[at]
+}
 
 pub fn Plan.off(self, at: Size) -> Int { @timetable.offs[at] }

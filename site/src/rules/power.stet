@@ -43,6 +43,9 @@ pub fn energy(network: Network, offs: [Int], outlet: Size, from: Time, to: Time)
 
 // When the power at an item's own plug ends, which for a battery is the start of its shift.
 pub fn supply_end(network: Network, ends: [Time], at: Size) -> Time {
+  require at < network.size() and at <= ends.size
+  claim never panics
+
   ends[network.parents[at] else return 0]
 }
 
