@@ -154,6 +154,6 @@ proof fn moving_keeps_past_cuts(
     new_ends[at] == ends[at] or new_offs[moving] <= ends[at] < new_ends[at]
   }
 
-  power_lasts_longer(network, new_offs, new_ends, offs, ends, network.size())
+  power_lasts_longer(network, new_offs, new_ends, offs, ends)
   past_cuts_stand(network, new_offs, new_ends, offs, ends, new_offs[moving], network.size())
 }

@@ -2,14 +2,27 @@
 import ./hurrying
 import ./network { Network }
 import ./power { Time, are_ends }
-import ./quickest { are_sooner, power_lasts_longer }
+import ./quickest { are_sooner, beats_patience, loses_no_time, power_lasts_longer, soonest_start }
 import ./ship { Margin, Seconds }
 import ./timetable { Timetable, is_orderly }
 
 // `weak_ends` is when the power would end if the batteries held less, by the safety margin.
 pub data Outcome { timetable: Timetable, ends: List<Time>, weak_ends: List<Time> }
 
+spec fn is_true_to(outcome: Outcome, network: Network, margin: Margin) -> Bool {
+  are_ends(network, outcome.timetable.offs, 0, outcome.ends)
+    and are_ends(network, outcome.timetable.offs, margin, outcome.weak_ends)
+}
+
+// Stops everything at once, so that a machine waits only for the crew and for those that need it.
 pub fn Outcome.quickest(network: Network, margin: Margin, reaction: Seconds) -> Outcome {
+  claim is_true_to(result, network, margin) and is_orderly(network, result.timetable, result.ends)
+  claim beats_patience(network, reaction, result.timetable.offs)
+  claim every at, item in network.items {
+    result.timetable.starts[at] >= soonest_start(item, reaction)
+      and loses_no_time(network, reaction, result.timetable, result.ends, at)
+  }
+
   (timetable, ends) = hurrying.quickest_timetable(network, reaction)
   Outcome { ends, weak_ends: power.find_ends(network, timetable.offs, margin), timetable }
 }
@@ -17,20 +30,12 @@ pub fn Outcome.quickest(network: Network, margin: Margin, reaction: Seconds) -> 
 // Holds machines back until their wished times. That makes no power last longer, so each cut that
 // this outcome counts on still comes in time.
 pub fn Outcome.delayed(self, network: Network, margin: Margin, wishes: [Int]) -> Outcome {
-  claim are_ends(network, result.timetable.offs, 0, result.ends)
-    and result.weak_ends.size == network.size()
+  claim is_true_to(result, network, margin)
   claim if is_orderly(network, @timetable, @ends) and are_ends(network, @timetable.offs, 0, @ends) {
     is_orderly(network, result.timetable, result.ends)
       and are_sooner(@timetable.offs, result.timetable.offs)
   } by {
-    power_lasts_longer(
-      network,
-      @timetable.offs,
-      @ends,
-      result.timetable.offs,
-      result.ends,
-      network.size(),
-    )
+    power_lasts_longer(network, @timetable.offs, @ends, result.timetable.offs, result.ends)
   }
 
   later = List.filled_by(network.size(), at => max(wishes[at], @timetable.starts[at]))
@@ -46,9 +51,13 @@ pub fn Outcome.delayed(self, network: Network, margin: Margin, wishes: [Int]) ->
 // to be off before its own power ends, and before that of all it relies on. Where even the quickest
 // shutdown is too slow for that, the shortfall mustn't grow.
 pub fn Outcome.is_as_safe_as(self, quickest: Outcome, network: Network) -> Bool {
-  claim if result {
-    every at in 0..network.size() {
-      if network.items[at].is_machine() { @keeps_pace(quickest, at, at) }
+  // No other machine's power comes into it, so none is stopped early for one it doesn't rely on.
+  claim if covers(self, network) and covers(quickest, network) {
+    result == every at in 0..network.size() {
+      if network.items[at].is_machine() {
+        @keeps_pace(quickest, at, at)
+          and every reliant in network.reliants[at] { @keeps_pace(quickest, reliant, at) }
+      }
     }
   }
 
@@ -59,6 +68,10 @@ pub fn Outcome.is_as_safe_as(self, quickest: Outcome, network: Network) -> Bool 
   }
 
   true
+}
+
+spec fn covers(outcome: Outcome, network: Network) -> Bool {
+  outcome.timetable.offs.size == outcome.ends.size == outcome.weak_ends.size == network.size()
 }
 
 // Compares when `machine` is off with when the power of `support` ends. It wants its own power for

@@ -2,7 +2,10 @@
 import ./network { Network }
 import ./outcome { Outcome }
 import ./power { Time, are_ends, horizon }
-import ./quickest { loses_no_time, quickest_saves_all_it_can, saves_all_it_can }
+import ./quickest {
+  loses_no_time, power_lasts_longer, quickest_saves_all_it_can, saves_all_it_can,
+  weak_power_ends_sooner,
+}
 import ./ship { Item, Ship }
 import ./stretching
 import ./timetable { Timetable, is_orderly }
@@ -20,6 +23,28 @@ pub type Plan {
   claim is_orderly(@network, @timetable, @ends)
   claim are_ends(@network, @timetable.offs, 0, @ends) and @weak_ends.size == @ends.size
   claim are_ends(@network, List.filled(@network.size(), horizon), 0, @unattended_ends)
+  // A cut that the card counts on comes no later with weaker batteries.
+  claim every at in 0..@ends.size { @weak_ends[at] <= @ends[at] }
+
+// Wherever `other` has a machine off in time for its own power, or for that of one it relies on, so
+// does the plan. The same goes for the power that weaker batteries would give.
+spec fn gives_up_nothing(plan: Plan, other: Outcome) -> Bool {
+  (offs, other_offs) = (plan.timetable.offs, other.timetable.offs)
+  every at, item in plan.network.items {
+    if item.is_machine() {
+      is_as_timely(plan, offs[at], other, other_offs[at], at)
+        and every reliant in plan.network.reliants[at] {
+          dark = min(offs[reliant], plan.ends[reliant])
+          is_as_timely(plan, dark, other, min(other_offs[reliant], other.ends[reliant]), at)
+        }
+    }
+  }
+}
+
+spec fn is_as_timely(plan: Plan, off: Int, other: Outcome, other_off: Int, at: Size) -> Bool {
+  (if other_off <= other.ends[at] { off <= plan.ends[at] })
+    and (if other_off <= other.weak_ends[at] { off <= plan.weak_ends[at] })
+}
 
 pub fn Plan.of(ship: Ship) -> Plan {
   claim if succeeds { result.network.items == ship.items }
@@ -38,6 +63,26 @@ pub fn Plan.of(ship: Ship) -> Plan {
     }
   }
 
+  // Nothing starts before the crew can react.
+  claim if succeeds {
+    every at, item in ship.items {
+      if item.is_machine() { result.start(at) >= ship.reaction_seconds }
+    }
+  }
+
+  // The weaker batteries' times are those of this very timetable, with the ship's own margin.
+  claim if succeeds {
+    are_ends(result.network, result.timetable.offs, ship.margin_percent, result.weak_ends)
+  }
+
+  // Taking longer costs nothing that stopping everything at once would have kept.
+  claim if succeeds {
+    gives_up_nothing(
+      result,
+      Outcome.quickest(result.network, ship.margin_percent, ship.reaction_seconds),
+    )
+  }
+
   network = Network.of(ship.items)
   (margin, reaction) = (ship.margin_percent, ship.reaction_seconds)
   quickest = Outcome.quickest(network, margin, reaction)
@@ -45,6 +90,9 @@ pub fn Plan.of(ship: Ship) -> Plan {
   wishes = stretching.latest_wishes(network, margin, quickest)
   latest = quickest.delayed(network, margin, wishes)
   chosen = if latest.is_as_safe_as(quickest, network) { latest } else { quickest }
+  spec offs = chosen.timetable.offs
+  proof weak_power_ends_sooner(network, offs, chosen.ends, margin, chosen.weak_ends)
+  proof power_lasts_longer(network, quickest.timetable.offs, quickest.ends, offs, chosen.ends)
   unattended_ends = power.find_ends(network, List.filled(network.size(), horizon), 0)
   Plan {
     network,

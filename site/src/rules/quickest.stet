@@ -1,8 +1,8 @@
 // What the quickest timetable achieves, and the facts about power that its proof rests on. Loads
 // that go off sooner never shorten a battery's life, and can't undo a cut that came before.
 import ./network { Network }
-import ./power { Time, are_ends, energy, horizon, is_end, supply_end, watts_at }
-import ./ship { Item, Seconds }
+import ./power { Time, are_ends, capacity, energy, horizon, is_end, supply_end, watts_at }
+import ./ship { Battery, Item, Margin, Seconds }
 import ./timetable { Timetable, are_dues, is_orderly }
 
 // A machine can stop once the crew has reacted. Nobody switches off a strip or a battery.
@@ -79,7 +79,7 @@ pub proof fn quickest_saves_all_it_can(
       }
     }
   } by {
-    power_lasts_longer(network, offs, ends, other.offs, other_ends, network.size())
+    power_lasts_longer(network, offs, ends, other.offs, other_ends)
   }
 }
 
@@ -117,24 +117,57 @@ pub proof fn power_lasts_longer(
   ends: [Time],
   later: [Int],
   later_ends: [Time],
+) {
+  require are_sooner(offs, later)
+  require are_ends(network, offs, 0, ends) and are_ends(network, later, 0, later_ends)
+  claim every at in 0..network.size() { ends[at] >= later_ends[at] }
+
+  outlasts(network, offs, 0, ends, later, 0, later_ends, network.size())
+}
+
+// Nor does a weaker battery ever put the end off.
+pub proof fn weak_power_ends_sooner(
+  network: Network,
+  offs: [Int],
+  ends: [Time],
+  margin: Margin,
+  weak_ends: [Time],
+) {
+  require are_ends(network, offs, 0, ends) and are_ends(network, offs, margin, weak_ends)
+  claim every at in 0..network.size() { weak_ends[at] <= ends[at] }
+
+  outlasts(network, offs, 0, ends, offs, margin, weak_ends, network.size())
+}
+
+proof fn outlasts(
+  network: Network,
+  offs: [Int],
+  margin: Margin,
+  ends: [Time],
+  later: [Int],
+  later_margin: Margin,
+  later_ends: [Time],
   count: Size,
 ) {
   require offs.size == network.size() and are_sooner(offs, later) and count <= network.size()
-  require are_ends(network, offs, 0, ends) and are_ends(network, later, 0, later_ends)
+  require margin <= later_margin
+  require are_ends(network, offs, margin, ends)
+    and are_ends(network, later, later_margin, later_ends)
   claim every at in 0..count { ends[at] >= later_ends[at] }
   decreases count
 
   if count == 0 { return }
   at = count - 1
-  power_lasts_longer(network, offs, ends, later, later_ends, at)
+  outlasts(network, offs, margin, ends, later, later_margin, later_ends, at)
   (start, later_start) = (supply_end(network, ends, at), supply_end(network, later_ends, at))
+  if network.items[at].kind is :battery(battery) { holds_more(battery, margin, later_margin) }
   draws_less(network, at, offs, start, later, later_start)
   if ends[at] < later_ends[at] {
     uses_less(network, at, offs, start, ends[at] + 1, later, later_start, later_ends[at])
   }
 }
 
-// Nor does shedding it at `time` or after put off a cut that came before then.
+// Shedding a load at `time` or after doesn't put off a cut that came before then.
 pub proof fn past_cuts_stand(
   network: Network,
   offs: [Int],
@@ -162,6 +195,11 @@ pub proof fn past_cuts_stand(
     prove energy(network, later, at, later_start, later_ends[at] + 1)
       <= energy(network, offs, at, start, ends[at])
   }
+}
+
+proof fn holds_more(battery: Battery, margin: Margin, wider: Margin) {
+  require margin <= wider
+  claim capacity(battery, margin) >= capacity(battery, wider)
 }
 
 proof fn draws_less(

@@ -8,9 +8,10 @@ pub spec fn leads_to(items: [Item], at: Size, support: Size, links: Int) -> Bool
   require at < items.size and support < items.size
   decreases links
 
-  links > 0 and (items[at].needs(items[support]) or any between in 0..items.size {
-    leads_to(items, at, between, links - 1) and items[between].needs(items[support])
-  })
+  links > 0
+    and (items[at].needs(items[support]) or any between in 0..items.size {
+      leads_to(items, at, between, links - 1) and items[between].needs(items[support])
+    })
 }
 
 // Whether a machine needs `support`, directly or through others.
