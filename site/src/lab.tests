@@ -32,6 +32,17 @@ pub fn lab_with_cut() -> List<Item> {
   ]
 }
 
+// Each battery ends at 6:00. Disk is off in that very second, and Tape would be in the next.
+pub fn near_misses() -> List<Item> {
+  [
+    battery("Left", "", 10),
+    machine("Disk", "Left", 100, 300),
+    battery("Right", "", 10),
+    machine("Tape", "Right", 100, 301),
+    machine("Lamp", "", 10, 0),
+  ]
+}
+
 pub fn open_with(items: List<Item>) -> BrowserTab {
   tab = open_blank_tab()
   tab.store(:local, "ship", json.encode(ship_with(items)))

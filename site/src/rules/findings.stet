@@ -53,7 +53,7 @@ pub fn has_trouble(plan: Plan, trouble: Trouble, at: Size) -> Bool {
   claim never panics
 
   item = plan.item(at)
-  is_late = item.is_machine() and plan.off(at) > plan.ends[at]
+  is_late = is_cut(plan, at)
   match trouble {
     :cut_off => is_late and item.shutdown_seconds() > 0
     :strands => not stranded(plan, at).is_empty()
@@ -63,6 +63,15 @@ pub fn has_trouble(plan: Plan, trouble: Trouble, at: Size) -> Bool {
     :early => not is_late and plan.start(at) < item.wanted_until()
     :dropped => is_late and item.shutdown_seconds() == 0
   }
+}
+
+// Whether a machine's power ends before it's off. The findings, the card and the drill all ask
+// this.
+pub fn is_cut(plan: Plan, at: Size) -> Bool {
+  require at < plan.network.size()
+  claim never panics
+
+  plan.item(at).is_machine() and plan.off(at) > plan.ends[at]
 }
 
 // The other machines that a finding puts at risk.
@@ -115,13 +124,16 @@ pub fn outliving(plan: Plan, support: Size) -> List<Size> {
   })
 }
 
-// A machine is named as cut off just when its shutdown would end after its power does.
+// A machine is named as cut off just when its shutdown would end after its power does. One that
+// needs no shutdown gets a note instead.
 pub proof fn unclean_stops_are_named(plan: Plan, at: Size) {
   require at < plan.network.size()
 
   spec seconds = plan.item(at).shutdown_seconds()
   claim has_trouble(plan, :cut_off, at)
     == (seconds > 0 and plan.start(at) + seconds > plan.ends[at])
+  claim has_trouble(plan, :dropped, at)
+    == (plan.item(at).is_machine() and seconds == 0 and plan.start(at) > plan.ends[at])
 }
 
 // A machine is listed under another just when it relies on that one and would outlive it, whether

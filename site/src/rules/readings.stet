@@ -1,4 +1,5 @@
 // What the gauges would show at some moment, if the plan were followed.
+import ./findings { goes_dark, has_trouble, is_cut }
 import ./plan { Plan }
 import ./power { Time }
 import ./wiring { positions }
@@ -9,6 +10,11 @@ pub fn machines(plan: Plan) -> List<Size> {
 
 // When the last shutdown ends, or would if it had the power.
 pub fn finish(plan: Plan) -> Time {
+  // So the drill doesn't stop short of any machine's end.
+  claim every at, item in plan.network.items {
+    if item.is_machine() { goes_dark(plan, at) <= result }
+  }
+
   machines(plan).map(at => min(plan.off(at), power.horizon)).max() else 0
 }
 
@@ -51,22 +57,64 @@ pub fn sources(plan: Plan, load: Size, until: Int) -> List<Size> {
   })
 }
 
+// Whether the findings name a machine as losing power, with an alarm or a note.
+spec fn is_named_as_lost(plan: Plan, machine: Size) -> Bool {
+  has_trouble(plan, :cut_off, machine) or has_trouble(plan, :dropped, machine)
+}
+
+// How and when a machine goes off, which is the card's "Off by" or "Cut at".
+pub type Ending = clean(time: Int) | cut(time: Time)
+
+pub fn ending(plan: Plan, machine: Size) -> Ending {
+  require machine < plan.network.size() and plan.item(machine).is_machine()
+  claim never panics
+  claim match result {
+    :clean(time) => not is_named_as_lost(plan, machine)
+      and time == plan.start(machine) + plan.item(machine).shutdown_seconds()
+      and time <= plan.ends[machine]
+    :cut(time) => is_named_as_lost(plan, machine) and time == plan.ends[machine]
+  }
+
+  if is_cut(plan, machine) { :cut(plan.ends[machine]) } else { :clean(plan.off(machine)) }
+}
+
 pub type Phase = running | stopping | off | cut_off
 
 pub fn phase(plan: Plan, machine: Size, time: Time) -> Phase {
-  if plan.ends[machine] < plan.off(machine) and plan.ends[machine] <= time { return :cut_off }
-  if time < plan.start(machine) {
-    :running
-  } else if time < plan.off(machine) {
-    :stopping
-  } else {
-    :off
+  require machine < plan.network.size() and plan.item(machine).is_machine()
+  claim never panics
+  spec is_dark = goes_dark(plan, machine) <= time
+  claim (result == :cut_off) == (is_dark and is_named_as_lost(plan, machine))
+  claim (result == :off) == (is_dark and not is_named_as_lost(plan, machine))
+  claim (result == :stopping) == (not is_dark and plan.start(machine) <= time)
+
+  match ending(plan, machine) {
+    :cut(end) if end <= time => :cut_off
+    :clean(off) if off <= time => :off
+    else => if time < plan.start(machine) { :running } else { :stopping }
   }
 }
 
 // The machines that are drawing from a battery.
 pub fn loads_on(plan: Plan, battery: Size, time: Time) -> List<Size> {
+  require battery < plan.network.size()
+  claim never panics except ["deep recursion"]
+
   machines(plan).filter(
     load => time < plan.off(load) and power.feeds(plan.network, plan.ends, battery, load, time)
   )
+}
+
+// The drill shows a machine on just one battery while it's on, and on none after that.
+pub proof fn is_on_one_gauge(plan: Plan, machine: Size, time: Time) {
+  require machine < plan.network.size() and plan.item(machine).is_machine()
+  claim (phase(plan, machine, time) is :running | :stopping)
+    == any at in 0..plan.network.size() { loads_on(plan, at, time).has(machine) }
+  claim every a in 0..plan.network.size() {
+    every b in 0..plan.network.size() {
+      if loads_on(plan, a, time).has(machine) and loads_on(plan, b, time).has(machine) { a == b }
+    }
+  }
+
+  power.one_battery_at_a_time(plan.network, plan.timetable.offs, 0, plan.ends, machine, time)
 }

@@ -98,11 +98,9 @@ view Cell(plan: Plan, at: Size, field: Str) {
         "Ship's mains"
       }
     </span>
-    "off" => {
-      is_cut = plan.off(at) > plan.ends[at]
-      <span class="step-off" class.is-danger={is_cut}>
-        if is_cut { "Cut at {clock(plan.ends[at])}" } else { {clock(plan.off(at))} }
-      </span>
+    "off" => match readings.ending(plan, at) {
+      :clean(time) => <span class="step-off">{clock(time)}</span>
+      :cut(time) => <span class="step-off is-danger">"Cut at {clock(time)}"</span>
     }
     else => <Tick item={plan.item(at)}/>
   }

@@ -1,5 +1,5 @@
 import test_tabs { css }
-import ../lab { enter, lab, open_with, row }
+import ../lab { enter, lab, near_misses, open_with, row }
 import ../rules/fixtures { battery, machine }
 import ../words { clock }
 
@@ -79,4 +79,13 @@ test "the largest chain of needs doesn't wait for a dead machine at its head" {
   tab = open_with([battery("UPS", "", 5000), machine("PC", "", 50, 7200, needs: ["197"])] + chain)
   tab.click("Card")
   expect tab.texts(css(".step-start")) == ["1:00"] + List.filled_by(198, at => clock(60 + at * 10))
+}
+
+test "a machine that's a second short is marked as cut, and one that just makes it isn't" {
+  tab = open_with(near_misses())
+  tab.click("Card")
+  expect tab.texts(css(".step-name")) == ["Disk", "Tape", "Lamp"]
+  expect tab.texts(css(".step-off")) == ["6:00", "Cut at 6:00", "Cut at 0:00"]
+  expect tab.texts(css(".step-off.is-danger")) == ["Cut at 6:00", "Cut at 0:00"]
+  expect tab.texts(css(".findings strong")) == ["Tape can't stop cleanly"]
 }

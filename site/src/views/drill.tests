@@ -1,5 +1,5 @@
 import test_tabs { css, role, wait }
-import ../lab { lab, lab_with_cut, open_with }
+import ../lab { lab, lab_with_cut, near_misses, open_with }
 import ../rules/fixtures { battery, machine }
 
 with test_tabs
@@ -64,4 +64,16 @@ test "a server starts to stop as the recorder that needs it loses power" {
   tab.type("Time", "180")
   expect tab.texts(css(".phase-cut_off span")) == ["Recorder", "at 3:00"]
   expect tab.texts(css(".phase-stopping span")) == ["Server", "2:00 to go"]
+}
+
+test "a machine that's a second short loses power, and one that just makes it is safely off" {
+  tab = open_with(near_misses())
+  tab.click("Drill")
+  tab.type("Time", "359")
+  expect tab.texts(css(".phase-stopping span")) == ["Disk", "0:01 to go", "Tape", "0:02 to go"]
+  for time in ["360", "361"] {
+    tab.type("Time", time)
+    expect tab.texts(css(".phase-off span")) == ["Disk", "at 6:00"]
+    expect tab.texts(css(".phase-cut_off span")) == ["Tape", "at 6:00", "Lamp", "at 0:00"]
+  }
 }
