@@ -1,41 +1,91 @@
 // Plays out generated ships one second at a time, with none of the planner's arithmetic.
-import ./findings
-import ./fixtures { battery, machine, ship_with, strip }
+import random
+import ./findings { Finding }
+import ./fixtures { battery, machine, strip }
 import ./outcome { Outcome }
 import ./plan { Plan }
-import ./ship { Item, Policy, Ship }
+import ./ship { Item, Margin, Percent, Policy, Seconds, Ship }
 import ./stretching
 import ./wiring { positions }
 
 type Small = Int where 0 <= it <= 9
-type Shape = ups(size: Small, rating: Small) | bar | load(watts: Small, time: Small, wanted: Small)
+
+// `wear` is the part of a battery that isn't usable.
+type Shape =
+  | ups(size: Small, rating: Small, wear: Percent)
+  | bar
+  | load(watts: Small, time: Small, wanted: Small)
+
 data Sketch { shape: Shape, outlet: Small, need: Small, other_need: Small }
 type Sketches = List<Sketch> where it.size <= 9
+data Voyage { sketches: Sketches, wear: Percent, reaction: Seconds, margin: Margin }
+
+// A generated Voyage can have any figures, but is often small or hopeless. A busy one never is.
+type Trial = any_figures(Voyage) | busy(seed: u32)
+
+// Round figures come up often, since they make the ties in which a second matters.
+fn busy_voyage(seed: u32) -> Voyage {
+  var rng = random.new(seed)
+  var sketches = List<Sketch>()
+  for _ in 0..9 {
+    (first, second, third) = (small(edit rng), small(edit rng), small(edit rng))
+    shape: Shape = match small(edit rng) {
+      0..=2 => :ups(first, second, wear(edit rng))
+      3 => :bar
+      else => :load(first, second, third)
+    }
+
+    (outlet, need, other_need) = (small(edit rng), small(edit rng), small(edit rng))
+    sketches.push(Sketch { shape, outlet, need, other_need })
+  }
+
+  reaction = [0, 60, rng.below(300)][rng.below(3)]
+  Voyage { sketches, wear: wear(edit rng), reaction, margin: rng.below(51) }
+}
+
+fn small(edit rng: random.Rng) -> Small { rng.below(10) }
+
+fn wear(edit rng: random.Rng) -> Percent { rng.below(2) * rng.below(60) }
 
 // Every ship has at least one battery, and most items are plugged into something.
-fn build(sketches: [Sketch]) -> List<Item> {
-  var items: List<Item> = [battery("main", "", 30, own_watts: 30)]
-  for at, sketch in sketches {
+fn build(trial: Trial) -> Ship {
+  voyage = match trial {
+    :any_figures(it) => it
+    :busy(seed) => busy_voyage(seed)
+  }
+
+  var items: List<Item> = [
+    battery("main", "", 30, own_watts: 30, usable_percent: 100 - voyage.wear),
+  ]
+  for at, sketch in voyage.sketches {
     outlets = items.filter(item => not item.is_machine())
     parent = if sketch.outlet == 9 { "" } else { outlets[sketch.outlet % outlets.size].id }
     machines = items.filter(item => item.is_machine())
     needs = [sketch.need, sketch.other_need].filter_map(pick => copy machines.get(pick)?.id)
     items.push(match sketch.shape {
-      :ups(size, rating) =>
-        battery("{at}", parent, size * 4, own_watts: 40, max_watts: 1000 - rating * 100)
+      :ups(size, rating, worn) => battery(
+        "{at}",
+        parent,
+        size * 4,
+        own_watts: 40,
+        max_watts: 1000 - rating * 100,
+        usable_percent: 100 - worn,
+      )
       :bar => strip("{at}", parent)
       :load(watts, time, wanted) =>
         machine("{at}", parent, watts * 23, time * 17, needs: needs, policy: policy(wanted))
     })
   }
 
-  items
+  Ship { name: "RV Test", reaction_seconds: voyage.reaction, margin_percent: voyage.margin, items }
 }
 
 table policy(wanted: Small) -> Policy {
   0..=4  => :keep
   5 or 6 => :shed
-  else   => :until(4)
+  7      => :until(1)
+  8      => :until(4)
+  else   => :until(11)
 }
 
 // The batteries between an item and the mains, nearest first.
@@ -49,13 +99,22 @@ fn batteries_over(items: [Item], item: Item) -> List<Size> {
   found
 }
 
-data Cell { charge: Int, rating: Int, died_at: Int? = none }
+// A percentage of a percentage is a whole number of these, so no charge has to be rounded.
+const parts_per_watt_second = 10_000
 
-// Returns when each item's power ends. Each load draws from the live battery nearest the mains.
-fn play(items: [Item], offs: [Int]) -> List<Int> {
+data Cell { charge: Int, rating: Int, died_at: Int? = none, has_tripped: Bool = false }
+
+// When each item's power ended, and whether it's a battery that tripped.
+data Blackout { ends: List<Int>, trips: List<Bool> }
+
+// Each load draws from the live battery nearest the mains.
+fn play(items: [Item], offs: [Int], margin: Margin = 0) -> Blackout {
   chains = items.map(item => batteries_over(items, item))
   var cells = items.map(item => match item.kind {
-    :battery(it) => Cell { charge: it.watt_hours * 3600, rating: it.max_watts }
+    :battery(it) => {
+      usable = it.watt_hours * 3600 * it.usable_percent
+      Cell { charge: usable * 100 - usable * margin, rating: it.max_watts }
+    }
     else => Cell { charge: 0, rating: 0, died_at: 0 }
   })
 
@@ -70,58 +129,17 @@ fn play(items: [Item], offs: [Int]) -> List<Int> {
         }
       }
 
-      if watts > min(cells[at].charge, cells[at].rating) { cells[at].died_at = second }
-      cells[at].charge -= watts
+      cells[at].charge -= watts * parts_per_watt_second
+      cells[at].has_tripped = watts > cells[at].rating
+      if cells[at].has_tripped or cells[at].charge < 0 { cells[at].died_at = second }
     }
 
     second += 1
   }
 
-  chains.map(chain => if chain.first() is some(at) { cells[at].died_at else 0 } else { 0 })
-}
-
-test "the plan agrees with a blackout that's played out second by second" (sketches: Sketches) {
-  set_time_limit(120s)
-  items = build(sketches)
-  plan = Plan.of(ship_with(items, margin: 10))
-  ends = play(items, plan.timetable.offs)
-  unattended = play(items, List.filled(items.size, 86_400))
-  found = findings.find_all(plan)
-  for at, item in items {
-    expect plan.ends[at] == ends[at] and plan.unattended_ends[at] == unattended[at]
-    expect plan.start(at) >= 60
-    is_named = found.any(it => it.subject == at and it.trouble is :cut_off | :dropped)
-    expect is_named == (item.is_machine() and plan.off(at) > ends[at])
-  }
-}
-
-test "the plan is as safe as the quickest, and no kept machine could have two more minutes" (
-  sketches: Sketches,
-) {
-  plan = Plan.of(ship_with(build(sketches), margin: 10))
-  network = plan.network
-  quickest = Outcome.quickest(network, 10, 60)
-
-  // Rounding leaves a little energy over, so it's the unrounded times that have no room to spare.
-  exact = quickest.delayed(network, 10, stretching.latest_wishes(network, 10, quickest, tick: 1))
-  for at, item in network.items {
-    :machine(it) = item.kind else continue
-    if quickest.timetable.offs[at] <= quickest.weak_ends[at] {
-      expect plan.off(at) <= plan.weak_ends[at]
-    }
-
-    for reliant in network.reliants[at] {
-      if min(quickest.timetable.offs[reliant], quickest.ends[reliant]) <= quickest.ends[at] {
-        expect findings.goes_dark(plan, reliant) <= plan.ends[at]
-      }
-    }
-
-    expect 0 <= exact.timetable.starts[at] - plan.start(at) < 15
-    if it.policy() is :keep {
-      var later = copy exact.timetable.starts
-      later[at] += 120
-      expect not quickest.delayed(network, 10, later).is_as_safe_as(quickest, network)
-    }
+  Blackout {
+    ends: chains.map(chain => if chain.first() is some(at) { cells[at].died_at else 0 } else { 0 }),
+    trips: cells.map(cell => cell.has_tripped),
   }
 }
 
@@ -129,36 +147,118 @@ fn relies_on(items: [Item], item: Item, support: Item) -> Bool {
   item.needs(support) or items.any(it => item.needs(it) and relies_on(items, it, support))
 }
 
+fn reliants_of(items: [Item], support: Item) -> List<Size> {
+  positions(items.size).filter(at => relies_on(items, items[at], support))
+}
+
+test "the busy ships have every kind of trouble, so the tests below aren't idle" {
+  found = List.filled_by(100, seed => findings.find_all(Plan.of(build(:busy(u32(seed))))))
+  for trouble in findings.Trouble.all {
+    expect found.any(it => it.any(finding => finding.trouble == trouble))
+  }
+}
+
+test "the plan and its findings agree with a blackout that's played out" (trial: Trial) {
+  set_time_limit(120s)
+  ship = build(trial)
+  plan = Plan.of(ship)
+  (items, offs) = (ship.items, plan.timetable.offs)
+  Blackout { ends, trips } = play(items, offs)
+  weak = play(items, offs, margin: ship.margin_percent).ends
+  unattended = play(items, List.filled(items.size, 86_400)).ends
+  found = findings.find_all(plan)
+  for at, item in items {
+    expect (plan.ends[at], plan.weak_ends[at]) == (ends[at], weak[at])
+    expect plan.unattended_ends[at] == unattended[at]
+    expect plan.start(at) >= ship.reaction_seconds
+
+    reliants = reliants_of(items, item)
+    stranded = reliants.filter(it => offs[it] > ends[at] and ends[it] > ends[at])
+    outliving = reliants.filter(it => unattended[it] > unattended[at] and not stranded.has(it))
+    expect findings.victims(plan, Finding { trouble: :strands, subject: at }) == stranded
+    expect findings.victims(plan, Finding { trouble: :outlived, subject: at }) == outliving
+
+    is_lost = item.is_machine() and offs[at] > ends[at]
+    is_clean = item.is_machine() and not is_lost
+    expected = findings.Trouble.all.filter(trouble => match trouble {
+      :cut_off => is_lost and item.shutdown_seconds() > 0
+      :strands => stranded.size > 0
+      :overloaded => trips[at]
+      :tight => is_clean and offs[at] > weak[at]
+      :outlived => outliving.size > 0
+      :early => is_clean and plan.start(at) < item.wanted_until()
+      :dropped => is_lost and item.shutdown_seconds() == 0
+    })
+
+    expect found.filter(it => it.subject == at).map(it => it.trouble) == expected
+  }
+}
+
+test "the plan is as safe as the quickest, with full batteries and weaker ones" (trial: Trial) {
+  set_time_limit(120s)
+  ship = build(trial)
+  plan = Plan.of(ship)
+  (items, offs) = (ship.items, plan.timetable.offs)
+  quickest = Outcome.quickest(plan.network, ship.margin_percent, ship.reaction_seconds)
+  quick_offs = quickest.timetable.offs
+  (cuts, quick_cuts) = (play(items, offs).ends, play(items, quick_offs).ends)
+  for margin in [0, ship.margin_percent] {
+    ends = play(items, offs, margin: margin).ends
+    quick_ends = play(items, quick_offs, margin: margin).ends
+    for at, item in items {
+      if not item.is_machine() { continue }
+      if quick_offs[at] <= quick_ends[at] { expect offs[at] <= ends[at] }
+      for reliant in reliants_of(items, item) {
+        if min(quick_offs[reliant], quick_cuts[reliant]) <= quick_ends[at] {
+          expect min(offs[reliant], cuts[reliant]) <= ends[at]
+        }
+      }
+    }
+  }
+}
+
+test "no kept machine could have two more minutes" (trial: Trial) {
+  ship = build(trial)
+  plan = Plan.of(ship)
+  (network, margin) = (plan.network, ship.margin_percent)
+  quickest = Outcome.quickest(network, margin, ship.reaction_seconds)
+
+  // Rounding leaves a little energy over, so it's the unrounded times that have no room to spare.
+  exact =
+    quickest.delayed(network, margin, stretching.latest_wishes(network, margin, quickest, tick: 1))
+  for at, item in network.items {
+    :machine(it) = item.kind else continue
+    expect 0 <= exact.timetable.starts[at] - plan.start(at) < 15
+    if it.policy() is :keep {
+      var later = copy exact.timetable.starts
+      later[at] += 120
+      expect not quickest.delayed(network, margin, later).is_as_safe_as(quickest, network)
+    }
+  }
+}
+
 // Whether some power that ends at `second` would last longer if `load` went off just then.
 fn puts_off_a_cut(items: [Item], offs: [Int], load: Size, second: Int) -> Bool {
   var sooner: List<Int> = copy offs
   sooner[load] = second
-  (ends, other_ends) = (play(items, offs), play(items, sooner))
+  (ends, other_ends) = (play(items, offs).ends, play(items, sooner).ends)
   positions(items.size).any(at => ends[at] == second and other_ends[at] > second)
 }
 
 test "a machine waits for all that rely on it to be off, and no longer if it's shed or cut off" (
-  sketches: Sketches,
-  is_crew_instant: Bool,
+  trial: Trial,
 ) {
   set_time_limit(120s)
-  items = build(sketches)
-  ship = Ship {
-    ..ship_with(items, margin: 10),
-    reaction_seconds: if is_crew_instant { 0 } else { 60 },
-  }
-
-  plan = Plan.of(ship)
-  quickest = Outcome.quickest(plan.network, 10, ship.reaction_seconds).timetable
-  ends = play(items, plan.timetable.offs)
+  ship = build(trial)
+  (items, plan) = (ship.items, Plan.of(ship))
+  quickest = Outcome.quickest(plan.network, ship.margin_percent, ship.reaction_seconds).timetable
+  ends = play(items, plan.timetable.offs).ends
   for at, item in items {
     if not item.is_machine() { continue }
     var ready: Int = ship.reaction_seconds
-    for other, reliant in items {
-      if relies_on(items, reliant, item) {
-        // A machine that's cut off still has its row on the card first.
-        ready = max(ready, max(plan.start(other), min(plan.off(other), ends[other])))
-      }
+    for other in reliants_of(items, item) {
+      // A machine that's cut off still has its row on the card first.
+      ready = max(ready, max(plan.start(other), min(plan.off(other), ends[other])))
     }
 
     expect plan.start(at) >= ready

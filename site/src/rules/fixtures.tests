@@ -1,5 +1,7 @@
 // Short ways to write an outline in a test. An item's id is also its name, and "" is the mains.
-import ./ship { Battery, Item, Kind, Machine, Margin, Policy, Seconds, Ship, WattHours, Watts }
+import ./ship {
+  Battery, Item, Kind, Machine, Margin, Percent, Policy, Seconds, Ship, WattHours, Watts,
+}
 
 fn item(id: Str, parent: Str, kind: Kind) -> Item {
   Item { id, name: id, parent: if parent.is_empty() { none } else { parent }, kind }
@@ -11,8 +13,9 @@ pub fn battery(
   watt_hours: WattHours,
   own_watts: Watts = 0,
   max_watts: Watts = 100_000,
+  usable_percent: Percent = 100,
 ) -> Item {
-  item(id, parent, :battery(Battery { watt_hours, usable_percent: 100, own_watts, max_watts }))
+  item(id, parent, :battery(Battery { watt_hours, usable_percent, own_watts, max_watts }))
 }
 
 pub fn strip(id: Str, parent: Str) -> Item { item(id, parent, :strip) }
