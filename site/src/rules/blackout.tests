@@ -237,6 +237,32 @@ test "no kept machine could have two more minutes" (trial: Trial) {
   }
 }
 
+fn with_kept_machines_shed(take ship: Ship) -> Ship {
+  for edit item in ship.items {
+    if edit item.kind is :machine(it) and it.policy() is :keep { it.is_shed = true }
+  }
+
+  ship
+}
+
+test "a set time is served first, and is only missed for want of power" (trial: Trial) {
+  set_time_limit(120s)
+  ship = build(trial)
+  (plan, alone) = (Plan.of(ship), Plan.of(with_kept_machines_shed(ship)))
+  (network, margin) = (alone.network, ship.margin_percent)
+  quickest = Outcome.quickest(network, margin, ship.reaction_seconds)
+  exact = stretching.latest_wishes(network, margin, quickest, tick: 1)
+  for at, item in ship.items {
+    if item.wanted_until() == 0 { continue }
+    expect plan.start(at) >= alone.start(at)
+    if plan.start(at) < item.wanted_until() {
+      var later = copy exact
+      later[at] = min(plan.start(at) + 120, item.wanted_until())
+      expect not quickest.delayed(network, margin, later).is_as_safe_as(quickest, network)
+    }
+  }
+}
+
 // Whether some power that ends at `second` would last longer if `load` went off just then.
 fn puts_off_a_cut(items: [Item], offs: [Int], load: Size, second: Int) -> Bool {
   var sooner: List<Int> = copy offs
@@ -245,7 +271,7 @@ fn puts_off_a_cut(items: [Item], offs: [Int], load: Size, second: Int) -> Bool {
   positions(items.size).any(at => ends[at] == second and other_ends[at] > second)
 }
 
-test "a machine waits for all that rely on it to be off, and no longer if it's shed or cut off" (
+test "a machine waits for all that rely on it to be off, and no longer unless it's wanted" (
   trial: Trial,
 ) {
   set_time_limit(120s)
@@ -262,7 +288,8 @@ test "a machine waits for all that rely on it to be off, and no longer if it's s
     }
 
     expect plan.start(at) >= ready
-    if item.is_shed() or plan.off(at) > ends[at] {
+    is_overdue = not item.is_kept() and plan.start(at) > item.wanted_until()
+    if item.is_shed() or is_overdue or plan.off(at) > ends[at] {
       expect plan.start(at) == ready
         or (plan.off(at) == ready + 1 and puts_off_a_cut(items, quickest.offs, at, ready))
     }
