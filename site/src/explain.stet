@@ -43,12 +43,22 @@ pub data Verdict { severity: Severity, sentence: Text }
 
 // The one sentence that sums up a plan. It names every machine that can't stop cleanly.
 pub fn verdict(plan: Plan, found: [Finding]) -> Verdict {
+  // The all-clear is never given while a machine is in danger or is short of its margin.
+  claim if findings.find_all(plan) returns all and found == all and result.severity == :note {
+    every at, item in plan.network.items {
+      if item.is_machine() {
+        (plan.off(at) <= plan.weak_ends[at] or findings.has_trouble(plan, :dropped, at))
+          and not findings.has_trouble(plan, :strands, at)
+      }
+    }
+  }
+
   if readings.machines(plan).is_empty() {
     return Verdict { severity: :note, sentence: "There are no machines to shut down yet." }
   }
 
   worst = found.first()?.trouble
-  subjects = names(plan, found.filter(it => it.trouble == worst).map(it => it.subject))
+  subjects = names(plan, findings.worst_subjects(found))
   (severity, sentence) = match worst {
     some(:cut_off) => (Severity.danger, "{subjects} can't stop cleanly before the power ends.")
     some(:strands) => (:danger, "{subjects} will lose power while still needed.")

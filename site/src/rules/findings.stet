@@ -27,6 +27,7 @@ pub table Trouble | severity: Severity {
 pub data Finding { trouble: Trouble, subject: Size }
 
 pub fn find_all(plan: Plan) -> List<Finding> {
+  claim is_in_order(result) and every finding in result { finding.subject < plan.network.size() }
   claim every trouble: Trouble {
     every at in 0..plan.network.size() {
       is_named(result, trouble, at) == has_trouble(plan, trouble, at)
@@ -37,11 +38,32 @@ pub fn find_all(plan: Plan) -> List<Finding> {
 }
 
 fn candidates(count: Size) -> List<Finding> {
+  claim is_in_order(result) and every finding in result { finding.subject < count }
   claim every trouble: Trouble {
     every at in 0..count { is_named(result, trouble, at) }
   }
 
   Trouble.all.flat_map(trouble => positions(count).map(subject => Finding { trouble, subject }))
+}
+
+// No finding comes twice, or after a less serious one.
+spec fn is_in_order(found: [Finding]) -> Bool {
+  every later in 0..found.size {
+    every earlier in 0..later {
+      (a, b) = (found[earlier], found[later])
+      Int(a.trouble) < Int(b.trouble) or (a.trouble == b.trouble and a.subject < b.subject)
+    }
+  }
+}
+
+// The items that have the first finding's trouble, which are those that the verdict names.
+pub fn worst_subjects(found: [Finding]) -> List<Size> {
+  claim every at: Size {
+    result.has(at) == (found.size > 0 and is_named(found, found[0].trouble, at))
+  }
+
+  worst = found.first()?.trouble
+  found.filter(it => it.trouble == worst).map(it => it.subject)
 }
 
 spec fn is_named(found: [Finding], trouble: Trouble, subject: Size) -> Bool {
@@ -134,6 +156,14 @@ pub proof fn unclean_stops_are_named(plan: Plan, at: Size) {
     == (seconds > 0 and plan.start(at) + seconds > plan.ends[at])
   claim has_trouble(plan, :dropped, at)
     == (plan.item(at).is_machine() and seconds == 0 and plan.start(at) > plan.ends[at])
+}
+
+// No other trouble can push a machine that's cut off out of the verdict.
+pub proof fn cut_offs_come_first(plan: Plan, at: Size) {
+  require at < plan.network.size() and has_trouble(plan, :cut_off, at)
+  claim if find_all(plan) returns found {
+    found.first()?.trouble == Trouble.cut_off and worst_subjects(found).has(at)
+  }
 }
 
 // A machine is listed under another just when it relies on that one and would outlive it, whether

@@ -112,4 +112,9 @@ pub fn Plan.start(self, at: Size) -> Int {
   @timetable.starts[at]
 }
 
-pub fn Plan.off(self, at: Size) -> Int { @timetable.offs[at] }
+pub fn Plan.off(self, at: Size) -> Int {
+  require at < @network.size()
+  claim never panics
+
+  @timetable.offs[at]
+}

@@ -1,5 +1,5 @@
 import test_tabs { css }
-import ../lab { lab, open_with }
+import ../lab { enter, lab, open_with }
 import ../rules/fixtures { battery, machine }
 
 with test_tabs
@@ -62,5 +62,17 @@ test "a server's shortfall counts from when the recorder that needs it is cut of
   expect tab.texts(css(".findings p")) == [
     "Its power ends at 3:00, but it can't be off before 6:00. That's 3 min short, even if everything stops at once.",
     "Its power ends at 5:00, but it can't be off before 5:01. That's 1 s short, even if everything stops at once.",
+  ]
+}
+
+// Without the margin, the battery ends at 6:00.
+test "a machine that needs the safety margin spoils the verdict, and is on the card" {
+  tab = open_with([battery("UPS", "", 10), machine("Disk", "UPS", 100, 280)])
+  enter(tab, "Safety margin (%)", "10")
+  expect tab.texts(css(".verdict")) == ["Disk will stop cleanly only by using the safety margin."]
+  tab.click("Card")
+  expect tab.texts(css(".step-off")) == ["5:40"]
+  expect tab.texts(css(".findings p")) == [
+    "It's off at 5:40, but only by using the safety margin. Weaker batteries would end its power at 5:24.",
   ]
 }
