@@ -16,6 +16,10 @@ pub type Time = Int where 0 <= it <= horizon
 pub fn capacity(battery: Battery, margin: Margin) -> Int {
   claim result >= 0
 
+  // Rounding never promises energy that isn't there, and loses less than a watt-second.
+  spec usable = battery.watt_hours * 60 * 60 * battery.usable_percent
+  claim 0 <= usable * 100 - usable * margin - result * 10_000 < 10_000
+
   battery.watt_hours * 3600 * battery.usable_percent * (100 - margin) / (100 * 100)
 }
 
@@ -39,6 +43,14 @@ pub fn energy(network: Network, offs: [Int], outlet: Size, from: Time, to: Time)
   network.carried[outlet].sum(
     load => network.items[load].watts() * (max(from, min(offs[load], to)) - from)
   )
+}
+
+// The energy is just the watts of each second, added up.
+pub proof fn energy_adds_up(network: Network, offs: [Int], outlet: Size, from: Time, to: Time) {
+  require outlet < network.size() and offs.size == network.size() and from <= to < horizon
+  claim energy(network, offs, outlet, from, from) == 0
+  claim energy(network, offs, outlet, from, to + 1)
+    == energy(network, offs, outlet, from, to) + watts_at(network, offs, outlet, to)
 }
 
 // When the power at an item's own plug ends, which for a battery is the start of its shift.
