@@ -38,6 +38,9 @@ pub spec fn is_stop_order(dependents: [List<Size>], order: [Size]) -> Bool {
 pub fn find_stop_order(dependents: [List<Size>]) -> List<Size>? {
   proved require are_positions(dependents)
   claim if result is some(found) { is_stop_order(dependents, found) }
+  claim if result is none {
+    every other: List<Size> { not is_stop_order(dependents, other) }
+  }
 
   all = positions(dependents.size)
   var order = List<Size>(), is_placed = List.filled(dependents.size, false)
@@ -51,7 +54,29 @@ pub fn find_stop_order(dependents: [List<Size>]) -> List<Size>? {
     is_placed[next] = true
   }
 
+  prove every other: List<Size> {
+    if is_stop_order(dependents, other) {
+      every at in other { is_placed[at] }
+    }
+  } by {
+    gets_as_far(dependents, is_placed, other, other.size)
+  }
+
   if is_placed.has(false) { none } else { order }
+}
+
+// If nothing more is ready, then all that any other order could stop has been placed.
+proof fn gets_as_far(dependents: [List<Size>], is_placed: [Bool], other: [Size], turns: Size) {
+  require are_positions(dependents) and is_placed.size == dependents.size
+  require every at in 0..dependents.size {
+    is_placed[at] or any dependent in dependents[at] { not is_placed[dependent] }
+  }
+
+  require is_in_stop_order(dependents, other) and turns <= other.size
+  claim every at in other[..turns] { is_placed[at] }
+  decreases turns
+
+  if turns > 0 { gets_as_far(dependents, is_placed, other, turns - 1) }
 }
 
 // `found` has the dependents and all that rely on them, each once, and nothing else.
