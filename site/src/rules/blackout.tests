@@ -18,7 +18,14 @@ type Shape =
 
 data Sketch { shape: Shape, outlet: Small, need: Small, other_need: Small }
 type Sketches = List<Sketch> where it.size <= 9
-data Voyage { sketches: Sketches, wear: Percent, reaction: Seconds, margin: Margin }
+
+data Voyage {
+  sketches: Sketches,
+  wear: Percent,
+  reaction: Seconds,
+  margin: Margin,
+  is_sorted: Bool,
+}
 
 // A generated Voyage can have any figures, but is often small or hopeless. A busy one never is.
 type Trial = any_figures(Voyage) | busy(seed: u32)
@@ -40,7 +47,13 @@ fn busy_voyage(seed: u32) -> Voyage {
   }
 
   reaction = [0, 60, rng.below(300)][rng.below(3)]
-  Voyage { sketches, wear: wear(edit rng), reaction, margin: rng.below(51) }
+  Voyage {
+    sketches,
+    wear: wear(edit rng),
+    reaction,
+    margin: rng.below(51),
+    is_sorted: rng.chance(0.5),
+  }
 }
 
 fn small(edit rng: random.Rng) -> Small { rng.below(10) }
@@ -75,6 +88,11 @@ fn build(trial: Trial) -> Ship {
       :load(watts, time, wanted) =>
         machine("{at}", parent, watts * 23, time * 17, needs: needs, policy: policy(wanted))
     })
+  }
+
+  // Without this, no machine would need one that's listed after it.
+  if voyage.is_sorted {
+    items.sort_by(item => if item.is_machine() { item.watts() } else { -1 })
   }
 
   Ship { name: "RV Test", reaction_seconds: voyage.reaction, margin_percent: voyage.margin, items }
