@@ -20,6 +20,12 @@ pub fn finish(plan: Plan) -> Time {
 
 // Whether any machine's turn counts on one that needs it losing power.
 pub fn counts_on_a_cut(plan: Plan) -> Bool {
+  claim result == any needed in 0..plan.network.size() {
+    plan.item(needed).is_machine() and any at in plan.network.dependents[needed] {
+      is_named_as_lost(plan, at) and plan.start(needed) < plan.off(at)
+    }
+  }
+
   machines(plan)
     .any(needed => plan.network.dependents[needed].any(at => plan.start(needed) < plan.off(at)))
 }

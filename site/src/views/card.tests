@@ -89,3 +89,18 @@ test "a machine that's a second short is marked as cut, and one that just makes 
   expect tab.texts(css(".step-off.is-danger")) == ["Cut at 6:00", "Cut at 0:00"]
   expect tab.texts(css(".findings strong")) == ["Tape can't stop cleanly"]
 }
+
+test "the card gives every danger, and all that a machine waits for" {
+  tab = open_with([
+    battery("UPS", "", 100),
+    machine("Logger", "UPS", 50, 30, needs: ["Hub"]),
+    machine("Sonar", "UPS", 50, 90, needs: ["Hub"]),
+    battery("Toy", "", 10, max_watts: 5),
+    machine("Hub", "Toy", 10, 0),
+  ])
+  tab.click("Card")
+  expect tab.texts(css(".findings .is-danger strong"))
+    == ["Hub dies while it's still needed", "Toy is overloaded"]
+  expect tab.texts(css(".step-name")) == ["Logger", "Sonar", "Hub"]
+  expect tab.texts(css(".step-after")) == ["–", "–", "Logger and Sonar"]
+}

@@ -24,7 +24,8 @@ test "everything that can't stop cleanly is named, with its shortfall" {
     battery("Toy", "", 10, max_watts: 50),
     machine("PC", "Toy", 1200, 30),
   ])
-  expect tab.texts(css(".verdict")) == ["Disk and PC can't stop cleanly before the power ends."]
+  expect tab.texts(css(".verdict.is-danger"))
+    == ["Disk and PC can't stop cleanly before the power ends."]
   expect tab.texts(css(".findings strong")) == [
     "Disk can't stop cleanly",
     "PC can't stop cleanly",
@@ -47,7 +48,7 @@ test "a switch that's left on the mains spoils the verdict, though it needs no s
     machine("Logger", "UPS", 50, 30, needs: ["Hub"]),
     machine("Hub", "", 10, 0),
   ])
-  expect tab.texts(css(".verdict")) == ["Hub will lose power while still needed."]
+  expect tab.texts(css(".verdict.is-danger")) == ["Hub will lose power while still needed."]
 }
 
 test "a server's shortfall counts from when the recorder that needs it is cut off" {
@@ -69,10 +70,37 @@ test "a server's shortfall counts from when the recorder that needs it is cut of
 test "a machine that needs the safety margin spoils the verdict, and is on the card" {
   tab = open_with([battery("UPS", "", 10), machine("Disk", "UPS", 100, 280)])
   enter(tab, "Safety margin (%)", "10")
-  expect tab.texts(css(".verdict")) == ["Disk will stop cleanly only by using the safety margin."]
+  expect tab.texts(css(".verdict.is-warning"))
+    == ["Disk will stop cleanly only by using the safety margin."]
   tab.click("Card")
   expect tab.texts(css(".step-off")) == ["5:40"]
   expect tab.texts(css(".findings p")) == [
     "It's off at 5:40, but only by using the safety margin. Weaker batteries would end its power at 5:24.",
   ]
+}
+
+test "a recorder is exposed through its disk, and the one that lasts longest gives the time" {
+  tab = open_with([
+    battery("Small", "", 10),
+    machine("Switch", "Small", 60, 0),
+    battery("Medium", "", 20),
+    machine("Disk", "Medium", 60, 60, needs: ["Switch"]),
+    battery("Large", "", 60),
+    machine("Recorder", "Large", 60, 60, needs: ["Disk"]),
+    machine("Clock", "Large", 60, 0),
+  ])
+  expect tab.texts(css(".findings strong"))
+    == ["Disk and Recorder would outlive Switch", "Recorder would outlive Disk"]
+  expect tab.texts(css(".findings p"))[0]
+    == "If nobody acts, Switch dies at 10:00, but is relied on until 30:00. Following the card prevents that."
+  expect tab.texts(css(".item:has(.flag)")) == ["Switch", "Disk", "Recorder"]
+}
+
+test "a battery that trips spoils the verdict, though the next one saves its load" {
+  tab = open_with([
+    battery("Toy", "", 10, max_watts: 5),
+    battery("UPS", "Toy", 100),
+    machine("PC", "UPS", 50, 30),
+  ])
+  expect tab.texts(css(".verdict.is-danger")) == ["Toy will trip from overload."]
 }
