@@ -1,5 +1,5 @@
 import test_tabs { css, role, wait }
-import ../lab { lab, lab_with_cut, near_misses, open_with }
+import ../lab { lab, lab_with_cut, near_misses, open_with, row }
 import ../rules/fixtures { battery, machine }
 
 with test_tabs
@@ -76,4 +76,17 @@ test "a machine that's a second short loses power, and one that just makes it is
     expect tab.texts(css(".phase-off span")) == ["Disk", "at 6:00"]
     expect tab.texts(css(".phase-cut_off span")) == ["Tape", "at 6:00", "Lamp", "at 0:00"]
   }
+}
+
+test "the drill and the card follow a change that puts a battery where a machine was" {
+  tab = open_with(lab())
+  tab.click(row("Strip"))
+  tab.click("Remove")
+  tab.click("Drill")
+  tab.click("Undo")
+  expect tab.texts(css(".phase-running span"))
+    == ["Recorder", "in 7:30", "Switch", "in 9:30", "PC", "in 15:45", "Wall", "in 16:45"]
+  tab.click("Card")
+  tab.click("Redo")
+  expect tab.texts(css(".step-off")) == ["9:30", "10:00", "16:45", "16:45"]
 }
