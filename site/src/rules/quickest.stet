@@ -1,8 +1,8 @@
 // What the quickest timetable achieves, and the facts about power that its proof rests on. Loads
 // that go off sooner never shorten a battery's life, and can't undo a cut that came before.
 import ./network { Network }
-import ./power { Time, are_ends, capacity, energy, horizon, is_end, supply_end, watts_at }
-import ./ship { Battery, Item, Margin, Seconds }
+import ./power { Time, are_ends, energy, horizon, is_end, supply_end, watts_at }
+import ./ship { Item, Margin, Seconds }
 import ./timetable { Timetable, are_dues, is_orderly }
 
 // A machine can stop once the crew has reacted. Nobody switches off a strip or a battery.
@@ -160,7 +160,6 @@ proof fn outlasts(
   at = count - 1
   outlasts(network, offs, margin, ends, later, later_margin, later_ends, at)
   (start, later_start) = (supply_end(network, ends, at), supply_end(network, later_ends, at))
-  if network.items[at].kind is :battery(battery) { holds_more(battery, margin, later_margin) }
   draws_less(network, at, offs, start, later, later_start)
   if ends[at] < later_ends[at] {
     uses_less(network, at, offs, start, ends[at] + 1, later, later_start, later_ends[at])
@@ -195,11 +194,6 @@ pub proof fn past_cuts_stand(
     prove energy(network, later, at, later_start, later_ends[at] + 1)
       <= energy(network, offs, at, start, ends[at])
   }
-}
-
-proof fn holds_more(battery: Battery, margin: Margin, wider: Margin) {
-  require margin <= wider
-  claim capacity(battery, margin) >= capacity(battery, wider)
 }
 
 proof fn draws_less(
