@@ -104,3 +104,19 @@ test "the card gives every danger, and all that a machine waits for" {
   expect tab.texts(css(".step-name")) == ["Logger", "Sonar", "Hub"]
   expect tab.texts(css(".step-after")) == ["–", "–", "Logger and Sonar"]
 }
+
+test "a server's row names a recorder that relies on it through a dead switch" {
+  tab = open_with([
+    battery("UPS", "", 100),
+    machine("Recorder", "UPS", 100, 120, needs: ["Switch"]),
+    machine("Server", "UPS", 100, 60, policy: :shed),
+    machine("Switch", "", 20, 0, needs: ["Server"]),
+  ])
+  tab.click("Card")
+  expect tab.texts(css(".step-name")) == ["Recorder", "Switch", "Server"]
+  expect tab.texts(css(".step-off")) == ["3:00", "Cut at 0:00", "4:00"]
+  expect tab.texts(css(".step-after")) == ["–", "Recorder", "Recorder and Switch"]
+  tab.click("Outline")
+  tab.click(row("Server"))
+  expect tab.has_text(css(".story"), "Its turn comes at 3:00, after Recorder and Switch.")
+}
