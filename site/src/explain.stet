@@ -104,8 +104,8 @@ fn battery_story(plan: Plan, at: Size) -> Text {
 }
 
 fn machine_story(plan: Plan, at: Size) -> Text {
-  dependents = plan.network.dependents[at]
-  after = if dependents.is_empty() { "" } else { ", after {names(plan, dependents)}" }
+  awaited = readings.awaited(plan, at)
+  after = if awaited.is_empty() { "" } else { ", after {names(plan, awaited)}" }
   "Its turn comes at {clock(plan.start(at))}{after}."
 }
 

@@ -68,6 +68,24 @@ spec fn is_named_as_lost(plan: Plan, machine: Size) -> Bool {
   has_trouble(plan, :cut_off, machine) or has_trouble(plan, :dropped, machine)
 }
 
+// The machines to see off before this one is stopped, which is the card's "Once these are off".
+pub fn awaited(plan: Plan, machine: Size) -> List<Size> {
+  require machine < plan.network.size()
+
+  // Nothing is missed by a crew that starts early. A machine that stops cleanly has waited in turn
+  // for all that rely on it, but one that loses power may be dark while they're still running.
+  claim every at in plan.network.reliants[machine] {
+    result.has(at) or any between in result {
+      not is_named_as_lost(plan, between) and plan.network.reliants[between].has(at)
+    }
+  }
+
+  claim every at in plan.network.dependents[machine] { result.has(at) }
+  claim every at in result { plan.network.reliants[machine].has(at) }
+
+  plan.network.dependents[machine]
+}
+
 // How and when a machine goes off, which is the card's "Off by" or "Cut at".
 pub type Ending = clean(time: Int) | cut(time: Time)
 

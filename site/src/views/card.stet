@@ -86,9 +86,9 @@ view Cell(plan: Plan, at: Size, field: Str) {
       <strong class="step-name">{plan.item(at).name}</strong><small>{machine.instruction}</small>
     </div>
     "after" => {
-      dependents = plan.network.dependents[at]
+      awaited = readings.awaited(plan, at)
       <span class="step-after">
-        if dependents.is_empty() { "–" } else { {explain.names(plan, dependents)} }
+        if awaited.is_empty() { "–" } else { {explain.names(plan, awaited)} }
       </span>
     }
     "outlet" => <span class="step-outlet">
