@@ -83,7 +83,16 @@ pub fn awaited(plan: Plan, machine: Size) -> List<Size> {
   claim every at in plan.network.dependents[machine] { result.has(at) }
   claim every at in result { plan.network.reliants[machine].has(at) }
 
-  plan.network.dependents[machine]
+  (dependents, reliants) = (plan.network.dependents[machine], plan.network.reliants)
+  named = reliants[machine].filter(
+    at => dependents.any(it => it == at or (is_cut(plan, it) and reliants[it].has(at)))
+  )
+  prove every between in dependents {
+    named.has(between)
+      and every at in reliants[between] { named.has(at) or not is_named_as_lost(plan, between) }
+  }
+
+  named
 }
 
 // How and when a machine goes off, which is the card's "Off by" or "Cut at".
