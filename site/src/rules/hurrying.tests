@@ -142,3 +142,12 @@ test "a server's battery isn't saved up for the shutdown of a machine that's dea
     machine("PC", "", 150, 3600, needs: ["Server"]),
   ]) == ["PC 1:00, lost 0:00", "Server 2:00, off 4:00"]
 }
+
+test "a server waits for a recorder whose battery is just within its rated output" {
+  expect card([
+    battery("UPS", "", 200, own_watts: 15, max_watts: 600),
+    machine("Recorder", "UPS", 590, 120, needs: ["Server"], policy: :shed),
+    battery("Rack", "", 200),
+    machine("Server", "Rack", 100, 60, policy: :shed),
+  ]) == ["Recorder 1:00, off 3:00", "Server 3:00, off 4:00"]
+}
