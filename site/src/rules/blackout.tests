@@ -125,7 +125,8 @@ data Cell { charge: Int, rating: Int, died_at: Int? = none, has_tripped: Bool = 
 // When each item's power ended, and whether it's a battery that tripped.
 data Blackout { ends: List<Int>, trips: List<Bool> }
 
-// Each load draws from the live battery nearest the mains.
+// Each load draws from the live battery nearest the mains. A battery's cells pay for its own draw
+// as well, but it trips only on what goes out through its outlets.
 fn play(items: [Item], offs: [Int], margin: Margin = 0) -> Blackout {
   chains = items.map(item => batteries_over(items, item))
   var cells = items.map(item => match item.kind {
@@ -140,15 +141,16 @@ fn play(items: [Item], offs: [Int], margin: Margin = 0) -> Blackout {
   while cells.any(cell => cell.died_at is none) {
     for at in 0..items.size {
       if cells[at].died_at is not none { continue }
-      var watts = 0
+      var watts = 0, through_outlets = 0
       for load, chain in chains {
         if second < offs[load] and chain.last_where(it => cells[it].died_at is none) == at {
           watts += items[load].watts()
+          if load != at { through_outlets += items[load].watts() }
         }
       }
 
       cells[at].charge -= watts * parts_per_watt_second
-      cells[at].has_tripped = watts > cells[at].rating
+      cells[at].has_tripped = through_outlets > cells[at].rating
       if cells[at].has_tripped or cells[at].charge < 0 { cells[at].died_at = second }
     }
 
