@@ -26,7 +26,7 @@ pub fn detail(plan: Plan, finding: Finding) -> Text {
   match finding.trouble {
     :cut_off => "Its power ends at {clock(end)}, but it can't be off before {clock(off)}. That's {span(off - end)} short, even if everything stops at once."
     :strands => "Its power ends at {clock(end)}, with {names(plan, findings.stranded(plan, at))} still running."
-    :overloaded => "It would have to carry {findings.first_load(plan, at).with_commas()} W, which is over its rating, so it trips at {clock(end)}."
+    :overloaded => "Its outlets would have to carry {findings.first_load(plan, at).with_commas()} W, which is over its rating, so it trips at {clock(end)}."
     :tight => "It's off at {clock(off)}, but only by using the safety margin. Weaker batteries would end its power at {clock(plan.weak_ends[at])}."
     :outlived => "If nobody acts, {plan.item(at).name} dies at {clock(plan.unattended_ends[at])}, but is relied on until {clock(last_outliver(plan, at))}. Following the card prevents that."
     :early => "It's wanted until {clock(plan.item(at).wanted_until())}, but the batteries only allow it until {clock(plan.start(at))}."

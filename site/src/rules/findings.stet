@@ -121,10 +121,10 @@ pub fn goes_dark(plan: Plan, at: Size) -> Int {
   min(plan.off(at), plan.ends[at])
 }
 
-// The watts that a battery is asked for as its shift starts.
+// The watts that a battery's outlets are asked for as its shift starts.
 pub fn first_load(plan: Plan, battery: Size) -> Int {
   start = power.supply_end(plan.network, plan.ends, battery)
-  power.watts_at(plan.network, plan.timetable.offs, battery, start)
+  power.output_at(plan.network, plan.timetable.offs, battery, start)
 }
 
 // The machines that are still relying on `support` when its power ends, despite the plan.

@@ -35,6 +35,19 @@ pub fn watts_at(network: Network, offs: [Int], outlet: Size, time: Time) -> Int 
   })
 }
 
+// The watts that count against a battery's rating. Its own draw doesn't, though that of a battery
+// which is plugged into it does.
+pub fn output_at(network: Network, offs: [Int], battery: Size, time: Time) -> Int {
+  require battery < network.size() and offs.size == network.size()
+  claim never panics
+
+  network.carried[battery].sum(load => if load != battery and time < offs[load] {
+    Int(network.items[load].watts())
+  } else {
+    0
+  })
+}
+
 // The watt-seconds that go through an outlet between two times.
 pub fn energy(network: Network, offs: [Int], outlet: Size, from: Time, to: Time) -> Int {
   require outlet < network.size() and offs.size == network.size()
@@ -72,7 +85,7 @@ pub spec fn is_end(
   end: Time,
 ) -> Bool {
   :battery(battery) = network.items[at].kind else return end == start
-  if watts_at(network, offs, at, start) > battery.max_watts { return end == start }
+  if output_at(network, offs, at, start) > battery.max_watts { return end == start }
   start <= end
     and energy(network, offs, at, start, end) <= capacity(battery, margin)
     and (end == horizon or energy(network, offs, at, start, end + 1) > capacity(battery, margin))
@@ -82,7 +95,7 @@ fn find_end(network: Network, offs: [Int], margin: Margin, at: Size, start: Time
   claim is_end(network, offs, margin, at, start, result)
 
   :battery(battery) = network.items[at].kind else return start
-  if watts_at(network, offs, at, start) > battery.max_watts { return start }
+  if output_at(network, offs, at, start) > battery.max_watts { return start }
   charge = capacity(battery, margin)
   var lasts: Time = start, is_empty_by = horizon + 1
   while lasts + 1 < is_empty_by {

@@ -1,7 +1,7 @@
 // What the quickest timetable achieves, and the facts about power that its proof rests on. Loads
 // that go off sooner never shorten a battery's life, and can't undo a cut that came before.
 import ./network { Network }
-import ./power { Time, are_ends, energy, horizon, is_end, supply_end, watts_at }
+import ./power { Time, are_ends, energy, horizon, is_end, output_at, supply_end }
 import ./ship { Item, Margin, Seconds }
 import ./timetable { Timetable, are_dues, is_orderly }
 
@@ -190,7 +190,7 @@ pub proof fn past_cuts_stand(
   past_cuts_stand(network, offs, ends, later, later_ends, time, at)
   (start, later_start) = (supply_end(network, ends, at), supply_end(network, later_ends, at))
   if later_ends[at] < time and later_ends[at] < ends[at] {
-    prove watts_at(network, later, at, later_start) <= watts_at(network, offs, at, start)
+    prove output_at(network, later, at, later_start) <= output_at(network, offs, at, start)
     prove energy(network, later, at, later_start, later_ends[at] + 1)
       <= energy(network, offs, at, start, ends[at])
   }
@@ -206,7 +206,7 @@ proof fn draws_less(
 ) {
   require at < network.size() and offs.size == network.size() and are_sooner(offs, later)
   require earlier_time <= time
-  claim watts_at(network, offs, at, time) <= watts_at(network, later, at, earlier_time)
+  claim output_at(network, offs, at, time) <= output_at(network, later, at, earlier_time)
 }
 
 proof fn uses_less(

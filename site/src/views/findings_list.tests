@@ -37,7 +37,7 @@ test "everything that can't stop cleanly is named, with its shortfall" {
     "Its power ends at 6:00, but it can't be off before 8:00. That's 2 min short, even if everything stops at once.",
     "Its power ends at 0:00, but it can't be off before 1:30. That's 1 min 30 s short, even if everything stops at once.",
     "Its power ends at 0:00, with Disk still running.",
-    "It would have to carry 1,200 W, which is over its rating, so it trips at 0:00.",
+    "Its outlets would have to carry 1,200 W, which is over its rating, so it trips at 0:00.",
     "Its power ends at 0:00, before its turn. It needs no shutdown.",
   ]
 }

@@ -48,8 +48,12 @@ test "each of a battery's figures counts" {
   enter(tab, "Own draw (W)", "40")
   expect tab.texts(css(".story"))
     == ["It carries 100 W. If nobody acts, it lasts until 12:00. With the card, it ends at 12:00."]
-  enter(tab, "Rated output (W)", "99")
+  enter(tab, "Rated output (W)", "60")
+  expect tab.texts(css(".findings strong")).is_empty()
+  enter(tab, "Rated output (W)", "59")
   expect tab.texts(css(".findings strong")) == ["Small UPS is overloaded"]
+  expect tab.texts(css(".findings p"))
+    == ["Its outlets would have to carry 60 W, which is over its rating, so it trips at 0:00."]
 }
 
 test "a machine's load and shutdown time count" {
