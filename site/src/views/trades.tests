@@ -1,5 +1,6 @@
 import test_tabs { css, wait }
 import ../lab { enter, lab, lab_with_cut, open_with, row, stop_times }
+import ../rules/fixtures { battery, machine }
 
 with test_tabs
 
@@ -45,4 +46,20 @@ test "shedding a server gains from when the machine that needs it is cut off" {
   expect tab.texts(css(".trades strong")) == ["Server", "Recorder", "Logger"]
   expect tab.texts(css(".cost")) == ["10 min", "0 s", "43 min"]
   expect tab.texts(css(".effects > span")) == ["+30 min", "Logger", "Nothing", "Nothing"]
+}
+
+// Lab UPS carries 510 W until 11:45, whatever becomes of Wall, which is off at 10:45.
+test "shedding a machine does nothing for those on a battery that it has no tie to" {
+  tab = open_with([
+    battery("Lab UPS", "", 100),
+    machine("Sonar", "Lab UPS", 500, 0),
+    machine("Clock", "Lab UPS", 10, 0),
+    battery("Mess UPS", "", 20),
+    machine("Wall", "Mess UPS", 110, 0),
+  ])
+  tab.click("Shedding")
+  wait(1s)
+  expect tab.texts(css(".trades strong")) == ["Sonar", "Wall", "Clock"]
+  expect tab.texts(css(".effects"))[1] == "Nothing"
+  expect stop_times(tab) == ["11:45", "10:45", "11:45"]
 }
