@@ -60,33 +60,35 @@ fn small(edit rng: random.Rng) -> Small { rng.below(10) }
 
 fn wear(edit rng: random.Rng) -> Percent { rng.below(2) * rng.below(60) }
 
-// Every ship has at least one battery, and most items are plugged into something.
-fn build(trial: Trial) -> Ship {
+// Every ship has at least one battery, and most items are plugged into something. Each id begins
+// with `room`.
+fn build(trial: Trial, room: Str = "") -> Ship {
   voyage = match trial {
     :any_figures(it) => it
     :busy(seed) => busy_voyage(seed)
   }
 
   var items: List<Item> = [
-    battery("main", "", 30, own_watts: 30, usable_percent: 100 - voyage.wear),
+    battery("{room}main", "", 30, own_watts: 30, usable_percent: 100 - voyage.wear),
   ]
   for at, sketch in voyage.sketches {
+    id = "{room}{at}"
     outlets = items.filter(item => not item.is_machine())
     parent = if sketch.outlet == 9 { "" } else { outlets[sketch.outlet % outlets.size].id }
     machines = items.filter(item => item.is_machine())
     needs = [sketch.need, sketch.other_need].filter_map(pick => copy machines.get(pick)?.id)
     items.push(match sketch.shape {
       :ups(size, rating, worn) => battery(
-        "{at}",
+        id,
         parent,
         size * 4,
         own_watts: 40,
         max_watts: 1000 - rating * 100,
         usable_percent: 100 - worn,
       )
-      :bar => strip("{at}", parent)
+      :bar => strip(id, parent)
       :load(watts, time, wanted) =>
-        machine("{at}", parent, watts * 23, time * 17, needs: needs, policy: policy(wanted))
+        machine(id, parent, watts * 23, time * 17, needs: needs, policy: policy(wanted))
     })
   }
 
@@ -281,6 +283,20 @@ test "a set time is served first, and is only missed for want of power" (trial: 
       expect not quickest.delayed(network, margin, later).is_as_safe_as(quickest, network)
     }
   }
+}
+
+test "rooms that share no battery and no need have the times that each would have alone" (
+  first: Trial,
+  second: Trial,
+) {
+  set_time_limit(120s)
+  ship = build(first, room: "fore ")
+  (fore, aft) = (ship.items, build(second, room: "aft ").items)
+  expect starts_of(ship, fore + aft) == starts_of(ship, fore) + starts_of(ship, aft)
+}
+
+fn starts_of(ship: Ship, items: List<Item>) -> List<Int> {
+  Plan.of(Ship { ..ship, items }).timetable.starts
 }
 
 // Whether some power that ends at `second` would last longer if `load` went off just then.
