@@ -61,13 +61,19 @@ pub fn Outcome.is_as_safe_as(self, quickest: Outcome, network: Network) -> Bool 
     }
   }
 
+  @at_risk(quickest, network).is_empty()
+}
+
+// The machines that are the worse for taking this long, once for each supply that they'd overstay.
+pub fn Outcome.at_risk(self, quickest: Outcome, network: Network) -> List<Size> {
+  var found = List<Size>()
   for at, item in network.items {
     if not item.is_machine() { continue }
-    if not @keeps_pace(quickest, at, at) { return false }
-    if not network.reliants[at].all(reliant => @keeps_pace(quickest, reliant, at)) { return false }
+    if not @keeps_pace(quickest, at, at) { found.push(at) }
+    found.extend(network.reliants[at].filter(reliant => not @keeps_pace(quickest, reliant, at)))
   }
 
-  true
+  found
 }
 
 spec fn covers(outcome: Outcome, network: Network) -> Bool {

@@ -9,7 +9,8 @@ import ./ship { Margin }
 import ./timetable { Timetable }
 import ./wiring { positions }
 
-// A machine that can't gain this many seconds stops with the others, which makes a simpler card.
+// A machine that can't gain this many seconds without harm to one that has run out of time stops
+// with that one, which makes a simpler card.
 const least_gain = 60
 
 type Search { network: read Network, margin: Margin, quickest: read Outcome, wishes: List<Int> }
@@ -34,8 +35,10 @@ fn Search.stretch(edit self, goals: [Int]) {
   // At least one machine drops out in each round.
   for _ in 0..goals.size {
     if rising.is_empty() { return }
-    @wishes = @raised(rising, goals, @highest_level(rising, goals))
-    rising = @still_rising(rising, goals)
+    level = @highest_level(rising, goals)
+    @wishes = @raised(rising, goals, level)
+    out_of_time = Set.of(@at_risk(@raised(rising, goals, level + 1)))
+    rising = @still_rising(rising, goals, out_of_time)
   }
 }
 
@@ -53,25 +56,30 @@ fn Search.highest_level(self, rising: [Size], goals: [Int]) -> Int {
   var safe = 0, too_late = horizon + 1
   while safe + 1 < too_late {
     middle = (safe + too_late) / 2
-    if @is_safe(@raised(rising, goals, middle)) { safe = middle } else { too_late = middle }
+    is_safe = @at_risk(@raised(rising, goals, middle)).is_empty()
+    if is_safe { safe = middle } else { too_late = middle }
   }
 
   safe
 }
 
+// Only harm to a machine that's out of time counts here. One that's merely close to its own limit
+// rises on until it gets there, or else its time would depend on where other batteries ran out.
+//
 // Each trial includes the earlier ones that passed, so two machines can't count on the same energy.
-fn Search.still_rising(self, rising: [Size], goals: [Int]) -> List<Size> {
+fn Search.still_rising(self, rising: [Size], goals: [Int], out_of_time: Set<Size>) -> List<Size> {
   starts = Timetable.of(@network, @wishes, @quickest.ends).starts
   var trial = copy @wishes, kept = List<Size>()
   for at in rising {
     if @wishes[at] >= goals[at] { continue }
     trial[at] = min(starts[at] + least_gain, goals[at])
-    if @is_safe(trial) { kept.push(at) } else { trial[at] = @wishes[at] }
+    does_harm = @at_risk(trial).any(it => out_of_time.has(it))
+    if does_harm { trial[at] = @wishes[at] } else { kept.push(at) }
   }
 
   kept
 }
 
-fn Search.is_safe(self, wishes: [Int]) -> Bool {
-  @quickest.delayed(@network, @margin, wishes).is_as_safe_as(@quickest, @network)
+fn Search.at_risk(self, wishes: [Int]) -> List<Size> {
+  @quickest.delayed(@network, @margin, wishes).at_risk(@quickest, @network)
 }
