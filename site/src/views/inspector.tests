@@ -116,3 +116,13 @@ test "an item's details tell the plan apart from what happens if nobody acts" {
   tab.click(row("GPS"))
   expect tab.texts(css(".story")) == ["Its turn comes at 3:00. It draws from Outer."]
 }
+
+test "a machine that's shed in its details gets its set time back there" {
+  tab = open_with(lab())
+  tab.click(row("Wall"))
+  tab.click("Keep it for a set time")
+  enter(tab, "Minutes to keep it", "14")
+  tab.click("Shed it once nothing needs it")
+  tab.click("Keep it for a set time")
+  expect tab.value("Minutes to keep it") == "14" and stop_times(tab)[2] == "14:00"
+}
