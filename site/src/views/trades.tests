@@ -1,4 +1,4 @@
-import test_tabs { css, wait }
+import test_tabs { BrowserTab, css, wait }
 import ../lab { enter, lab, lab_with_cut, open_with, row, stop_times }
 import ../rules/fixtures { battery, machine }
 
@@ -62,4 +62,33 @@ test "shedding a machine does nothing for those on a battery that it has no tie 
   expect tab.texts(css(".trades strong")) == ["Sonar", "Wall", "Clock"]
   expect tab.texts(css(".effects"))[1] == "Nothing"
   expect stop_times(tab) == ["11:45", "10:45", "11:45"]
+}
+
+type Place = details | shedding_tab
+
+fn set_shed(tab: BrowserTab, place: Place, is_shed: Bool) {
+  match place {
+    :details =>
+      tab.click(if is_shed { "Shed it once nothing needs it" } else { "Keep it for a set time" })
+    :shedding_tab => {
+      tab.click("Shedding")
+      tab.click("Shed Wall")
+      tab.click("Outline")
+    }
+  }
+}
+
+test "shedding and restoring a machine leaves the outline as it was, wherever each is done" (
+  shed_in: Place,
+  restored_in: Place,
+) {
+  tab = open_with(lab())
+  tab.click(row("Wall"))
+  tab.click("Keep it for a set time")
+  enter(tab, "Minutes to keep it", "14")
+  before = tab.stored(:local, "ship")
+  set_shed(tab, shed_in, true)
+  expect stop_times(tab)[2] == "1:00"
+  set_shed(tab, restored_in, false)
+  expect tab.stored(:local, "ship") == before
 }
