@@ -30,7 +30,7 @@ pub view MachineFields(at: Size, id: Str, machine: Machine) {
     </label>
   </div>
   <NeedsField at={at} needs={machine.needs} on.change={change(it => it.needs = value)}/>
-  <PolicyField policy={machine.policy()} on.change={change(it => it = it.with_policy(value))}/>
+  <PolicyField machine={machine} on.change={change(it => it = it.with_policy(value))}/>
   <label>
     "Note for the card"
     <input
@@ -66,7 +66,9 @@ view NeedsField(at: Size, needs: [Text], on.change: List<Text>) {
   </div>
 }
 
-view PolicyField(policy: Policy, on.change: Policy) {
+view PolicyField(machine: Machine, on.change: Policy) {
+  policy = machine.policy()
+
   <fieldset class="policy">
     <legend>"In a blackout"</legend>
     <label>
@@ -79,7 +81,7 @@ view PolicyField(policy: Policy, on.change: Policy) {
           type="radio"
           name="policy"
           checked={policy is :until(_)}
-          on.change={on.change(:until(usual_minutes))}
+          on.change={on.change(:until(machine.wanted_minutes else usual_minutes))}
         />
         "Keep it for a set time"
       </label>
