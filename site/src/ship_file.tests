@@ -51,3 +51,12 @@ test "a saved outline that can't be planned gives way to the example, and the pa
   expect tab.is_visible(row("Main lab UPS"))
     and tab.has_text(css(".verdict[role=alert]"), "couldn't be read")
 }
+
+test "a copy that's downloaded by its key has the entry that's being typed" {
+  tab = open_with(lab())
+  tab.click(row("PC"))
+  tab.type("Shutdown (s)", "300")
+  tab.press("ctrl+s")
+  expect json.decode<Ship>(tab.downloads()[0].text()).items[3].shutdown_seconds() == 300
+  expect tab.is_focused("Shutdown (s)")
+}
