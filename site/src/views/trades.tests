@@ -78,10 +78,9 @@ fn set_shed(tab: BrowserTab, place: Place, is_shed: Bool) {
   }
 }
 
-test "shedding and restoring a machine leaves the outline as it was, wherever each is done" (
-  shed_in: Place,
-  restored_in: Place,
-) {
+test "shedding and restoring a machine leaves the outline as it was, wherever each is done" {
+  shed_in = each(Place.details, Place.shedding_tab)
+  restored_in = each(Place.details, Place.shedding_tab)
   tab = open_with(lab())
   tab.click(row("Wall"))
   tab.click("Keep it for a set time")
