@@ -106,3 +106,29 @@ test "the page goes on working if the browser can't save" {
   enter(tab, "Name", "Laptop")
   expect names(tab)[3] == "Laptop" and tab.texts(css(".watts"))[3] == "150 W"
 }
+
+// A tablet that's turned crosses the width at which the details move into a sheet.
+test "an entry that's being typed is saved, whatever takes the person away from it" {
+  (width, height) = each((1180, 820), (820, 1180))
+  tab = open_with(lab())
+  tab.resize(width, height)
+  tab.click(row("PC"))
+  tab.type("Note for the card", "Park the heads.")
+  match each("tab", "close", "download", "turn") {
+    "tab" => tab.press("shift+tab")
+    "close" => tab.click("Close details")
+    "download" => tab.press("ctrl+s")
+    else => tab.resize(height, width)
+  }
+
+  expect (tab.stored(:local, "ship") else "").contains("Park the heads.")
+}
+
+test "an entry isn't cut short when a keyboard on the screen shrinks the window" {
+  tab = open_with(lab())
+  tab.resize(1180, 820)
+  tab.click(row("PC"))
+  tab.type("Load (W)", "1")
+  tab.resize(1180, 420)
+  expect tab.is_focused("Load (W)") and tab.is_disabled("Undo")
+}
