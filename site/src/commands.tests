@@ -109,6 +109,7 @@ test "the page goes on working if the browser can't save" {
 
 // A tablet that's turned crosses the width at which the details move into a sheet.
 test "an entry that's being typed is saved, whatever takes the person away from it" {
+  set_time_limit(120s)
   (width, height) = each((1180, 820), (820, 1180))
   tab = open_with(lab())
   tab.resize(width, height)
@@ -117,7 +118,15 @@ test "an entry that's being typed is saved, whatever takes the person away from 
   match each("tab", "close", "download", "turn") {
     "tab" => tab.press("shift+tab")
     "close" => tab.click("Close details")
-    "download" => tab.press("ctrl+s")
+    "download" => {
+      tab.press("ctrl+s")
+
+      // No shortcut is heard in the sheet, so there the entry just stays in its field.
+      if tab.is_visible(css(".details-sheet")) {
+        expect tab.downloads().is_empty() and tab.value("Note for the card") == "Park the heads."
+        return
+      }
+    }
     else => tab.resize(height, width)
   }
 

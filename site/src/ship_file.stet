@@ -4,13 +4,17 @@ import json
 import widgets/dialog
 import widgets/toasts
 import ./document
+import ./entry
 import ./example
 import ./explain
 import ./rules/network { Network }
 import ./rules/ship { Ship }
 import ./stopwatch
 
-pub fn download() {
+pub action download() {
+  queue if running
+
+  await entry.finish()
   Files.download(
     File([json.pretty(json.encode(document.ship))], "{document.ship.name} power outline.json")
   )

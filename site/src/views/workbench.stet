@@ -2,6 +2,7 @@
 import extra/panes { Pane, Panes }
 import widgets/dialog { Sheet }
 import ../document
+import ../entry
 import ./inspector { Inspector }
 import ./outline { Outline }
 import ./overview { Overview }
@@ -19,6 +20,8 @@ pub view Workbench() {
   task follow_width {
     loop {
       await Window.wait_for(["resize"])
+      if Window.matches_media(narrow_screen) == @is_narrow { continue }
+      await entry.finish()
       @is_narrow = Window.matches_media(narrow_screen)
     }
   }
