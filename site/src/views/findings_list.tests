@@ -1,6 +1,7 @@
 import test_tabs { css }
 import ../lab { enter, lab, open_with }
 import ../rules/fixtures { battery, machine }
+import ../rules/ship { Item, Policy }
 
 with test_tabs
 
@@ -103,4 +104,24 @@ test "a battery that trips spoils the verdict, though the next one saves its loa
     machine("PC", "UPS", 50, 30),
   ])
   expect tab.texts(css(".verdict.is-danger")) == ["Toy will trip from overload."]
+}
+
+fn pc_on_a_small_pack(policy: Policy) -> List<Item> {
+  [
+    battery("UPS", "", 500),
+    battery("Pack", "UPS", 50, max_watts: 150),
+    machine("PC", "Pack", 400, 60, policy: policy),
+  ]
+}
+
+// PC is off in the second that UPS ends, so Pack never trips.
+test "a pack that's over its rating spoils the verdict and is on the card, though it stands by" {
+  tab = open_with(pc_on_a_small_pack(:keep))
+  warning = "With everything running, its outlets carry 400 W, but it's rated for 150 W."
+  expect tab.texts(css(".findings .is-warning strong")) == ["Pack is over its rating"]
+  expect tab.texts(css(".findings p")) == [warning]
+  expect tab.texts(css(".verdict.is-warning")) == ["The load on Pack is over the rated output."]
+  tab.click("Card")
+  expect tab.texts(css(".step-start")) == ["1:14:00"]
+  expect tab.texts(css(".findings p")) == [warning]
 }
