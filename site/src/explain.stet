@@ -2,6 +2,7 @@
 import ./rules/findings { Finding, Severity }
 import ./rules/network { Flaw, max_chained_batteries, max_items }
 import ./rules/plan { Plan }
+import ./rules/power { Time }
 import ./rules/readings
 import ./words { clock, listed, span }
 
@@ -49,6 +50,21 @@ pub fn verdict(plan: Plan, found: [Finding]) -> Verdict {
       if item.is_machine() {
         (plan.off(at) <= plan.weak_ends[at] or findings.has_trouble(plan, :dropped, at))
           and not findings.has_trouble(plan, :strands, at)
+      }
+    }
+  }
+
+  // Nor is it given while a battery could trip, whenever it takes over and whatever is still on.
+  claim if findings.find_all(plan) returns all and found == all and result.severity == :note {
+    every at, item in plan.network.items {
+      if item.kind is :battery(battery) {
+        every offs: List<Int> {
+          every time: Time {
+            if offs.size == plan.network.size() {
+              power.output_at(plan.network, offs, at, time) <= battery.max_watts
+            }
+          }
+        }
       }
     }
   }
