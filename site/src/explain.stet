@@ -15,6 +15,7 @@ pub fn headline(plan: Plan, finding: Finding) -> Text {
     :strands => "{name} dies while it's still needed"
     :overloaded => "{name} is overloaded"
     :tight => "{name} only just makes it"
+    :over_rating => "{name} is over its rating"
     :outlived => "{names(plan, findings.victims(plan, finding))} would outlive {name}"
     :early => "{name} has to stop early"
     :dropped => "{name} simply goes dark"
@@ -29,10 +30,16 @@ pub fn detail(plan: Plan, finding: Finding) -> Text {
     :strands => "Its power ends at {clock(end)}, with {names(plan, findings.stranded(plan, at))} still running."
     :overloaded => "Its outlets would have to carry {findings.first_load(plan, at).with_commas()} W, which is over its rating, so it trips at {clock(end)}."
     :tight => "It's off at {clock(off)}, but only by using the safety margin. Weaker batteries would end its power at {clock(plan.weak_ends[at])}."
+    :over_rating => "With everything running, its outlets carry {findings.peak_load(plan, at).with_commas()} W, but it's rated for {rating(plan, at).with_commas()} W."
     :outlived => "If nobody acts, {plan.item(at).name} dies at {clock(plan.unattended_ends[at])}, but is relied on until {clock(last_outliver(plan, at))}. Following the card prevents that."
     :early => "It's wanted until {clock(plan.item(at).wanted_until())}, but the batteries only allow it until {clock(plan.start(at))}."
     :dropped => "Its power ends at {clock(end)}, before its turn. It needs no shutdown."
   }
+}
+
+fn rating(plan: Plan, at: Size) -> Int {
+  :battery(battery) = plan.item(at).kind else panic("only a battery has a rating")
+  battery.max_watts
 }
 
 fn last_outliver(plan: Plan, support: Size) -> Int {
@@ -69,10 +76,6 @@ pub fn verdict(plan: Plan, found: [Finding]) -> Verdict {
     }
   }
 
-  if readings.machines(plan).is_empty() {
-    return Verdict { severity: :note, sentence: "There are no machines to shut down yet." }
-  }
-
   worst = found.first()?.trouble
   subjects = names(plan, findings.worst_subjects(found))
   (severity, sentence) = match worst {
@@ -80,6 +83,8 @@ pub fn verdict(plan: Plan, found: [Finding]) -> Verdict {
     some(:strands) => (:danger, "{subjects} will lose power while still needed.")
     some(:overloaded) => (:danger, "{subjects} will trip from overload.")
     some(:tight) => (:warning, "{subjects} will stop cleanly only by using the safety margin.")
+    some(:over_rating) => (:warning, "The load on {subjects} is over the rated output.")
+    _ if readings.machines(plan).is_empty() => (:note, "There are no machines to shut down yet.")
     else => (:note, "Follow the card, and every machine stops cleanly.")
   }
 

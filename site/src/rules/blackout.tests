@@ -165,6 +165,13 @@ fn play(items: [Item], offs: [Int], margin: Margin = 0) -> Blackout {
   }
 }
 
+// Whether all that's plugged into a battery, directly or not, adds up to more than its rating.
+fn is_over_rating(items: [Item], at: Size) -> Bool {
+  :battery(it) = items[at].kind else return false
+  plugged_in = items.filter(item => item != items[at] and batteries_over(items, item).has(at))
+  plugged_in.sum(item => Int(item.watts())) > it.max_watts
+}
+
 fn relies_on(items: [Item], item: Item, support: Item) -> Bool {
   item.needs(support) or items.any(it => item.needs(it) and relies_on(items, it, support))
 }
@@ -207,6 +214,7 @@ test "the plan and its findings agree with a blackout that's played out" (trial:
       :strands => stranded.size > 0
       :overloaded => trips[at]
       :tight => is_clean and offs[at] > weak[at]
+      :over_rating => is_over_rating(items, at) and not trips[at]
       :outlived => outliving.size > 0
       :early => is_clean and plan.start(at) < item.wanted_until()
       :dropped => is_lost and item.shutdown_seconds() == 0

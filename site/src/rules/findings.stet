@@ -1,6 +1,6 @@
 // What's wrong with an outline, or could go wrong.
 import ./plan { Plan }
-import ./power
+import ./power { Time }
 import ./reliance { leads_to, reliants_are_exact, relies_on }
 import ./wiring { positions }
 
@@ -16,6 +16,8 @@ pub table Trouble | severity: Severity {
   overloaded      | :danger
   // A machine stops in time only by using the safety margin.
   tight           | :warning
+  // A battery doesn't trip on the card, but would if it took over with everything running.
+  over_rating     | :warning
   // If nobody acts, a machine loses power before others that rely on it.
   outlived        | :warning
   // A machine has to stop before the time that it's wanted until.
@@ -81,6 +83,8 @@ pub fn has_trouble(plan: Plan, trouble: Trouble, at: Size) -> Bool {
     :strands => not stranded(plan, at).is_empty()
     :overloaded => item.kind is :battery(battery) and first_load(plan, at) > battery.max_watts
     :tight => item.is_machine() and not is_late and plan.off(at) > plan.weak_ends[at]
+    :over_rating => item.kind is :battery(battery)
+      and first_load(plan, at) <= battery.max_watts < peak_load(plan, at)
     :outlived => not outliving(plan, at).is_empty()
     :early => not is_late and plan.start(at) < item.wanted_until()
     :dropped => is_late and item.shutdown_seconds() == 0
@@ -125,6 +129,21 @@ pub fn goes_dark(plan: Plan, at: Size) -> Int {
 pub fn first_load(plan: Plan, battery: Size) -> Int {
   start = power.supply_end(plan.network, plan.ends, battery)
   power.output_at(plan.network, plan.timetable.offs, battery, start)
+}
+
+// The watts that a battery's outlets carry with everything running.
+pub fn peak_load(plan: Plan, battery: Size) -> Int {
+  require battery < plan.network.size()
+  claim never panics
+  claim every offs: List<Int> {
+    every time: Time {
+      if offs.size == plan.network.size() {
+        power.output_at(plan.network, offs, battery, time) <= result
+      }
+    }
+  }
+
+  power.output_at(plan.network, List.filled(plan.network.size(), power.horizon), battery, 0)
 }
 
 // The machines that are still relying on `support` when its power ends, despite the plan.

@@ -63,7 +63,9 @@ pub view Card() {
       </p>
     }
     <FindingsList
-      found={document.found.filter(it => it.trouble.severity == :danger or it.trouble == :tight)}
+      found={document.found.filter(
+        it => it.trouble.severity == :danger or it.trouble is :tight | :over_rating
+      )}
     />
     <data_table.Table
       table={@table}

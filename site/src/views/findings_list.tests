@@ -5,9 +5,11 @@ import ../rules/ship { Item, Policy }
 
 with test_tabs
 
+const all_clear = "Follow the card, and every machine stops cleanly."
+
 test "a recorder that would outlive its switch is exposed" {
   tab = open_with(lab())
-  expect tab.texts(css(".verdict")) == ["Follow the card, and every machine stops cleanly."]
+  expect tab.texts(css(".verdict")) == [all_clear]
   expect tab.texts(css(".findings strong")) == ["Recorder would outlive Switch"]
   expect tab.texts(css(".findings p")) == [
     "If nobody acts, Switch dies at 10:00, but is relied on until 15:00. Following the card prevents that.",
@@ -124,4 +126,32 @@ test "a pack that's over its rating spoils the verdict and is on the card, thoug
   tab.click("Card")
   expect tab.texts(css(".step-start")) == ["1:14:00"]
   expect tab.texts(css(".findings p")) == [warning]
+}
+
+test "a pack's own draw doesn't count against its rating, but that of one plugged into it does" {
+  items = [
+    battery("UPS", "", 500),
+    battery("Pack", "UPS", 50, own_watts: 10, max_watts: 150),
+    machine("PC", "Pack", 150, 60, policy: :until(10)),
+  ]
+  tab = open_with(items)
+  expect tab.texts(css(".findings p")).is_empty()
+  expect tab.texts(css(".verdict.is-note")) == [all_clear]
+  expect open_with(items + [battery("Mini", "Pack", 10, own_watts: 1)]).texts(css(".findings p"))
+    == ["With everything running, its outlets carry 151 W, but it's rated for 150 W."]
+}
+
+test "a battery that trips on the card gets no second finding" {
+  tab = open_with([battery("UPS", "", 100, max_watts: 300), machine("PC", "UPS", 400, 60)])
+  expect tab.texts(css(".findings strong")) == ["PC can't stop cleanly", "UPS is overloaded"]
+  expect tab.texts(css(".verdict.is-danger")) == ["PC can't stop cleanly before the power ends."]
+}
+
+// Each pack is asked for Mini's own draw, and UPS lasts the day.
+test "a battery's rating counts in the verdict before there are any machines" {
+  (ups, mini) = (battery("UPS", "", 500), battery("Mini", "Pack", 10, own_watts: 6))
+  expect open_with([ups, battery("Pack", "UPS", 50, max_watts: 5), mini]).texts(css(".verdict"))
+    == ["The load on Pack is over the rated output."]
+  expect open_with([battery("Pack", "", 50, max_watts: 5), mini]).texts(css(".verdict"))
+    == ["Pack will trip from overload."]
 }
