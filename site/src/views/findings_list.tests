@@ -1,5 +1,5 @@
 import test_tabs { css }
-import ../lab { enter, lab, open_with }
+import ../lab { enter, lab, open_with, row, stop_times }
 import ../rules/fixtures { battery, machine }
 import ../rules/ship { Item, Policy }
 
@@ -154,4 +154,33 @@ test "a battery's rating counts in the verdict before there are any machines" {
     == ["The load on Pack is over the rated output."]
   expect open_with([battery("Pack", "", 50, max_watts: 5), mini]).texts(css(".verdict"))
     == ["Pack will trip from overload."]
+}
+
+fn recorder_on_the_mains(policy: Policy) -> List<Item> {
+  [
+    battery("UPS", "", 100),
+    machine("Server", "UPS", 100, 60),
+    machine("Recorder", "", 50, 0, policy: policy),
+  ]
+}
+
+test "a recorder that goes dark before its set time gets a warning, and spoils the verdict" {
+  tab = open_with(recorder_on_the_mains(:until(30)))
+  expect tab.texts(css(".verdict.is-warning")) == ["Recorder will miss the set time."]
+  expect tab.texts(css(".findings .is-warning strong")) == ["Recorder goes dark too soon"]
+  expect tab.texts(css(".findings p")) == ["It's wanted until 30:00, but its power ends at 0:00."]
+  tab.click("Card")
+  expect tab.texts(css(".step-off"))[0] == "Cut at 0:00" and tab.count(css(".findings li")) == 0
+}
+
+// UPS carries Recorder for just 5:00.
+test "a recorder that has to stop early spoils the verdict, and one that's just served doesn't" {
+  tab = open_with([battery("UPS", "", 5), machine("Recorder", "UPS", 60, 0, policy: :until(30))])
+  expect stop_times(tab) == ["5:00"]
+  expect tab.texts(css(".findings strong")) == ["Recorder has to stop early"]
+  expect tab.texts(css(".verdict.is-warning")) == ["Recorder will miss the set time."]
+  tab.click(row("Recorder"))
+  enter(tab, "Minutes to keep it", "5")
+  expect tab.texts(css(".findings strong")).is_empty()
+  expect tab.texts(css(".verdict.is-note")) == [all_clear]
 }
