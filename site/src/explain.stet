@@ -76,6 +76,15 @@ pub fn verdict(plan: Plan, found: [Finding]) -> Verdict {
     }
   }
 
+  // Nor unless each machine with a set time has its power, and is left running, until then.
+  claim if findings.find_all(plan) returns all and found == all and result.severity == :note {
+    every at, item in plan.network.items {
+      if item.kind is :machine(it) and not it.is_shed and it.wanted_minutes is some(minutes) {
+        minutes * 60 <= plan.ends[at] and minutes * 60 <= plan.start(at)
+      }
+    }
+  }
+
   worst = found.first()?.trouble
   subjects = names(plan, findings.worst_subjects(found))
   (severity, sentence) = match worst {
