@@ -18,6 +18,7 @@ pub fn headline(plan: Plan, finding: Finding) -> Text {
     :over_rating => "{name} is over its rating"
     :outlived => "{names(plan, findings.victims(plan, finding))} would outlive {name}"
     :early => "{name} has to stop early"
+    :dropped_early => "{name} goes dark too soon"
     :dropped => "{name} simply goes dark"
   }
 }
@@ -33,6 +34,8 @@ pub fn detail(plan: Plan, finding: Finding) -> Text {
     :over_rating => "With everything running, its outlets carry {findings.peak_load(plan, at).with_commas()} W, but it's rated for {rating(plan, at).with_commas()} W."
     :outlived => "If nobody acts, {plan.item(at).name} dies at {clock(plan.unattended_ends[at])}, but is relied on until {clock(last_outliver(plan, at))}. Following the card prevents that."
     :early => "It's wanted until {clock(plan.item(at).wanted_until())}, but the batteries only allow it until {clock(plan.start(at))}."
+    :dropped_early =>
+      "It's wanted until {clock(plan.item(at).wanted_until())}, but its power ends at {clock(end)}."
     :dropped => "Its power ends at {clock(end)}, before its turn. It needs no shutdown."
   }
 }
@@ -85,14 +88,14 @@ pub fn verdict(plan: Plan, found: [Finding]) -> Verdict {
     }
   }
 
-  worst = found.first()?.trouble
   subjects = names(plan, findings.worst_subjects(found))
-  (severity, sentence) = match worst {
+  (severity, sentence) = match findings.worst_trouble(found) {
     some(:cut_off) => (Severity.danger, "{subjects} can't stop cleanly before the power ends.")
     some(:strands) => (:danger, "{subjects} will lose power while still needed.")
     some(:overloaded) => (:danger, "{subjects} will trip from overload.")
     some(:tight) => (:warning, "{subjects} will stop cleanly only by using the safety margin.")
     some(:over_rating) => (:warning, "The load on {subjects} is over the rated output.")
+    some(:early) | some(:dropped_early) => (:warning, "{subjects} will miss the set time.")
     _ if readings.machines(plan).is_empty() => (:note, "There are no machines to shut down yet.")
     else => (:note, "Follow the card, and every machine stops cleanly.")
   }

@@ -1,6 +1,7 @@
 // Plays out generated ships one second at a time, with none of the planner's arithmetic.
 import random
-import ./findings { Finding }
+import ../explain
+import ./findings { Finding, Severity, Trouble }
 import ./fixtures { battery, machine, strip }
 import ./outcome { Outcome }
 import ./plan { Plan }
@@ -182,7 +183,7 @@ fn reliants_of(items: [Item], support: Item) -> List<Size> {
 
 test "the busy ships have every kind of trouble, so the tests below aren't idle" {
   found = List.filled_by(100, seed => findings.find_all(Plan.of(build(:busy(u32(seed))))))
-  for trouble in findings.Trouble.all {
+  for trouble in Trouble.all {
     expect found.any(it => it.any(finding => finding.trouble == trouble))
   }
 }
@@ -209,7 +210,8 @@ test "the plan and its findings agree with a blackout that's played out" (trial:
 
     is_lost = item.is_machine() and offs[at] > ends[at]
     is_clean = item.is_machine() and not is_lost
-    expected = findings.Trouble.all.filter(trouble => match trouble {
+    is_dark = is_lost and item.shutdown_seconds() == 0
+    expected = Trouble.all.filter(trouble => match trouble {
       :cut_off => is_lost and item.shutdown_seconds() > 0
       :strands => stranded.size > 0
       :overloaded => trips[at]
@@ -217,11 +219,46 @@ test "the plan and its findings agree with a blackout that's played out" (trial:
       :over_rating => is_over_rating(items, at) and not trips[at]
       :outlived => outliving.size > 0
       :early => is_clean and plan.start(at) < item.wanted_until()
-      :dropped => is_lost and item.shutdown_seconds() == 0
+      :dropped_early => is_dark and ends[at] < item.wanted_until()
+      :dropped => is_dark and ends[at] >= item.wanted_until()
     })
 
     expect found.filter(it => it.subject == at).map(it => it.trouble) == expected
   }
+}
+
+// The items whose names are in a text, on a ship whose ids begin with "#".
+fn named_in(text: Str, items: [Item]) -> List<Size> {
+  positions(items.size).filter(at => text.contains(items[at].name))
+}
+
+test "the verdict names all with the first trouble that counts, or gives the all-clear" (
+  trial: Trial,
+) {
+  ship = build(trial, room: "#")
+  plan = Plan.of(ship)
+  precedence: List<(List<Trouble>, Severity)> = [
+    ([:cut_off], :danger),
+    ([:strands], :danger),
+    ([:overloaded], :danger),
+    ([:tight], :warning),
+    ([:over_rating], :warning),
+    ([:early, :dropped_early], :warning),
+  ]
+
+  // Each trouble is taken away once it has had its turn, so that the lesser ones are reached too.
+  var found = findings.find_all(plan)
+  for (troubles, severity) in precedence {
+    subjects = found.filter(it => troubles.has(it.trouble)).map(it => it.subject)
+    if subjects.is_empty() { continue }
+    verdict = explain.verdict(plan, found)
+    expect (verdict.severity, named_in(verdict.sentence, ship.items))
+      == (severity, subjects.sorted())
+    found.retain(it => not troubles.has(it.trouble))
+  }
+
+  verdict = explain.verdict(plan, found)
+  expect verdict.severity == :note and named_in(verdict.sentence, ship.items).is_empty()
 }
 
 test "the plan is as safe as the quickest, with full batteries and weaker ones" (trial: Trial) {

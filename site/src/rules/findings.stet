@@ -6,24 +6,27 @@ import ./wiring { positions }
 
 pub type Severity = danger | warning | note
 
-// The most serious come first.
-pub table Trouble | severity: Severity {
+// The most serious come first. The verdict names all that have the lowest rank that's found, and a
+// trouble with no rank allows the all-clear.
+pub table Trouble | severity: Severity | rank: Int? {
   // A machine's power ends before it has finished shutting down.
-  cut_off         | :danger
+  cut_off         | :danger            | 1
   // A machine loses power while others that rely on it are still running.
-  strands         | :danger
+  strands         | :danger            | 2
   // A battery is asked for more than its rating, and trips.
-  overloaded      | :danger
+  overloaded      | :danger            | 3
   // A machine stops in time only by using the safety margin.
-  tight           | :warning
+  tight           | :warning           | 4
   // A battery doesn't trip on the card, but would if it took over with everything running.
-  over_rating     | :warning
+  over_rating     | :warning           | 5
   // If nobody acts, a machine loses power before others that rely on it.
-  outlived        | :warning
+  outlived        | :warning           | none
   // A machine has to stop before the time that it's wanted until.
-  early           | :warning
-  // A machine that needs no shutdown loses power before its turn.
-  dropped         | :note
+  early           | :warning           | 6
+  // A machine that needs no shutdown loses power before both its turn and its set time.
+  dropped_early   | :warning           | 6
+  // Any other machine that needs no shutdown loses power before its turn.
+  dropped         | :note              | none
 }
 
 pub data Finding { trouble: Trouble, subject: Size }
@@ -58,14 +61,21 @@ spec fn is_in_order(found: [Finding]) -> Bool {
   }
 }
 
-// The items that have the first finding's trouble, which are those that the verdict names.
+// The trouble that the verdict speaks of, or none for the all-clear.
+pub fn worst_trouble(found: [Finding]) -> Trouble? {
+  found.first_where(it => it.trouble.rank is not none)?.trouble
+}
+
+// The items that the verdict names, in the outline's order.
 pub fn worst_subjects(found: [Finding]) -> List<Size> {
   claim every at: Size {
-    result.has(at) == (found.size > 0 and is_named(found, found[0].trouble, at))
+    result.has(at)
+      == (worst_trouble(found) is some(worst)
+        and any trouble: Trouble { trouble.rank == worst.rank and is_named(found, trouble, at) })
   }
 
-  worst = found.first()?.trouble
-  found.filter(it => it.trouble == worst).map(it => it.subject)
+  worst = worst_trouble(found) else return []
+  found.filter(it => it.trouble.rank == worst.rank).map(it => it.subject).sorted()
 }
 
 spec fn is_named(found: [Finding], trouble: Trouble, subject: Size) -> Bool {
@@ -87,7 +97,9 @@ pub fn has_trouble(plan: Plan, trouble: Trouble, at: Size) -> Bool {
       and first_load(plan, at) <= battery.max_watts < peak_load(plan, at)
     :outlived => not outliving(plan, at).is_empty()
     :early => not is_late and plan.start(at) < item.wanted_until()
-    :dropped => is_late and item.shutdown_seconds() == 0
+    :dropped_early =>
+      is_late and item.shutdown_seconds() == 0 and plan.ends[at] < item.wanted_until()
+    :dropped => is_late and item.shutdown_seconds() == 0 and plan.ends[at] >= item.wanted_until()
   }
 }
 
@@ -166,22 +178,26 @@ pub fn outliving(plan: Plan, support: Size) -> List<Size> {
 }
 
 // A machine is named as cut off just when its shutdown would end after its power does. One that
-// needs no shutdown gets a note instead.
+// needs no shutdown gets a warning instead if that's before its set time, and otherwise a note.
 pub proof fn unclean_stops_are_named(plan: Plan, at: Size) {
   require at < plan.network.size()
 
   spec seconds = plan.item(at).shutdown_seconds()
   claim has_trouble(plan, :cut_off, at)
     == (seconds > 0 and plan.start(at) + seconds > plan.ends[at])
-  claim has_trouble(plan, :dropped, at)
-    == (plan.item(at).is_machine() and seconds == 0 and plan.start(at) > plan.ends[at])
+  spec is_dropped = plan.item(at).is_machine() and seconds == 0 and plan.start(at) > plan.ends[at]
+  spec is_still_wanted = plan.item(at).wanted_until() > plan.ends[at]
+  claim has_trouble(plan, :dropped_early, at) == (is_dropped and is_still_wanted)
+  claim has_trouble(plan, :dropped, at) == (is_dropped and not is_still_wanted)
 }
 
 // No other trouble can push a machine that's cut off out of the verdict.
 pub proof fn cut_offs_come_first(plan: Plan, at: Size) {
   require at < plan.network.size() and has_trouble(plan, :cut_off, at)
   claim if find_all(plan) returns found {
-    found.first()?.trouble == Trouble.cut_off and worst_subjects(found).has(at)
+    found.first()?.trouble == Trouble.cut_off
+      and worst_trouble(found) == Trouble.cut_off
+      and worst_subjects(found).has(at)
   }
 }
 

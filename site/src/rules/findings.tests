@@ -67,3 +67,20 @@ test "a machine that doesn't rely on a switch is neither exposed nor stopped for
   expect troubles(items) == ["switch outlived"] and outliving(plan, 1) == [4]
   expect (plan.off(4), plan.off(5)) == (600, 3600)
 }
+
+test "a machine that can't stop cleanly gets no second finding for its set time" {
+  expect troubles([machine("pc", "", 10, 1, policy: :until(30))]) == ["pc cut_off"]
+}
+
+// The hub's power ends at 1:00, and its turn comes after the disk's shutdown, at 3:00.
+test "a machine that loses power in the very second of its set time hasn't missed it" {
+  others = [
+    battery("large", "", 100),
+    machine("disk", "large", 100, 120, needs: ["hub"]),
+    battery("small", "", 1),
+  ]
+  expect troubles(others + [machine("hub", "small", 60, 0, policy: :until(1))])
+    == ["hub strands", "hub dropped"]
+  expect troubles(others + [machine("hub", "small", 61, 0, policy: :until(1))])
+    == ["hub strands", "hub dropped_early"]
+}

@@ -11,7 +11,8 @@ fn card(items: List<Item>, margin: Margin = 0, reaction: Seconds = 60) -> List<T
   steps.in_card_order(plan).map(at => {
     fate = if findings.has_trouble(plan, :cut_off, at) {
       "lost"
-    } else if findings.has_trouble(plan, :dropped, at) {
+    } else if findings.has_trouble(plan, :dropped_early, at)
+        or findings.has_trouble(plan, :dropped, at) {
       "dark"
     } else {
       "off"

@@ -63,9 +63,11 @@ pub fn sources(plan: Plan, load: Size, until: Int) -> List<Size> {
   })
 }
 
-// Whether the findings name a machine as losing power, with an alarm or a note.
+// Whether the findings name a machine as losing power, with an alarm, a warning or a note.
 spec fn is_named_as_lost(plan: Plan, machine: Size) -> Bool {
-  has_trouble(plan, :cut_off, machine) or has_trouble(plan, :dropped, machine)
+  has_trouble(plan, :cut_off, machine)
+    or has_trouble(plan, :dropped_early, machine)
+    or has_trouble(plan, :dropped, machine)
 }
 
 // The machines to see off before this one is stopped, which is the card's "Once these are off".

@@ -1,4 +1,4 @@
-import test_tabs { css }
+import test_tabs { BrowserTab, css }
 import ../lab { enter, lab, open_with, row, stop_times }
 import ../rules/fixtures { battery, machine }
 import ../rules/ship { Item, Policy }
@@ -182,5 +182,61 @@ test "a recorder that has to stop early spoils the verdict, and one that's just 
   tab.click(row("Recorder"))
   enter(tab, "Minutes to keep it", "5")
   expect tab.texts(css(".findings strong")).is_empty()
+  expect tab.texts(css(".verdict.is-note")) == [all_clear]
+}
+
+test "a recorder with no set time to miss simply goes dark, and allows the all-clear" {
+  tab = open_with(recorder_on_the_mains(:until(30)))
+  tab.click(row("Recorder"))
+  tab.click("Shed it once nothing needs it")
+  expect_only_a_note(tab)
+  tab.click("Keep it for a set time")
+  enter(tab, "Minutes to keep it", "0")
+  expect_only_a_note(tab)
+  tab.click("Keep it as long as possible")
+  expect_only_a_note(tab)
+}
+
+fn expect_only_a_note(tab: BrowserTab) {
+  expect tab.texts(css(".findings strong")) == ["Recorder simply goes dark"]
+  expect tab.texts(css(".findings .is-note p"))
+    == ["Its power ends at 0:00, before its turn. It needs no shutdown."]
+  expect tab.texts(css(".verdict.is-note")) == [all_clear]
+}
+
+test "the verdict names a battery that's over its rating ahead of a missed set time" {
+  tab = open_with(pc_on_a_small_pack(:until(90)))
+  expect tab.texts(css(".findings strong")) == ["Pack is over its rating", "PC has to stop early"]
+  expect tab.texts(css(".verdict")) == ["The load on Pack is over the rated output."]
+}
+
+test "the verdict names all that miss their set times, whichever way they do" {
+  tab = open_with([
+    machine("Camera", "", 10, 0, policy: :until(1)),
+    battery("UPS", "", 5),
+    machine("Recorder", "UPS", 60, 0, policy: :until(30)),
+    machine("Lamp", "", 10, 0),
+  ])
+  expect tab.texts(css(".verdict")) == ["Camera and Recorder will miss the set time."]
+}
+
+// Closet carries Switch for 10:00, so Recorder has to start by 9:00.
+fn recorder_with_a_weak_switch() -> List<Item> {
+  [
+    battery("Lab", "", 100),
+    machine("Recorder", "Lab", 100, 60, needs: ["Switch"], policy: :until(30)),
+    battery("Closet", "", 5),
+    machine("Switch", "Closet", 30, 0, policy: :shed),
+  ]
+}
+
+test "the verdict passes over a switch that would be outlived, which alone allows the all-clear" {
+  tab = open_with(recorder_with_a_weak_switch())
+  expect tab.texts(css(".findings strong"))
+    == ["Recorder would outlive Switch", "Recorder has to stop early"]
+  expect tab.texts(css(".verdict.is-warning")) == ["Recorder will miss the set time."]
+  tab.click(row("Recorder"))
+  enter(tab, "Minutes to keep it", "9")
+  expect tab.texts(css(".findings strong")) == ["Recorder would outlive Switch"]
   expect tab.texts(css(".verdict.is-note")) == [all_clear]
 }
