@@ -240,3 +240,15 @@ test "the verdict passes over a switch that would be outlived, which alone allow
   expect tab.texts(css(".findings strong")) == ["Recorder would outlive Switch"]
   expect tab.texts(css(".verdict.is-note")) == [all_clear]
 }
+
+test "a recorder that stops early for a dead switch is told of the switch, and not its battery" {
+  tab = open_with([
+    battery("UPS", "", 2000),
+    machine("Recorder", "UPS", 100, 60, needs: ["Switch"], policy: :until(30)),
+    machine("Switch", "", 20, 0),
+  ])
+  expect tab.texts(css(".findings .is-warning p")) == [
+    "It's wanted until 30:00, but the card stops it at 1:00. It relies on Switch, whose power is cut.",
+  ]
+  expect tab.texts(css(".verdict.is-danger")) == ["Switch will lose power while still needed."]
+}
