@@ -8,6 +8,7 @@ import ./plan { Plan }
 import ./ship { Item, Margin, Percent, Policy, Seconds, Ship }
 import ./stretching
 import ./wiring { positions }
+import ../words { clock }
 
 type Small = Int where 0 <= it <= 9
 
@@ -259,6 +260,30 @@ test "the verdict names all with the first trouble that counts, or gives the all
 
   verdict = explain.verdict(plan, found)
   expect verdict.severity == :note and named_in(verdict.sentence, ship.items).is_empty()
+}
+
+test "an early stop gives its two times, and names just the lost machines that bear on it" (
+  trial: Trial,
+) {
+  set_time_limit(120s)
+  ship = build(trial, room: "#")
+  (items, plan) = (ship.items, Plan.of(ship))
+  ends = play(items, plan.timetable.offs).ends
+  lost = positions(items.size).filter(at => items[at].is_machine() and plan.off(at) > ends[at])
+  for finding in findings.find_all(plan).filter(it => it.trouble == :early) {
+    item = items[finding.subject]
+    batteries = batteries_over(items, item)
+    expected = lost.filter(at => {
+      is_neighbor = batteries_over(items, items[at]).any(it => batteries.has(it))
+      relies_on(items, item, items[at]) or (is_neighbor and items[at].shutdown_seconds() > 0)
+    })
+
+    detail = explain.detail(plan, finding)
+    expect named_in(detail, items) == expected
+      and detail.split('#').list().size == expected.size + 1
+    expect detail.contains(" {clock(item.wanted_until())},")
+      and detail.contains(" {clock(plan.start(finding.subject))}.")
+  }
 }
 
 test "the plan is as safe as the quickest, with full batteries and weaker ones" (trial: Trial) {
