@@ -33,11 +33,23 @@ pub fn detail(plan: Plan, finding: Finding) -> Text {
     :tight => "It's off at {clock(off)}, but only by using the safety margin. Weaker batteries would end its power at {clock(plan.weak_ends[at])}."
     :over_rating => "With everything running, its outlets carry {findings.peak_load(plan, at).with_commas()} W, but it's rated for {rating(plan, at).with_commas()} W."
     :outlived => "If nobody acts, {plan.item(at).name} dies at {clock(plan.unattended_ends[at])}, but is relied on until {clock(last_outliver(plan, at))}. Following the card prevents that."
-    :early => "It's wanted until {clock(plan.item(at).wanted_until())}, but the batteries only allow it until {clock(plan.start(at))}."
+    :early => "It's wanted until {clock(plan.item(at).wanted_until())}, but the card stops it at {clock(plan.start(at))}.{hindrances(plan, at)}"
     :dropped_early =>
       "It's wanted until {clock(plan.item(at).wanted_until())}, but its power ends at {clock(end)}."
     :dropped => "Its power ends at {clock(end)}, before its turn. It needs no shutdown."
   }
+}
+
+// The machines whose trouble can stop this one early. Other causes go unnamed.
+fn hindrances(plan: Plan, at: Size) -> Text {
+  (supports, neighbors) = (findings.cut_supports(plan, at), findings.lost_neighbors(plan, at))
+  var text = ""
+  if not supports.is_empty() { text.add(" It relies on {names(plan, supports)}, whose power is cut.") }
+  if not neighbors.is_empty() {
+    text.add(" It shares a battery with {names(plan, neighbors)}, which can't stop cleanly.")
+  }
+
+  text
 }
 
 fn rating(plan: Plan, at: Size) -> Int {

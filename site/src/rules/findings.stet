@@ -177,6 +177,22 @@ pub fn outliving(plan: Plan, support: Size) -> List<Size> {
   })
 }
 
+// The machines that this one relies on, and whose rows say "Cut at".
+pub fn cut_supports(plan: Plan, machine: Size) -> List<Size> {
+  positions(plan.network.size())
+    .filter(at => is_cut(plan, at) and plan.network.reliants[at].has(machine))
+}
+
+// Any other machines that can't stop cleanly, and are under one of this one's batteries.
+pub fn lost_neighbors(plan: Plan, machine: Size) -> List<Size> {
+  // The first is the one nearest the mains, which carries all that the rest do.
+  battery = positions(plan.network.size())
+    .first_where(at => plan.item(at).is_battery() and plan.network.carried[at].has(machine))
+    else return []
+  plan.network.carried[battery]
+    .filter(at => has_trouble(plan, :cut_off, at) and not plan.network.reliants[at].has(machine))
+}
+
 // A machine is named as cut off just when its shutdown would end after its power does. One that
 // needs no shutdown gets a warning instead if that's before its set time, and otherwise a note.
 pub proof fn unclean_stops_are_named(plan: Plan, at: Size) {

@@ -1,6 +1,6 @@
 import test_tabs { BrowserTab, css }
 import ../lab { enter, lab, open_with, row, stop_times }
-import ../rules/fixtures { battery, machine }
+import ../rules/fixtures { battery, machine, strip }
 import ../rules/ship { Item, Policy }
 
 with test_tabs
@@ -234,6 +234,8 @@ test "the verdict passes over a switch that would be outlived, which alone allow
   tab = open_with(recorder_with_a_weak_switch())
   expect tab.texts(css(".findings strong"))
     == ["Recorder would outlive Switch", "Recorder has to stop early"]
+  expect tab.texts(css(".findings p"))[1]
+    == "It's wanted until 30:00, but the card stops it at 9:00."
   expect tab.texts(css(".verdict.is-warning")) == ["Recorder will miss the set time."]
   tab.click(row("Recorder"))
   enter(tab, "Minutes to keep it", "9")
@@ -251,4 +253,38 @@ test "a recorder that stops early for a dead switch is told of the switch, and n
     "It's wanted until 30:00, but the card stops it at 1:00. It relies on Switch, whose power is cut.",
   ]
   expect tab.texts(css(".verdict.is-danger")) == ["Switch will lose power while still needed."]
+}
+
+test "an early stop names a lost machine on the same battery, and not one elsewhere" {
+  tab = open_with([
+    battery("UPS", "", 100),
+    machine("Array", "UPS", 300, 1800),
+    machine("Gravimeter", "UPS", 100, 60, policy: :until(10)),
+    machine("Desk PC", "", 150, 60),
+  ])
+  expect tab.texts(css(".findings .is-warning p")) == [
+    "It's wanted until 10:00, but the card stops it at 1:00. It shares a battery with Array, which can't stop cleanly.",
+  ]
+  expect tab.texts(css(".verdict"))
+    == ["Array and Desk PC can't stop cleanly before the power ends."]
+}
+
+// Lamp loses power too, but needs no shutdown. Desk PC shares only a strip with Logger.
+test "an early stop looks through other machines and batteries, and names each machine once" {
+  tab = open_with([
+    strip("Strip", ""),
+    machine("Desk PC", "Strip", 150, 60),
+    battery("UPS", "Strip", 1),
+    machine("Lamp", "UPS", 10, 0),
+    machine("Disk", "UPS", 100, 600, needs: ["Hub"]),
+    machine("Hub", "", 10, 0),
+    battery("Spare", "UPS", 1),
+    machine("Tape", "Spare", 100, 600),
+    battery("Pack", "UPS", 100),
+    machine("Logger", "Pack", 10, 60, needs: ["Disk"], policy: :until(10)),
+  ])
+  tab.click(row("Logger"))
+  expect tab.texts(css(".findings .is-warning p")) == [
+    "It's wanted until 10:00, but the card stops it at 1:00. It relies on Disk and Hub, whose power is cut. It shares a battery with Tape, which can't stop cleanly.",
+  ]
 }

@@ -21,7 +21,7 @@ test "a set time is kept to, or else the page says that it can't be" {
   expect tab.texts(css(".findings strong"))
     == ["Recorder would outlive Switch", "Recorder has to stop early"]
   expect tab.texts(css(".findings p"))[1]
-    == "It's wanted until 10:00, but the batteries only allow it until 7:30."
+    == "It's wanted until 10:00, but the card stops it at 7:30."
   enter(tab, "Minutes to keep it", "5")
   expect stop_times(tab)[0] == "5:00"
   expect tab.texts(css(".findings strong")) == ["Recorder would outlive Switch"]
