@@ -44,7 +44,10 @@ pub fn detail(plan: Plan, finding: Finding) -> Text {
 fn hindrances(plan: Plan, at: Size) -> Text {
   (supports, neighbors) = (findings.cut_supports(plan, at), findings.lost_neighbors(plan, at))
   var text = ""
-  if not supports.is_empty() { text.add(" It relies on {names(plan, supports)}, whose power is cut.") }
+  if not supports.is_empty() {
+    text.add(" It relies on {names(plan, supports)}, whose power is cut.")
+  }
+
   if not neighbors.is_empty() {
     text.add(" It shares a battery with {names(plan, neighbors)}, which can't stop cleanly.")
   }

@@ -187,10 +187,11 @@ pub fn cut_supports(plan: Plan, machine: Size) -> List<Size> {
 pub fn lost_neighbors(plan: Plan, machine: Size) -> List<Size> {
   // The first is the one nearest the mains, which carries all that the rest do.
   battery = positions(plan.network.size())
-    .first_where(at => plan.item(at).is_battery() and plan.network.carried[at].has(machine))
+      .first_where(at => plan.item(at).is_battery() and plan.network.carried[at].has(machine))
     else return []
-  plan.network.carried[battery]
-    .filter(at => has_trouble(plan, :cut_off, at) and not plan.network.reliants[at].has(machine))
+  plan.network.carried[battery].filter(
+    at => has_trouble(plan, :cut_off, at) and not plan.network.reliants[at].has(machine)
+  )
 }
 
 // A machine is named as cut off just when its shutdown would end after its power does. One that
