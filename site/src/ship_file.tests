@@ -60,3 +60,32 @@ test "a copy that's downloaded by its key has the entry that's being typed" {
   expect json.decode<Ship>(tab.downloads()[0].text()).items[3].shutdown_seconds() == 300
   expect tab.is_focused("Shutdown (s)")
 }
+
+// This is what the page wrote for eight PCs on a UPS before it knew of the people on watch.
+fn older_file() -> Text {
+  start = `{"name":"RV Old","reaction_seconds":60,"margin_percent":15,"items":[`
+  ups = `{"id":"ups","name":"UPS","kind":{"battery":{"watt_hours":700,"usable_percent":80,"own_watts":35,"max_watts":2700}}}`
+  pc = `{"id":"#","name":"PC #","parent":"ups","kind":{"machine":{"role":"computer","watts":150,"shutdown_seconds":90,"is_shed":false,"needs":[],"instruction":""}}}`
+  start + ups + List.filled_by(8, at => ",{pc.replace("#", "{at}")}").join("") + `]}`
+}
+
+test "an older file opens with the crew blank, and 30 seconds of hands-on time" {
+  tab = open_tab("/")
+  choose_file(tab, "older.json", older_file())
+  expect stop_times(tab) == List.filled(8, Text("21:30")) and tab.value("People on watch") == ""
+  tab.click(row("PC 0"))
+  expect tab.value("Hands-on (s)") == "30"
+}
+
+test "a file whose crew or hands-on time is out of range is refused" {
+  for (before, figure) in [
+    (`"items"`, `"crew":0,`),
+    (`"items"`, `"crew":9,`),
+    (`"items"`, `"crew":1.5,`),
+    (`"is_shed"`, `"hands_on_seconds":7201,`),
+  ] {
+    tab = open_tab("/")
+    choose_file(tab, "bad.json", older_file().replace(before, figure + before))
+    expect tab.has_text(css(".toasts"), "That file wasn't opened.") and tab.is_disabled("Undo")
+  }
+}

@@ -39,9 +39,7 @@
 
 .hint { color: var(--muted-foreground); font-size: 0.8rem }
 .field { display: grid; gap: 0.35rem }
-.pair, .trio { display: grid; gap: 0.75rem 0.6rem; align-items: end }
-.pair { grid-template-columns: repeat(2, minmax(0, 1fr)) }
-.trio { grid-template-columns: minmax(0, 1.3fr) minmax(0, 0.8fr) minmax(0, 1fr) }
+.pair { display: grid; grid-template-columns: repeat(2, minmax(0, 1fr)); gap: 0.75rem 0.6rem; align-items: end }
 
 .story { padding-top: 0.85rem; border-top: 1px solid var(--border) }
 

@@ -8,6 +8,9 @@ pub type Margin = Int where 0 <= it <= 50, "Enter a whole number from 0 to 50."
 pub type Seconds = Int where 0 <= it <= 7200, "Enter a whole number of seconds, up to 7,200."
 pub type Minutes = Int where 0 <= it <= 1440, "Enter a whole number of minutes, up to 1,440."
 
+pub const max_crew = 8
+pub type Crew = Int where 1 <= it <= max_crew, "Enter a whole number from 1 to 8, or leave it blank."
+
 // `usable_percent` is what age, cold and the inverter leave of the capacity on the label.
 pub data Battery {
   watt_hours: WattHours,
@@ -32,6 +35,8 @@ pub data Machine {
   role: Role,
   watts: Watts,
   shutdown_seconds: Seconds,
+  // How long its person is busy from its start, including the walk onward.
+  hands_on_seconds: Seconds = 30,
   // These two make up the policy. They're apart so that shedding doesn't forget a set time.
   is_shed: Bool = false,
   wanted_minutes: Minutes? = none,
@@ -45,11 +50,12 @@ pub type Kind = battery(Battery) | strip | machine(Machine)
 pub data Item { key id: Text, name: Text, parent: Text?, kind: Kind }
 
 // Nobody starts a shutdown before `reaction_seconds`. The card is timed for batteries that hold
-// `margin_percent` less than they should.
+// `margin_percent` less than they should. `crew` is the people on watch, or none for enough people.
 pub data Ship {
   name: Text,
   reaction_seconds: Seconds = 60,
   margin_percent: Margin = 15,
+  crew: Crew? = none,
   items: List<Item>,
 }
 
@@ -84,6 +90,10 @@ pub fn Item.watts(self) -> Watts {
 
 pub fn Item.shutdown_seconds(self) -> Seconds {
   if @kind is :machine(machine) { machine.shutdown_seconds } else { 0 }
+}
+
+pub fn Item.hands_on_seconds(self) -> Seconds {
+  if @kind is :machine(machine) { machine.hands_on_seconds } else { 0 }
 }
 
 pub fn Item.needs(self, other: Item) -> Bool {

@@ -9,7 +9,7 @@ const usual_minutes = 10
 pub view MachineFields(at: Size, id: Str, machine: Machine) {
   fn change(make_change: fn(edit Machine)) { document.change_machine(id, make_change) }
 
-  <div class="trio">
+  <div class="pair">
     <label>
       "Kind"
       <select value={machine.role} on.change={change(it => it.role = value)}>
@@ -28,7 +28,16 @@ pub view MachineFields(at: Size, id: Str, machine: Machine) {
         on.change={change(it => it.shutdown_seconds = value)}
       />
     </label>
+    <label>
+      "Hands-on (s)"
+      <input
+        inputmode="numeric"
+        value={machine.hands_on_seconds}
+        on.change={change(it => it.hands_on_seconds = value)}
+      />
+    </label>
   </div>
+  <p class="hint">"Hands-on is how long it keeps a person busy, including the walk onward."</p>
   <NeedsField at={at} needs={machine.needs} on.change={change(it => it.needs = value)}/>
   <PolicyField machine={machine} on.change={change(it => it = it.with_policy(value))}/>
   <label>

@@ -55,4 +55,16 @@ view ShipFields() {
   <p class="hint">
     "Nothing is scheduled before the crew can react, and the card is timed for batteries that hold this much less than they should."
   </p>
+  <label>
+    "People on watch"
+    <input
+      inputmode="numeric"
+      placeholder="Enough people"
+      value={document.ship.crew}
+      on.change={document.change(it => it.crew = value)}
+    />
+  </label>
+  <p class="hint">
+    "The card is timed for this many people, from 1 to 8. Leave it blank if there are always enough."
+  </p>
 }
