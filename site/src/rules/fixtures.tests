@@ -1,6 +1,6 @@
 // Short ways to write an outline in a test. An item's id is also its name, and "" is the mains.
 import ./ship {
-  Battery, Item, Kind, Machine, Margin, Percent, Policy, Seconds, Ship, WattHours, Watts,
+  Battery, Crew, Item, Kind, Machine, Margin, Percent, Policy, Seconds, Ship, WattHours, Watts,
 }
 
 fn item(id: Str, parent: Str, kind: Kind) -> Item {
@@ -27,15 +27,13 @@ pub fn machine(
   shutdown_seconds: Seconds,
   needs: List<Text> = [],
   policy: Policy = :keep,
+  hands_on: Seconds = 30,
 ) -> Item {
-  item(
-    id,
-    parent,
-    :machine(Machine { role: :computer, watts, shutdown_seconds, needs }.with_policy(policy)),
-  )
+  details = Machine { role: :computer, watts, shutdown_seconds, hands_on_seconds: hands_on, needs }
+  item(id, parent, :machine(details.with_policy(policy)))
 }
 
 // The crew takes a minute to react.
-pub fn ship_with(items: List<Item>, margin: Margin = 0) -> Ship {
-  Ship { name: "RV Test", reaction_seconds: 60, margin_percent: margin, items }
+pub fn ship_with(items: List<Item>, margin: Margin = 0, crew: Crew? = none) -> Ship {
+  Ship { name: "RV Test", reaction_seconds: 60, margin_percent: margin, crew, items }
 }
