@@ -10,18 +10,18 @@ import ./stretching
 import ./wiring { positions }
 import ../words { clock }
 
-type Small = Int where 0 <= it <= 9
+pub type Small = Int where 0 <= it <= 9
 
 // `wear` is the part of a battery that isn't usable.
-type Shape =
+pub type Shape =
   | ups(size: Small, rating: Small, wear: Percent)
   | bar
   | load(watts: Small, time: Small, wanted: Small)
 
-data Sketch { shape: Shape, outlet: Small, need: Small, other_need: Small }
-type Sketches = List<Sketch> where it.size <= 9
+pub data Sketch { shape: Shape, outlet: Small, need: Small, other_need: Small }
+pub type Sketches = List<Sketch> where it.size <= 9
 
-data Voyage {
+pub data Voyage {
   sketches: Sketches,
   wear: Percent,
   reaction: Seconds,
@@ -30,7 +30,7 @@ data Voyage {
 }
 
 // A generated Voyage can have any figures, but is often small or hopeless. A busy one never is.
-type Trial = any_figures(Voyage) | busy(seed: u32)
+pub type Trial = any_figures(Voyage) | busy(seed: u32)
 
 // Round figures come up often, since they make the ties in which a second matters.
 fn busy_voyage(seed: u32) -> Voyage {
@@ -64,7 +64,7 @@ fn wear(edit rng: random.Rng) -> Percent { rng.below(2) * rng.below(60) }
 
 // Every ship has at least one battery, and most items are plugged into something. Each id begins
 // with `room`.
-fn build(trial: Trial, room: Str = "") -> Ship {
+pub fn build(trial: Trial, room: Str = "") -> Ship {
   voyage = match trial {
     :any_figures(it) => it
     :busy(seed) => busy_voyage(seed)
@@ -127,11 +127,11 @@ const parts_per_watt_second = 10_000
 data Cell { charge: Int, rating: Int, died_at: Int? = none, has_tripped: Bool = false }
 
 // When each item's power ended, and whether it's a battery that tripped.
-data Blackout { ends: List<Int>, trips: List<Bool> }
+pub data Blackout { ends: List<Int>, trips: List<Bool> }
 
 // Each load draws from the live battery nearest the mains. A battery's cells pay for its own draw
 // as well, but it trips only on what goes out through its outlets.
-fn play(items: [Item], offs: [Int], margin: Margin = 0) -> Blackout {
+pub fn play(items: [Item], offs: [Int], margin: Margin = 0) -> Blackout {
   chains = items.map(item => batteries_over(items, item))
   var cells = items.map(item => match item.kind {
     :battery(it) => {
@@ -174,11 +174,11 @@ fn is_over_rating(items: [Item], at: Size) -> Bool {
   plugged_in.sum(item => Int(item.watts())) > it.max_watts
 }
 
-fn relies_on(items: [Item], item: Item, support: Item) -> Bool {
+pub fn relies_on(items: [Item], item: Item, support: Item) -> Bool {
   item.needs(support) or items.any(it => item.needs(it) and relies_on(items, it, support))
 }
 
-fn reliants_of(items: [Item], support: Item) -> List<Size> {
+pub fn reliants_of(items: [Item], support: Item) -> List<Size> {
   positions(items.size).filter(at => relies_on(items, items[at], support))
 }
 
@@ -329,7 +329,7 @@ test "no kept machine could have two more minutes" (trial: Trial) {
   }
 }
 
-fn with_kept_machines_shed(take ship: Ship) -> Ship {
+pub fn with_kept_machines_shed(take ship: Ship) -> Ship {
   for edit item in ship.items {
     if edit item.kind is :machine(it) and it.policy() is :keep { it.is_shed = true }
   }
@@ -370,7 +370,7 @@ fn starts_of(ship: Ship, items: List<Item>) -> List<Int> {
 }
 
 // Whether some power that ends at `second` would last longer if `load` went off just then.
-fn puts_off_a_cut(items: [Item], offs: [Int], load: Size, second: Int) -> Bool {
+pub fn puts_off_a_cut(items: [Item], offs: [Int], load: Size, second: Int) -> Bool {
   var sooner: List<Int> = copy offs
   sooner[load] = second
   (ends, other_ends) = (play(items, offs).ends, play(items, sooner).ends)

@@ -14,6 +14,16 @@ spec fn is_true_to(outcome: Outcome, network: Network, margin: Margin) -> Bool {
     and are_ends(network, outcome.timetable.offs, margin, outcome.weak_ends)
 }
 
+pub fn Outcome.of(network: Network, margin: Margin, take timetable: Timetable) -> Outcome {
+  claim is_true_to(result, network, margin) and result.timetable == timetable
+
+  Outcome {
+    ends: power.find_ends(network, timetable.offs, 0),
+    weak_ends: power.find_ends(network, timetable.offs, margin),
+    timetable,
+  }
+}
+
 // Stops everything at once, so that a machine waits only for the crew and for those that need it.
 pub fn Outcome.quickest(network: Network, margin: Margin, reaction: Seconds) -> Outcome {
   claim is_true_to(result, network, margin) and is_orderly(network, result.timetable, result.ends)
@@ -39,12 +49,7 @@ pub fn Outcome.delayed(self, network: Network, margin: Margin, wishes: [Int]) ->
   }
 
   later = List.filled_by(network.size(), at => max(wishes[at], @timetable.starts[at]))
-  timetable = Timetable.of(network, later, @ends)
-  Outcome {
-    ends: power.find_ends(network, timetable.offs, 0),
-    weak_ends: power.find_ends(network, timetable.offs, margin),
-    timetable,
-  }
+  Outcome.of(network, margin, Timetable.of(network, later, @ends))
 }
 
 // Whether taking this long costs nothing, compared with stopping everything at once. A machine has

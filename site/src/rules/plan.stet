@@ -6,7 +6,9 @@ import ./quickest {
   loses_no_time, power_lasts_longer, quickest_saves_all_it_can, saves_all_it_can,
   weak_power_ends_sooner,
 }
-import ./ship { Item, Ship }
+import ./roster { Person, is_staffed }
+import ./rushing { Rush }
+import ./ship { Crew, Item, Seconds, Ship }
 import ./stretching
 import ./timetable { Timetable, is_orderly }
 
@@ -19,12 +21,18 @@ pub type Plan {
   pub readonly weak_ends: List<Time>,
   // When it ends if nobody shuts anything down.
   pub readonly unattended_ends: List<Time>,
+  // The people on watch, or none for enough people.
+  pub readonly crew: Crew?,
+  // Who takes each step, if there's a crew and the step takes a person.
+  pub readonly people: List<Person?>,
 }
   claim is_orderly(@network, @timetable, @ends)
   claim are_ends(@network, @timetable.offs, 0, @ends) and @weak_ends.size == @ends.size
   claim are_ends(@network, List.filled(@network.size(), horizon), 0, @unattended_ends)
   // A cut that the card counts on comes no later with weaker batteries.
   claim every at in 0..@ends.size { @weak_ends[at] <= @ends[at] }
+  claim @people.size == @network.size()
+  claim if @crew is some(crew) { is_staffed(@network, @timetable.starts, @ends, crew, @people) }
 
 // Wherever `other` has a machine off in time for its own power, or for that of one it relies on, so
 // does the plan. The same goes for the power that weaker batteries would give.
@@ -47,7 +55,34 @@ spec fn is_as_timely(plan: Plan, off: Int, other: Outcome, other_off: Int, at: S
 }
 
 pub fn Plan.of(ship: Ship) -> Plan {
-  claim if succeeds { result.network.items == ship.items }
+  ample = Plan.with_enough_people(ship)
+  crew = ship.crew else return ample
+  network = ample.network
+  if roster.assign(network, ample.timetable.starts, ample.ends, crew) is some(people) {
+    return Plan { ..ample, crew, people }
+  }
+
+  rush = ample.rush(ship.reaction_seconds, crew)
+  chosen = Outcome.of(network, ship.margin_percent, rush.timetable)
+  Plan {
+    ..ample,
+    timetable: chosen.timetable,
+    ends: chosen.ends,
+    weak_ends: chosen.weak_ends,
+    crew,
+    people: rush.people,
+  }
+}
+
+// How a short-handed crew would stop everything, where `self` is the plan for enough people.
+pub fn Plan.rush(self, reaction: Seconds, crew: Crew) -> Rush {
+  is_doomed = List.filled_by(@network.size(), at => @timetable.offs[at] > @ends[at])
+  Rush.of(@network, reaction, crew, rushing.by_urgency(@network, is_doomed, @unattended_ends))
+}
+
+// The plan that the ship would have if its crew were left blank.
+pub fn Plan.with_enough_people(ship: Ship) -> Plan {
+  claim if succeeds { result.network.items == ship.items and result.crew is none }
 
   // The plan never gives up a machine that waiting out every shutdown would have saved.
   claim if succeeds {
@@ -95,6 +130,8 @@ pub fn Plan.of(ship: Ship) -> Plan {
   proof power_lasts_longer(network, quickest.timetable.offs, quickest.ends, offs, chosen.ends)
   unattended_ends = power.find_ends(network, List.filled(network.size(), horizon), 0)
   Plan {
+    crew: none,
+    people: List.filled(network.size(), none),
     network,
     timetable: chosen.timetable,
     ends: chosen.ends,

@@ -1,6 +1,7 @@
 // When each machine starts shutting down, and when it's off.
 import ./network { Network }
 import ./power { Time }
+import ./wiring { positions }
 
 // `offs` is when each shutdown ends, or would if the power lasted.
 pub data Timetable { starts: List<Int>, offs: List<Int> }
@@ -18,6 +19,18 @@ pub spec fn is_orderly(network: Network, timetable: Timetable, ends: [Time]) -> 
         }
       }
   }
+}
+
+// Checks a timetable that was made some other way than by Timetable.of.
+pub fn Timetable.keeps_order(self, network: Network, ends: [Time]) -> Bool {
+  require @starts.size == @offs.size == ends.size == network.size()
+  claim result == is_orderly(network, self, ends)
+
+  positions(network.size()).all(needed => {
+    @offs[needed] == @starts[needed] + network.items[needed].shutdown_seconds()
+      and network.dependents[needed]
+        .all(at => release(@starts[at], @offs[at], ends[at]) <= @starts[needed])
+  })
 }
 
 // When a machine stops holding up those that it needs. One that's dead before its turn holds them
