@@ -1,0 +1,29 @@
+import ./fixtures { machine }
+import ./wiring { positions }
+
+fn starts(crew: Crew, wishes: List<Int>, end: Time = 999) -> List<Int> {
+  network = Network.of([
+    machine("first", "", 1, 100, hands_on: 40),
+    machine("second", "", 1, 10),
+    machine("remote", "", 1, 10, hands_on: 0),
+    machine("last", "", 1, 10),
+  ])
+  fit(network, crew, positions(4), wishes, List.filled(4, end)).starts
+}
+
+test "a machine takes the first gap that's long enough, and moves none that came before it" {
+  expect starts(1, [100, 100, 100, 70]) == [100, 140, 100, 70]
+  expect starts(1, [100, 100, 100, 71]) == [100, 140, 100, 170]
+  expect starts(2, [100, 110, 100, 80]) == [100, 110, 100, 80]
+  expect starts(2, [100, 110, 100, 81]) == [100, 110, 100, 140]
+}
+
+test "a machine stops waiting for a person once it's dark" {
+  expect starts(1, [100, 100, 100, 130], end: 120) == [100, 120, 100, 130]
+}
+
+test "a machine waits for those that need it, until they're off or cut" {
+  network = Network.of([machine("disk", "", 1, 10), machine("pc", "", 1, 100, needs: ["disk"])])
+  expect fit(network, 1, [1, 0], [60, 60], [999, 999]).starts == [160, 60]
+  expect fit(network, 1, [1, 0], [60, 60], [999, 120]).starts == [120, 60]
+}
