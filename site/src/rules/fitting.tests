@@ -1,14 +1,24 @@
 import ./fixtures { machine }
 import ./wiring { positions }
 
-fn starts(crew: Crew, wishes: List<Int>, end: Time = 999) -> List<Int> {
+fn starts(
+  crew: Crew,
+  wishes: List<Int>,
+  end: Time = 999,
+  gives_up_first: Bool = false,
+) -> List<Int> {
   network = Network.of([
     machine("first", "", 1, 100, hands_on: 40),
     machine("second", "", 1, 10),
     machine("remote", "", 1, 10, hands_on: 0),
     machine("last", "", 1, 10),
   ])
-  fit(network, crew, positions(4), wishes, List.filled(4, end)).starts
+  fit(network, crew, positions(4), wishes, List.filled(4, end), [
+    gives_up_first,
+    false,
+    false,
+    false,
+  ]).starts
 }
 
 test "a machine takes the first gap that's long enough, and moves none that came before it" {
@@ -24,6 +34,11 @@ test "a machine stops waiting for a person once it's dark" {
 
 test "a machine waits for those that need it, until they're off or cut" {
   network = Network.of([machine("disk", "", 1, 10), machine("pc", "", 1, 100, needs: ["disk"])])
-  expect fit(network, 1, [1, 0], [60, 60], [999, 999]).starts == [160, 60]
-  expect fit(network, 1, [1, 0], [60, 60], [999, 120]).starts == [120, 60]
+  expect fit(network, 1, [1, 0], [60, 60], [999, 999], [false, false]).starts == [160, 60]
+  expect fit(network, 1, [1, 0], [60, 60], [999, 120], [false, false]).starts == [120, 60]
+}
+
+test "a machine that's given up takes only a gap that the others leave" {
+  expect starts(1, [100, 139, 100, 0], end: 150, gives_up_first: true) == [150, 139, 100, 0]
+  expect starts(1, [100, 140, 100, 0], end: 150, gives_up_first: true) == [100, 140, 100, 0]
 }

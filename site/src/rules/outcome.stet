@@ -5,6 +5,7 @@ import ./power { Time, are_ends }
 import ./quickest { are_sooner, beats_patience, loses_no_time, power_lasts_longer, soonest_start }
 import ./ship { Margin, Seconds }
 import ./timetable { Timetable, is_orderly }
+import ./wiring { positions }
 
 // `weak_ends` is when the power would end if the batteries held less, by the safety margin.
 pub data Outcome { timetable: Timetable, ends: List<Time>, weak_ends: List<Time> }
@@ -54,7 +55,7 @@ pub fn Outcome.delayed(self, network: Network, margin: Margin, wishes: [Int]) ->
 
 // Whether taking this long costs nothing, compared with stopping everything at once. A machine has
 // to be off before its own power ends, and before that of all it relies on. Where even the quickest
-// shutdown is too slow for that, the shortfall mustn't grow.
+// shutdown is too slow for that, the power has to last as long, and the shortfall mustn't grow.
 pub fn Outcome.is_as_safe_as(self, quickest: Outcome, network: Network) -> Bool {
   // No other machine's power comes into it, so none is stopped early for one it doesn't rely on.
   claim if covers(self, network) and covers(quickest, network) {
@@ -81,6 +82,13 @@ pub fn Outcome.at_risk(self, quickest: Outcome, network: Network) -> List<Size> 
   found
 }
 
+// The machines that overstay their own power, or that of one they rely on, with weaker batteries.
+pub fn Outcome.short_of_time(self, network: Network) -> List<Size> {
+  positions(network.size()).filter(at => network.items[at].is_machine()).flat_map(support => {
+    ([support] + network.reliants[support]).filter(at => @last_use(at, support) > @weak_ends[support])
+  })
+}
+
 spec fn covers(outcome: Outcome, network: Network) -> Bool {
   outcome.timetable.offs.size == outcome.ends.size == outcome.weak_ends.size == network.size()
 }
@@ -88,10 +96,22 @@ spec fn covers(outcome: Outcome, network: Network) -> Bool {
 // Compares when `machine` is off with when the power of `support` ends. It wants its own power for
 // its whole shutdown, but has no use for another's once it's cut off.
 fn Outcome.keeps_pace(self, quickest: Outcome, machine: Size, support: Size) -> Bool {
+  (off, quickest_off) = (@last_use(machine, support), quickest.last_use(machine, support))
+
+  // A crew's card can put off the cut of a machine that the rush loses. That does it no harm, though
+  // it's then on for longer after the weaker batteries' times, or the end of one it relies on.
+  is_put_off = quickest.ends[machine] < min(quickest.timetable.offs[machine], @ends[machine])
+  may_linger = is_put_off and machine != support
+  is_no_worse(off, @ends[support], quickest_off, quickest.ends[support], may_linger)
+    and is_no_worse(off, @weak_ends[support], quickest_off, quickest.weak_ends[support], is_put_off)
+}
+
+fn Outcome.last_use(self, machine: Size, support: Size) -> Int {
   finish = @timetable.offs[machine]
-  off = if machine == support { finish } else { min(finish, @ends[machine]) }
-  is_soonest = finish <= quickest.timetable.offs[machine]
-  (off <= @ends[support] or (is_soonest and @ends[support] >= quickest.ends[support]))
-    and (off <= @weak_ends[support]
-      or (is_soonest and @weak_ends[support] >= quickest.weak_ends[support]))
+  if machine == support { finish } else { min(finish, @ends[machine]) }
+}
+
+fn is_no_worse(off: Int, end: Time, other_off: Int, other_end: Time, may_linger: Bool) -> Bool {
+  off <= end
+    or (other_off > other_end and end >= other_end and (may_linger or off - end <= other_off - other_end))
 }

@@ -9,6 +9,7 @@ import ./quickest {
 import ./roster { Person, is_staffed }
 import ./rushing { Rush }
 import ./ship { Crew, Item, Seconds, Ship }
+import ./staggering
 import ./stretching
 import ./timetable { Timetable, is_orderly }
 
@@ -32,7 +33,9 @@ pub type Plan {
   // A cut that the card counts on comes no later with weaker batteries.
   claim every at in 0..@ends.size { @weak_ends[at] <= @ends[at] }
   claim @people.size == @network.size()
-  claim if @crew is some(crew) { is_staffed(@network, @timetable.starts, @ends, crew, @people) }
+  claim if @crew is some(crew) {
+    is_staffed(@network, @timetable.starts, @ends, crew, @people)
+  }
 
 // Wherever `other` has a machine off in time for its own power, or for that of one it relies on, so
 // does the plan. The same goes for the power that weaker batteries would give.
@@ -62,15 +65,25 @@ pub fn Plan.of(ship: Ship) -> Plan {
     return Plan { ..ample, crew, people }
   }
 
-  rush = ample.rush(ship.reaction_seconds, crew)
-  chosen = Outcome.of(network, ship.margin_percent, rush.timetable)
+  (margin, reaction) = (ship.margin_percent, ship.reaction_seconds)
+  rush = ample.rush(reaction, crew)
+  rushed = Outcome.of(network, margin, rush.timetable)
+  latest = Outcome.of(network, margin, staggering.latest_timetable(network, margin, crew, rush))
+  is_sound = latest.timetable.keeps_order(network, latest.ends)
+    and latest.timetable.starts.all(start => start >= reaction)
+    and latest.is_as_safe_as(rushed, network)
+  (chosen, people) = match roster.assign(network, latest.timetable.starts, latest.ends, crew) {
+    some(found) if is_sound => (latest, found)
+    else => (rushed, rush.people)
+  }
+
   Plan {
     ..ample,
     timetable: chosen.timetable,
     ends: chosen.ends,
     weak_ends: chosen.weak_ends,
     crew,
-    people: rush.people,
+    people,
   }
 }
 

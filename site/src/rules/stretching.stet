@@ -11,7 +11,9 @@ import ./wiring { positions }
 
 // A machine that can't gain this many seconds without harm to one that has run out of time stops
 // with that one, which makes a simpler card.
-const least_gain = 60
+pub const least_gain = 60
+
+pub const watch_tick = 15
 
 type Search { network: read Network, margin: Margin, quickest: read Outcome, wishes: List<Int> }
 
@@ -21,7 +23,7 @@ pub fn latest_wishes(
   network: Network,
   margin: Margin,
   quickest: Outcome,
-  tick: Int = 15,
+  tick: Int = watch_tick,
 ) -> List<Int> {
   var search = Search { network, margin, quickest, wishes: quickest.timetable.starts }
   search.stretch(network.items.map(item => item.wanted_until()))

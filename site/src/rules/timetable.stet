@@ -28,8 +28,9 @@ pub fn Timetable.keeps_order(self, network: Network, ends: [Time]) -> Bool {
 
   positions(network.size()).all(needed => {
     @offs[needed] == @starts[needed] + network.items[needed].shutdown_seconds()
-      and network.dependents[needed]
-        .all(at => release(@starts[at], @offs[at], ends[at]) <= @starts[needed])
+      and network.dependents[needed].all(
+        at => release(@starts[at], @offs[at], ends[at]) <= @starts[needed]
+      )
   })
 }
 

@@ -1,13 +1,17 @@
 // Generated ships with a small crew, checked against the ticket's words and blackouts played out.
 import random
-import ./blackout { Trial, build, play, puts_off_a_cut, reliants_of, relies_on }
+import ./blackout {
+  Trial, build, play, puts_off_a_cut, reliants_of, relies_on, with_kept_machines_shed,
+}
 import ./plan { Plan }
+import ./readings
 import ./ship { Item, Seconds, Ship }
 import ./timetable { Timetable }
 import ./wiring { positions }
 
-// `seed` picks the crew and the hands-on times.
-data Watch { trial: Trial, seed: u32 }
+// `seed` picks the crew and the hands-on times. Most trials have a machine that's beyond help, and
+// so little choice of times, unless they're made roomy.
+data Watch { trial: Trial, seed: u32, is_roomy: Bool }
 
 fn crewed(watch: Watch) -> Ship {
   var ship = build(watch.trial), rng = random.new(watch.seed)
@@ -15,6 +19,12 @@ fn crewed(watch: Watch) -> Ship {
   for edit item in ship.items {
     if edit item.kind is :machine(it) {
       it.hands_on_seconds = [0, 17, 30, 30, 60, rng.below(100), rng.below(600)][rng.below(7)]
+    }
+
+    if not watch.is_roomy { continue }
+    if item.is_machine() and item.parent is none { item.parent = "main" }
+    if edit item.kind is :battery(it) {
+      (it.watt_hours, it.max_watts) = (it.watt_hours * 2 + 20, 100_000)
     }
   }
 
@@ -61,9 +71,14 @@ fn Night.can_be_worked(self) -> Bool {
   machines(@ship).all(at => @starts[at] >= @ready(at) and @in_hand(@starts[at]).size <= @crew())
 }
 
-// Whether a machine that needs no shutdown is only a second late, so as not to put off a cut.
+// Whether a machine that needs no shutdown has to let a second go by, so as not to put off a cut.
 fn Night.waits_for_a_cut(self, at: Size) -> Bool {
-  @offs[at] == @ready(at) + 1 and puts_off_a_cut(@ship.items, @offs, at, @ready(at))
+  @offs[at] == @starts[at] > @ready(at) and puts_off_a_cut(@ship.items, @offs, at, @ready(at))
+}
+
+// If it isn't, the times are those for enough people, which blackout.tests checks.
+fn is_short_handed(ship: Ship) -> Bool {
+  not Night.of(ship, Plan.of(Ship { ..ship, crew: none }).timetable).can_be_worked()
 }
 
 fn rush_of(ship: Ship) -> Night {
@@ -92,8 +107,8 @@ test "in the rush, a machine waits only while everybody has one that was taken b
   unattended = play(ship.items, List.filled(ship.items.size, 86_400)).ends
   expect rush.can_be_worked()
   for at in machines(ship) {
-    if rush.waits_for_a_cut(at) { continue }
-    for second in rush.ready(at)..rush.starts[at] {
+    due = if rush.waits_for_a_cut(at) { rush.ready(at) + 1 } else { rush.ready(at) }
+    for second in due..rush.starts[at] {
       expect rush.wants_person(at, second) and rush.in_hand(second).size == rush.crew()
       taken = rush.in_hand(second).filter(it => rush.starts[it] == second)
 
@@ -121,10 +136,139 @@ test "the times stay if the crew can work them, and the card can always be worke
   (plan, ample) = (Plan.of(ship), Plan.of(Ship { ..ship, crew: none }))
   card = Night.of(ship, plan.timetable)
   expect card.can_be_worked()
-  expect (plan.timetable == ample.timetable) == Night.of(ship, ample.timetable).can_be_worked()
+  expect (plan.timetable != ample.timetable) == is_short_handed(ship)
   for at in machines(ship) {
     expect (plan.people[at] is not none) == card.wants_person(at, card.starts[at])
     people = card.in_hand(card.starts[at]).filter_map(it => plan.people[it])
     expect Set.of(people).size == people.size and people.all(person => person <= card.crew())
+  }
+}
+
+// A machine wants some power, which is its own or that of one it relies on, for `shortfall` seconds
+// past its `end`.
+data Risk { machine: Size, end: Int, shortfall: Int, is_its_own_cut: Bool }
+
+// Each way in which a night could go wrong, with full batteries and then with weaker ones.
+fn Night.risks(self) -> List<Risk> {
+  var found = List<Risk>()
+  for is_full in [true, false] {
+    ends = play(@ship.items, @offs, margin: if is_full { 0 } else { @ship.margin_percent }).ends
+    for at in machines(@ship) {
+      end = ends[at]
+      found.push(Risk { machine: at, end, shortfall: @offs[at] - end, is_its_own_cut: is_full })
+      for machine in reliants_of(@ship.items, @ship.items[at]) {
+        shortfall = min(@offs[machine], @ends[machine]) - end
+        found.push(Risk { machine, end, shortfall, is_its_own_cut: false })
+      }
+    }
+  }
+
+  found
+}
+
+// No risk is new, and none has its power end sooner. Nor does any shortfall grow, except as a
+// result of putting off a machine's cut.
+fn Night.is_as_safe_as(self, other: Night) -> Bool {
+  (risks, others) = (@risks(), other.risks())
+  positions(risks.size).all(at => {
+    (risk, before, machine) = (risks[at], others[at], risks[at].machine)
+    is_put_off = other.offs[machine] > other.ends[machine] and @ends[machine] > other.ends[machine]
+    is_held = risk.shortfall <= before.shortfall or (is_put_off and not risk.is_its_own_cut)
+    risk.shortfall <= 0 or (before.shortfall > 0 and risk.end >= before.end and is_held)
+  })
+}
+
+test "no machine is worse off than in the rush" (watch: Watch) {
+  set_time_limit(120s)
+  ship = crewed(watch)
+  if not is_short_handed(ship) { return }
+  expect Night.of(ship, Plan.of(ship).timetable).is_as_safe_as(rush_of(ship))
+}
+
+// Whether a machine could be seen to at `start`, with all the other steps where they are.
+fn Night.has_gap(self, at: Size, start: Int) -> Bool {
+  if not @wants_person(at, start) { return true }
+  inside = machines(@ship).map(it => @starts[it]).filter(it => start < it < start + @hands_on(at))
+  (inside + [start]).all(second => @in_hand(second).count(it => it != at) < @crew())
+}
+
+// Whether a machine that's shed, past its set time or lost waits while there's a gap for it.
+fn Night.dawdles(self, rush: Night, at: Size) -> Bool {
+  (item, is_lost, ready) = (@ship.items[at], @offs[at] > @ends[at], @ready(at))
+  if item.is_kept() and not is_lost { return false }
+  var due = max(ready, if is_lost { 0 } else { item.wanted_until() })
+  if due == ready and (@waits_for_a_cut(at) or rush.waits_for_a_cut(at)) { due += 1 }
+  for second in due..@starts[at] {
+    if @has_gap(at, second) { return true }
+  }
+
+  false
+}
+
+test "a machine that's shed, overdue or lost doesn't wait while somebody has the time for it" (
+  watch: Watch,
+) {
+  set_time_limit(120s)
+  ship = crewed(watch)
+  if not is_short_handed(ship) { return }
+  (card, rush) = (Night.of(ship, Plan.of(ship).timetable), rush_of(ship))
+  for at in machines(ship) { expect not card.dawdles(rush, at) }
+}
+
+// Moves a machine to the first gap from `wish`, and after it any that it needs and that's too soon.
+fn Night.put_off(take self, at: Size, wish: Int) -> Night {
+  start = first_gap(self, at, max(wish, @ready(at)))
+  (@starts[at], @offs[at]) = (start, start + @ship.items[at].shutdown_seconds())
+  var night = self
+  for needed in machines(night.ship) {
+    if night.starts[needed] < night.ready(needed) { night = night.put_off(needed, 0) }
+  }
+
+  Night { ..night, ends: play(night.ship.items, night.offs).ends }
+}
+
+fn first_gap(night: Night, at: Size, from: Int) -> Int {
+  var start = from
+  while not night.has_gap(at, start) { start += 1 }
+  start
+}
+
+test "no kept machine, and none that stops early, could safely move to a later gap" (watch: Watch) {
+  set_time_limit(120s)
+  ship = crewed(watch)
+  if not is_short_handed(ship) { return }
+  plan = Plan.of(ship)
+  card = Night.of(ship, plan.timetable)
+  for at in machines(ship) {
+    goal = if ship.items[at].is_kept() { 86_400 } else { ship.items[at].wanted_until() }
+    if card.starts[at] + 120 > goal { continue }
+    later = card.put_off(at, card.starts[at] + 120)
+
+    // Others have to move up into the gap that it leaves, which may put off a cut that's counted
+    // on.
+    if readings.counts_on_a_cut(plan) and machines(ship).any(it => later.dawdles(card, it)) {
+      continue
+    }
+
+    expect not (later.can_be_worked() and later.is_as_safe_as(card))
+  }
+}
+
+// Helping a machine that's short of time comes before set times, so those ships are left out.
+test "no set time is missed for the sake of a kept machine" (watch: Watch) {
+  set_time_limit(120s)
+  ship = crewed(watch)
+  (plan, alone) = (Plan.of(ship), Plan.of(with_kept_machines_shed(ship)))
+  if Night.of(ship, alone.timetable).risks().any(it => it.shortfall > 0) { return }
+  for at, item in ship.items {
+    if alone.start(at) >= item.wanted_until() { expect plan.start(at) >= item.wanted_until() }
+  }
+}
+
+test "a lost machine isn't kept running into the time that others gain for it" {
+  for seed in [u32(49_660), 56_180, 57_975] {
+    ship = crewed(Watch { trial: :busy(seed), seed: seed + 7, is_roomy: seed % 2 == 0 })
+    (card, rush) = (Night.of(ship, Plan.of(ship).timetable), rush_of(ship))
+    expect not machines(ship).any(at => card.dawdles(rush, at))
   }
 }
