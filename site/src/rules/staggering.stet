@@ -55,10 +55,11 @@ fn Search.free_to_rise(self, goals: [Int]) -> List<Size> {
 
 fn Search.rise(edit self, take rising: List<Size>, goals: [Int]) {
   while not rising.is_empty() {
-    level = @highest_level(rising, goals)
+    lowest = rising.map(at => @card.timetable.offs[at]).min() else 0
+    level = @highest_level(rising, goals, rounded(lowest))
     _ = @try_wishes(@raised(rising, goals, level))
     @keep_places(rising, goals)
-    too_late = @raised(rising, goals, level + 1)
+    too_late = @raised(rising, goals, level + watch_tick)
     failed = @refitted(too_late, :giving_way) else copy @card
     var left =
       @still_rising(rising, goals, failed.timetable.starts, failed.at_risk(@card, @network))
@@ -114,15 +115,24 @@ fn Search.raised(self, rising: [Size], goals: [Int], level: Int) -> List<Int> {
   wishes
 }
 
-fn Search.highest_level(self, rising: [Size], goals: [Int]) -> Int {
-  var safe = 0, too_late = horizon + watch_tick
-  while safe + 1 < too_late {
-    middle = (safe + too_late) / 2
-    is_safe = @safe_card(@raised(rising, goals, middle)) is not none
-    if is_safe { safe = middle } else { too_late = middle }
+// Levels are a tick apart. The next is seldom far above the last, so this strides up from there.
+fn Search.highest_level(self, rising: [Size], goals: [Int], from: Int) -> Int {
+  var safe = from, stride = watch_tick
+  while safe + stride <= horizon and @is_safe_at(rising, goals, safe + stride) {
+    safe += stride
+    stride *= 2
+  }
+
+  while stride > watch_tick {
+    stride /= 2
+    if safe + stride <= horizon and @is_safe_at(rising, goals, safe + stride) { safe += stride }
   }
 
   safe
+}
+
+fn Search.is_safe_at(self, rising: [Size], goals: [Int], level: Int) -> Bool {
+  @safe_card(@raised(rising, goals, level)) is not none
 }
 
 // Those that could go as late as `starts`, and a little later than now, without harm to any that's
