@@ -30,27 +30,38 @@ pub fn latest_timetable(network: Network, margin: Margin, crew: Crew, rush: Rush
   set_times = network.items.map(item => item.wanted_until())
   all_day = network.items.map(item => if item.is_kept() { horizon } else { 0 })
   search.rise(search.free_to_rise(set_times), set_times)
-  while search.rise_again(set_times) {}
-  search.keep_places(search.free_to_rise(set_times), set_times)
-  search.rise(search.free_to_rise(all_day), all_day)
-  while search.rise_again(set_times) or search.rise_again(all_day) {}
-  search.card.timetable
+  _ = search.serve(set_times, rush.wishes)
+  loop {
+    search.rise(search.free_to_rise(all_day), all_day)
+    while search.rise_again(all_day) {}
+    if not search.serve(set_times, rush.wishes) { return search.card.timetable }
+  }
+}
+
+// Gives the set times what more they can have, and returns whether any gained. They come first, so
+// that's judged with the kept machines back at their `soonest` wishes.
+fn Search.serve(edit self, set_times: [Int], soonest: [Int]) -> Bool {
+  var trial = copy self
+  for at, item in @network.items {
+    if item.is_kept() { trial.wishes[at] = soonest[at] }
+  }
+
+  var has_gained = trial.rise_again(set_times)
+  if has_gained { self = trial }
+  while @rise_again(set_times) { has_gained = true }
+  @keep_places(@free_to_rise(set_times), set_times)
+  has_gained
 }
 
 fn rounded(time: Int) -> Int { time - time.floor_mod(watch_tick) }
 
 fn Search.start(self, at: Size) -> Int { @card.timetable.starts[at] }
 
-// Leaves out any machine that would take from one that's short of time, or of a set time that has
-// been served already. Those move up into the first gap, as the ones that are shed do.
+// Leaves out any machine that would take from one that's short of time. Those move up into the
+// first gap, as the ones that are shed do.
 fn Search.free_to_rise(self, goals: [Int]) -> List<Size> {
-  served = List.filled_by(goals.size, at => {
-    is_early = goals[at] == 0 and @start(at) < @network.items[at].wanted_until()
-    if is_early { @start(at) + least_gain } else { 0 }
-  })
-
-  out_of_time = @card.short_of_time(@network) + @harmed_by(served)
-  @still_rising(positions(goals.size), goals, @card.timetable.starts, out_of_time)
+  short = @card.short_of_time(@network)
+  @still_rising(positions(goals.size), goals, @card.timetable.starts, short)
 }
 
 fn Search.rise(edit self, take rising: List<Size>, goals: [Int]) {

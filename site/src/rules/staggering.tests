@@ -119,3 +119,22 @@ test "a switch waits a second for a cut on the card, though it had no need to in
     machine("Sonar", "Other", 100, 60),
   ]) == ["1:00", "3:01", "59:00", "58:30"]
 }
+
+// The rush has Disk last, at 5:50, and Outer wouldn't then carry CTD for its ten minutes.
+test "a kept machine goes early if that lets a set time be met" {
+  plan = Plan.of(
+    ship_with(
+      [
+        battery("Outer", "", 30),
+        machine("CTD", "Outer", 50, 60, policy: :until(10), hands_on: 0),
+        battery("Inner", "Outer", 10),
+        machine("Disk", "Inner", 150, 240),
+        battery("Other", "", 20),
+        machine("PC", "Other", 100, 30, hands_on: 90),
+        machine("Winch", "Other", 100, 60, hands_on: 200),
+      ],
+      crew: 1,
+    )
+  )
+  expect plan.start(1) == 600 and findings.find_all(plan).is_empty()
+}
