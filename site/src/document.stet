@@ -11,6 +11,7 @@ import ./rules/findings
 import ./rules/network { Network }
 import ./rules/plan { Plan }
 import ./rules/readings
+import ./rules/rescue
 import ./rules/ship { Item, Kind, Machine, Ship }
 
 var history = History<Ship>.new(max_steps: 200)
@@ -25,6 +26,7 @@ pub live ship = @saved.value
 pub live is_unreadable = @saved.is_unreadable
 pub live plan = Plan.of(@ship) catch _ { panic("only a ship that can be planned is kept") }
 pub live found = findings.find_all(@plan)
+pub live rescues = rescue.find_all(@ship, @plan)
 pub live can_undo = @history.can_undo()
 pub live can_redo = @history.can_redo()
 

@@ -4,6 +4,8 @@ import ./rules/network { Flaw, max_chained_batteries, max_items }
 import ./rules/plan { Plan }
 import ./rules/power { Time }
 import ./rules/readings
+import ./rules/rescue { Rescue }
+import ./rules/ship { max_crew }
 import ./words { clock, listed, span }
 
 pub fn names(plan: Plan, items: [Size]) -> Text { listed(items.map(at => plan.item(at).name)) }
@@ -23,11 +25,12 @@ pub fn headline(plan: Plan, finding: Finding) -> Text {
   }
 }
 
-pub fn detail(plan: Plan, finding: Finding) -> Text {
+// `rescue` is for a machine that's lost for lack of hands.
+pub fn detail(plan: Plan, finding: Finding, rescue: Rescue? = none) -> Text {
   at = finding.subject
   (off, end) = (plan.off(at), plan.ends[at])
   match finding.trouble {
-    :cut_off => "Its power ends at {clock(end)}, but it can't be off before {clock(off)}. That's {span(off - end)} short, even if everything stops at once."
+    :cut_off => "Its power ends at {clock(end)}, but it can't be off before {clock(off)}. That's {span(off - end)} short, {cause(rescue)}"
     :strands => "Its power ends at {clock(end)}, with {names(plan, findings.stranded(plan, at))} still running."
     :overloaded => "Its outlets would have to carry {findings.first_load(plan, at).with_commas()} W, which is over its rating, so it trips at {clock(end)}."
     :tight => "It's off at {clock(off)}, but only by using the safety margin. Weaker batteries would end its power at {clock(plan.weak_ends[at])}."
@@ -37,6 +40,14 @@ pub fn detail(plan: Plan, finding: Finding) -> Text {
     :dropped_early =>
       "It's wanted until {clock(plan.item(at).wanted_until())}, but its power ends at {clock(end)}."
     :dropped => "Its power ends at {clock(end)}, before its turn. It needs no shutdown."
+  }
+}
+
+fn cause(rescue: Rescue?) -> Text {
+  match rescue {
+    some(:by_crew(crew)) => "for lack of hands. {crew} people would save it."
+    some(:by_no_crew) => "for lack of hands. Even {max_crew} people wouldn't save it."
+    none => "even if everything stops at once."
   }
 }
 

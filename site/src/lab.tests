@@ -6,7 +6,7 @@
 import json
 import test_tabs { BrowserTab, css, open_blank_tab }
 import ./rules/fixtures { battery, machine, ship_with, strip }
-import ./rules/ship { Item }
+import ./rules/ship { Crew, Item, Margin }
 
 pub fn lab() -> List<Item> {
   [
@@ -43,9 +43,9 @@ pub fn near_misses() -> List<Item> {
   ]
 }
 
-pub fn open_with(items: List<Item>) -> BrowserTab {
+pub fn open_with(items: List<Item>, crew: Crew? = none, margin: Margin = 0) -> BrowserTab {
   tab = open_blank_tab()
-  tab.store(:local, "ship", json.encode(ship_with(items)))
+  tab.store(:local, "ship", json.encode(ship_with(items, margin: margin, crew: crew)))
   tab.visit("/")
   tab
 }

@@ -59,14 +59,18 @@ spec fn is_as_timely(plan: Plan, off: Int, other: Outcome, other_off: Int, at: S
 
 pub fn Plan.of(ship: Ship) -> Plan {
   ample = Plan.with_enough_people(ship)
-  crew = ship.crew else return ample
-  network = ample.network
-  if roster.assign(network, ample.timetable.starts, ample.ends, crew) is some(people) {
-    return Plan { ..ample, crew, people }
+  if ship.crew is some(crew) { ample.for_crew(ship, crew) } else { ample }
+}
+
+// The plan for a crew, where `self` is the ship's plan for enough people.
+pub fn Plan.for_crew(self, ship: Ship, crew: Crew) -> Plan {
+  network = @network
+  if roster.assign(network, @timetable.starts, @ends, crew) is some(people) {
+    return Plan { ..self, crew, people }
   }
 
   (margin, reaction) = (ship.margin_percent, ship.reaction_seconds)
-  rush = ample.rush(reaction, crew)
+  rush = @rush(reaction, crew)
   rushed = Outcome.of(network, margin, rush.timetable)
   latest = Outcome.of(network, margin, staggering.latest_timetable(network, margin, crew, rush))
   is_sound = latest.timetable.keeps_order(network, latest.ends)
@@ -78,7 +82,7 @@ pub fn Plan.of(ship: Ship) -> Plan {
   }
 
   Plan {
-    ..ample,
+    ..self,
     timetable: chosen.timetable,
     ends: chosen.ends,
     weak_ends: chosen.weak_ends,

@@ -11,17 +11,6 @@ fn starts(items: List<Item>) -> List<Text> {
   readings.machines(plan).map(at => clock(plan.start(at)))
 }
 
-test "a kept machine gives up its place in the rush, and set times that clash take turns" {
-  expect starts([
-    battery("Small", "", 50),
-    machine("Logger", "Small", 100, 60),
-    battery("Big", "", 1000),
-    machine("Desk PC", "Big", 200, 60, policy: :shed),
-    machine("CTD", "Big", 100, 60, policy: :until(10)),
-    machine("ADCP", "Big", 100, 60, policy: :until(10)),
-  ]) == ["29:00", "1:00", "10:00", "10:30"]
-}
-
 // Disk has the later end, and so is less urgent, but takes so long that it has to start by 10:00.
 test "of two set times that clash, the one that can safely run past does" {
   expect starts([

@@ -5,7 +5,8 @@ import ./blackout {
 }
 import ./plan { Plan }
 import ./readings
-import ./ship { Item, Seconds, Ship }
+import ./rescue { Rescue }
+import ./ship { Crew, Item, Ship }
 import ./timetable { Timetable }
 import ./wiring { positions }
 
@@ -270,5 +271,26 @@ test "a lost machine isn't kept running into the time that others gain for it" {
     ship = crewed(Watch { trial: :busy(seed), seed: seed + 7, is_roomy: seed % 2 == 0 })
     (card, rush) = (Night.of(ship, Plan.of(ship).timetable), rush_of(ship))
     expect not machines(ship).any(at => card.dawdles(rush, at))
+  }
+}
+
+test "a machine that's lost for lack of hands gets the smallest larger crew that saves it" (
+  watch: Watch,
+) {
+  set_time_limit(120s)
+  ship = crewed(watch)
+  found = rescue.find_all(ship, Plan.of(ship))
+  crews: List<Crew?> = [none, 1, 2, 3, 4, 5, 6, 7, 8]
+  nights = crews.map(crew => Night.of(ship, Plan.of(Ship { ..ship, crew }).timetable))
+  own = ship.crew else 0
+  for at, item in ship.items {
+    is_saved = nights.map(night => night.offs[at] <= night.ends[at])
+    if item.shutdown_seconds() == 0 or is_saved[own] or not is_saved[0] {
+      expect not found.has(at)
+    } else {
+      smallest = positions(9).first_where(size => size > own and is_saved[size])
+      expect found.get(at)
+        == if smallest is some(size) { Rescue.by_crew(size) } else { :by_no_crew }
+    }
   }
 }
