@@ -10,6 +10,20 @@ import ./words { clock, listed, span }
 
 pub fn names(plan: Plan, items: [Size]) -> Text { listed(items.map(at => plan.item(at).name)) }
 
+// The same, with whose step each is if there's a crew.
+pub fn names_with_people(plan: Plan, machines: [Size]) -> Text {
+  if plan.crew is none { return names(plan, machines) }
+  listed(machines.map(at => "{plan.item(at).name} ({person_for(plan, at)})"))
+}
+
+pub fn person_for(plan: Plan, machine: Size) -> Text {
+  if plan.people[machine] is some(person) { "Person {person}" } else { "Nobody" }
+}
+
+pub fn why_nobody(plan: Plan, machine: Size) -> Text {
+  if plan.item(machine).hands_on_seconds() == 0 { "No hands-on time" } else { "Power already cut" }
+}
+
 pub fn headline(plan: Plan, finding: Finding) -> Text {
   name = plan.item(finding.subject).name
   match finding.trouble {

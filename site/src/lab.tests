@@ -60,3 +60,14 @@ pub fn enter(tab: BrowserTab, field: Str, text: Str) {
   tab.type(field, text)
   tab.press("enter")
 }
+
+// For two people. One is at Recorder from 1:00 to 3:00, and the other has PC and then Server.
+pub fn lab_for_two() -> List<Item> {
+  [
+    battery("UPS", "", 1000),
+    machine("Recorder", "UPS", 200, 60, needs: ["Server"], policy: :shed, hands_on: 120),
+    machine("PC", "UPS", 100, 30, policy: :shed),
+    machine("Server", "UPS", 300, 60, policy: :shed),
+    machine("Modem", "UPS", 10, 15, policy: :shed, hands_on: 0),
+  ]
+}

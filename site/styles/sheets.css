@@ -26,13 +26,16 @@
     repeating-linear-gradient(135deg, #f0a020 0 14px, #0c2733 14px 28px) top / 100% 0.7rem no-repeat border-box;
 }
 
-.shutdown-card > header { display: flex; align-items: start; justify-content: space-between; gap: 1rem }
+.shutdown-card > header { display: flex; flex-wrap: wrap; align-items: start; justify-content: space-between; gap: 1rem }
+.shutdown-card > header hgroup { flex: 1 }
+.card-tools { flex-wrap: nowrap }
+.card-tools select { width: auto }
 .shutdown-card small { display: block; color: var(--muted-foreground) }
 .step-start { font-size: 1.15rem; font-weight: 700; font-variant-numeric: tabular-nums }
 .step-off.is-danger { color: var(--tone); font-weight: 700 }
 
 @media print {
-  .masthead, .verdict, .shutdown-card > header button { display: none }
+  .masthead, .verdict, .sheet .card-tools { display: none }
   .app, .app > main > [role=tabpanel] { display: block; height: auto; overflow: visible; background: none }
   :root { --background: white }
   .sheet { margin: 0; padding: 0; border: 0; background: none }

@@ -1,5 +1,6 @@
 // The order of the machines on the shutdown card.
 import ./plan { Plan }
+import ./roster { Person }
 import ./wiring { positions }
 
 // Each machine comes once. One with no shutdown time can share a time with one that it needs, and
@@ -29,4 +30,18 @@ spec fn may_precede(plan: Plan, first: Size, second: Size) -> Bool {
   first != second
     and plan.start(first) <= plan.start(second)
     and not plan.item(second).needs(plan.item(first))
+}
+
+// One person's steps, in the order of the whole card.
+pub fn of_person(plan: Plan, person: Person) -> List<Size> {
+  claim every at in result { at < plan.network.size() }
+  claim every at, item in plan.network.items {
+    result.has(at) == (item.is_machine() and plan.people[at] == person)
+  }
+
+  claim every later in 0..result.size {
+    every earlier in 0..later { may_precede(plan, result[earlier], result[later]) }
+  }
+
+  in_card_order(plan).filter(at => plan.people[at] == person)
 }

@@ -7,6 +7,7 @@ import ../document
 import ../explain
 import ../rules/network { max_items }
 import ../rules/plan { Plan }
+import ../rules/roster { Person }
 import ../rules/ship { Item }
 import ../rules/steps
 import ../words { clock }
@@ -19,6 +20,9 @@ Step is fields.Fields
 // The ids of the machines that are ticked off, which are kept while another tab is showing.
 var ticked = Set<Text>()
 
+// The person whose card was asked for, who may since have left the crew.
+var chosen: Person? = none
+
 // A changed outline makes a new card, on which nothing has been done yet.
 task clear_ticks {
   restart on document.ship
@@ -29,15 +33,23 @@ task clear_ticks {
 pub view Card() {
   var today = locale.local_date(Clock.now())
 
-  live lines = steps.in_card_order(document.plan).map(at => Step { at })
+  // Whose card is showing, or none for the whole card.
+  live person = if @chosen is some(it) and it <= (document.plan.crew else 0) { it } else { none }
+  live order = match @person {
+    some(it) => steps.of_person(document.plan, it)
+    none => steps.in_card_order(document.plan)
+  }
+
+  live lines = @order.map(at => Step { at })
   live columns = [
     column("start", "Start at", has_data: false),
+    column("who", "Who", has_data: false),
     column("name", "Shut down", cell_class: "wrap card-top", has_data: false),
     column("after", "Once these are off", cell_class: "wrap", has_data: false),
     column("outlet", "Plugged into", cell_class: "wrap", has_data: false),
     column("off", "Off by", has_data: false),
     column("done", "Done", cell_class: "card-top", has_data: false),
-  ]
+  ].filter(it => it.field != "who" or document.plan.crew is not none)
   live table =
     data_table.table(@lines, step => "{step.at}", @columns, Query { page_size: max_items })
 
@@ -46,16 +58,34 @@ pub view Card() {
   <article class="sheet shutdown-card">
     <header>
       <hgroup>
-        <h2>"Blackout shutdown card"</h2>
+        <h2>
+          "Blackout shutdown card"
+          if @person is some(person) { " for Person {person}" }
+        </h2>
         <p>
           "{ship.name} · {ship.margin_percent}% safety margin"
+          if ship.crew is some(crew) { " · {crew.with_noun("person", "people")} on watch" }
           if @today is some(day) { " · {locale.date(day)}" }
         </p>
       </hgroup>
-      <button class="primary" on.click={Window.print()}><Icon name={icons.printer}/>"Print"</button>
+      <div class="row card-tools">
+        if ship.crew is some(crew) {
+          <select aria-label="Card to show" value={@person} on.change={@chosen = value}>
+            <option value="">"Whole card"</option>
+            for number in 1..=crew { <option value="{number}">"Person {number}"</option> }
+          </select>
+        }
+        <button class="primary" on.click={Window.print()}>
+          <Icon name={icons.printer}/>"Print"
+        </button>
+      </div>
     </header>
-    <p>
-      "Start a stopwatch when the mains fail, and work down the list. Early is safe if you keep the order. Late isn't, since each time counts on the steps before it."
+    <p class="advice">
+      "Start a stopwatch when the mains fail, and work down the list. Early is safe if you keep the order"
+      if ship.crew is not none {
+        ", and wait for the machines under “Once these are off”, whoever has them"
+      }
+      ". Late isn't, since each time counts on the steps before it."
     </p>
     if readings.counts_on_a_cut(document.plan) {
       <p class="cut-advice">
@@ -70,7 +100,13 @@ pub view Card() {
     <data_table.Table
       table={@table}
       label="Shutdown steps"
-      empty="Add some machines to the outline first."
+      empty={
+        if @person is some(person) {
+          "Person {person} has no steps."
+        } else {
+          "Add some machines to the outline first."
+        }
+      }
     >
       view cell(step, field) {
         <Cell plan={document.plan} at={step.at} field={field}/>
@@ -84,13 +120,19 @@ view Cell(plan: Plan, at: Size, field: Str) {
 
   match field {
     "start" => <span class="step-start">{clock(plan.start(at))}</span>
+    "who" => <div>
+      <span class="step-who">{explain.person_for(plan, at)}</span>
+      if plan.people[at] is none {
+        <small class="step-why">{explain.why_nobody(plan, at)}</small>
+      }
+    </div>
     "name" => <div>
       <strong class="step-name">{plan.item(at).name}</strong><small>{machine.instruction}</small>
     </div>
     "after" => {
       awaited = readings.awaited(plan, at)
       <span class="step-after">
-        if awaited.is_empty() { "–" } else { {explain.names(plan, awaited)} }
+        if awaited.is_empty() { "–" } else { {explain.names_with_people(plan, awaited)} }
       </span>
     }
     "outlet" => <span class="step-outlet">

@@ -1,5 +1,5 @@
 import test_tabs { css }
-import ../lab { enter, lab, near_misses, open_with, row }
+import ../lab { enter, lab, lab_for_two, near_misses, open_with, row }
 import ../rules/fixtures { battery, machine }
 import ../words { clock }
 
@@ -119,4 +119,54 @@ test "a server's row names a recorder that relies on it through a dead switch" {
   tab.click("Outline")
   tab.click(row("Server"))
   expect tab.has_text(css(".story"), "Its turn comes at 3:00, after Recorder and Switch.")
+}
+
+test "with the crew blank, the card doesn't speak of people" {
+  tab = open_with(lab_for_two())
+  tab.click("Card")
+  expect not tab.is_visible("Card to show") and not tab.screen().lower_ascii().contains("who")
+  expect tab.texts(css(".step-after")) == ["–", "–", "–", "Recorder"]
+}
+
+test "the card gives the crew and who takes each step, or why nobody does" {
+  tab = open_with(lab_for_two() + [machine("Desk PC", "", 10, 30, needs: ["PC"])], crew: 2)
+  tab.click("Card")
+  expect tab.has_text(css(".shutdown-card hgroup"), "2 people on watch")
+  expect tab.texts(css(".step-name")) == ["Recorder", "Modem", "Desk PC", "PC", "Server"]
+  expect tab.texts(css(".step-who")) == ["Person 1", "Nobody", "Nobody", "Person 2", "Person 2"]
+  expect tab.texts(css(".step-why")) == ["No hands-on time", "Power already cut"]
+  expect tab.texts(css(".step-after"))[3..] == ["Desk PC (Nobody)", "Recorder (Person 1)"]
+  tab.type("Card to show", "Person 1")
+  expect tab.texts(css(".findings strong")) == ["Desk PC can't stop cleanly"]
+}
+
+test "each person's card has just their steps, and shares its ticks" {
+  tab = open_with(lab_for_two(), crew: 2)
+  tab.click("Card")
+  expect tab.texts(css(".step-name")) == ["Recorder", "PC", "Modem", "Server"]
+  expect tab.texts(css(".step-start")) == ["1:00", "1:00", "1:00", "2:00"]
+  tab.click("Recorder is off")
+  tab.type("Card to show", "Person 1")
+  expect tab.texts(css(".step-name")) == ["Recorder"] and tab.is_checked("Recorder is off")
+  tab.type("Card to show", "Person 2")
+  tab.click("PC is off")
+  tab.set_printing(true)
+  expect tab.is_visible("Blackout shutdown card for Person 2")
+    and not tab.is_visible("Card to show")
+  expect tab.texts(css(".step-name")) == ["PC", "Server"]
+  expect tab.texts(css(".step-after")) == ["–", "Recorder (Person 1)"]
+  expect tab.has_text(css(".advice"), "wait for the machines under “Once these are off”")
+  tab.set_printing(false)
+  tab.type("Card to show", "Whole card")
+  expect tab.is_checked("PC is off") and not tab.is_checked("Server is off")
+}
+
+test "a person may have no steps, and the whole card shows once they've left the crew" {
+  tab = open_with(lab_for_two(), crew: 2)
+  enter(tab, "People on watch", "3")
+  tab.click("Card")
+  tab.type("Card to show", "Person 3")
+  expect tab.is_visible("Person 3 has no steps.")
+  tab.click("Undo")
+  expect tab.count(css(".step-name")) == 4 and tab.is_visible("Blackout shutdown card")
 }
