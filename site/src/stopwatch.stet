@@ -7,7 +7,7 @@ pub var is_running = false
 pub var speed = 60
 var elapsed_ms = 0
 
-pub live end = readings.finish(document.plan)
+pub live end = max(readings.finish(document.plan), readings.stand_down(document.plan))
 pub live time: Time = (@elapsed_ms / 1000).clamp(0, @end)
 
 // A hidden window's timers are slowed down, so this measures the time and doesn't count its turns.

@@ -34,6 +34,8 @@
 .roll-call li { display: flex; align-items: center; gap: 0.5rem; padding: 0.35rem 0; border-bottom: 1px solid var(--plate) }
 .roll-call .item-icon { color: var(--tone) }
 .roll-call li :last-child { flex: none; margin-left: auto }
+.roll-call .people li > :not(.whereabouts) { flex: none }
+.roll-call .people .whereabouts { flex: initial; text-align: end }
 
 .gauges { display: grid; grid-template-columns: repeat(auto-fill, minmax(15rem, 1fr)); align-content: start; gap: 1rem }
 

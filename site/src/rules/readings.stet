@@ -2,6 +2,7 @@
 import ./findings { goes_dark, has_trouble, is_cut }
 import ./plan { Plan }
 import ./power { Time }
+import ./roster { Person }
 import ./wiring { positions }
 
 pub fn machines(plan: Plan) -> List<Size> {
@@ -16,6 +17,12 @@ pub fn finish(plan: Plan) -> Time {
   }
 
   machines(plan).map(at => min(plan.off(at), power.horizon)).max() else 0
+}
+
+// When the last person is free, which can be after the last shutdown ends.
+pub fn stand_down(plan: Plan) -> Time {
+  manned = machines(plan).filter(at => plan.people[at] is not none)
+  manned.map(at => min(plan.start(at) + plan.item(at).hands_on_seconds(), power.horizon)).max() else 0
 }
 
 // Whether any machine's turn counts on one that needs it losing power.
@@ -128,6 +135,20 @@ pub fn phase(plan: Plan, machine: Size, time: Time) -> Phase {
     :clean(off) if off <= time => :off
     else => if time < plan.start(machine) { :running } else { :stopping }
   }
+}
+
+// The machine that a person is at, or none if they're free.
+pub fn in_hand(plan: Plan, person: Person, time: Time) -> Size? {
+  // There's never a second one for the drill to leave out.
+  claim if plan.crew is not none {
+    every at, item in plan.network.items {
+      (result == at) == (plan.people[at] == person and 0 <= time - plan.start(at) < item.hands_on_seconds())
+    }
+  }
+
+  positions(plan.network.size()).first_where(at => {
+    plan.people[at] == person and plan.start(at) <= time < plan.start(at) + plan.item(at).hands_on_seconds()
+  })
 }
 
 // The machines that are drawing from a battery.

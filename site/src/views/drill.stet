@@ -4,6 +4,7 @@ import ../document
 import ../rules/plan { Plan }
 import ../rules/power { Time }
 import ../rules/readings { Phase }
+import ../rules/roster { Person }
 import ../rules/steps
 import ../stopwatch
 import ../words { clock }
@@ -19,6 +20,7 @@ pub view Drill() {
       if @order.is_empty() {
         <p class="muted">"Add some machines to the outline first."</p>
       }
+      <People plan={document.plan} time={stopwatch.time}/>
       for phase in [Phase.cut_off, :stopping, :running, :off] {
         <Group plan={document.plan} order={@order} phase={phase} time={stopwatch.time}/>
       }
@@ -65,6 +67,27 @@ view Controls() {
       on.input={stopwatch.go_to(value)}
     />
   </header>
+}
+
+view People(plan: Plan, time: Time) {
+  crew = plan.crew else return
+
+  <div class="people">
+    <h3>"People on watch"</h3>
+    <ul>
+      for number in 1..=crew {
+        <li>
+          <Icon name={icons.user}/>
+          <span>"Person {number}"</span>
+          if readings.in_hand(plan, Person(number), time) is some(at) {
+            <span class="whereabouts">"at {plan.item(at).name}"</span>
+          } else {
+            <span class="whereabouts muted">"free"</span>
+          }
+        </li>
+      }
+    </ul>
+  </div>
 }
 
 table heading(phase: Phase) -> Str {

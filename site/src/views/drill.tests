@@ -1,5 +1,5 @@
 import test_tabs { css, role, wait }
-import ../lab { lab, lab_with_cut, near_misses, open_with, row }
+import ../lab { lab, lab_for_two, lab_with_cut, near_misses, open_with, row }
 import ../rules/fixtures { battery, machine }
 
 with test_tabs
@@ -89,4 +89,32 @@ test "the drill and the card follow a change that puts a battery where a machine
   tab.click("Card")
   tab.click("Redo")
   expect tab.texts(css(".step-off")) == ["9:30", "10:00", "16:45", "16:45"]
+}
+
+test "the drill shows where each person is, if there's a crew" {
+  tab = open_with(lab_for_two(), crew: 2)
+  tab.click("Drill")
+  for (time, first, second) in [
+    ("59", "free", "free"),
+    ("60", "at Recorder", "at PC"),
+    ("90", "at Recorder", "free"),
+    ("105", "at Recorder", "free"),
+    ("135", "at Recorder", "at Server"),
+    ("180", "free", "free"),
+  ] {
+    tab.type("Time", time)
+    expect tab.texts(css(".people span")) == ["Person 1", first, "Person 2", second]
+  }
+
+  blank = open_with(lab_for_two())
+  blank.click("Drill")
+  expect not blank.is_visible("People on watch")
+}
+
+test "the drill goes on until the last person is free" {
+  tab = open_with([battery("UPS", "", 100), machine("Wall", "UPS", 10, 0, policy: :shed)], crew: 1)
+  tab.click("Drill")
+  tab.click("Cut the mains")
+  wait(5s)
+  expect tab.texts(role(:timer)) == ["1:30"] and tab.texts(css(".whereabouts")) == ["free"]
 }
