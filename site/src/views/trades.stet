@@ -79,6 +79,11 @@ fn line_for(at: Size, trades: Map<Text, Trade>) -> Line {
   }
 }
 
+// With a crew, a machine that's shed can lose its place, and so stop later than it did.
+fn cost(seconds: Int) -> Text {
+  if seconds < 0 { signed_span(seconds) } else { span(seconds) }
+}
+
 view Cell(line: Line, field: Str, trade: Trade?) {
   match field {
     "name" => <strong>{line.name}</strong>
@@ -92,7 +97,7 @@ view Cell(line: Line, field: Str, trade: Trade?) {
     "watts" => "{line.watts.with_commas()} W"
     "start" => <span class="stop-time">{clock(line.start)}</span>
     "given_up" => <span class="cost">
-      if trade is some(known) { {span(known.given_up)} }
+      if trade is some(known) { {cost(known.given_up)} }
     </span>
     else => <div class="effects">
       if trade is some(known) {

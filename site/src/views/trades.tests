@@ -91,3 +91,29 @@ test "shedding and restoring a machine leaves the outline as it was, wherever ea
   set_shed(tab, restored_in, false)
   expect tab.stored(:local, "ship") == before
 }
+
+// With one person, the two start at 28:45 and 29:15. Once one is shed, the other starts at 57:00.
+test "the trades follow the crew's card" {
+  items = [battery("UPS", "", 100), machine("A", "UPS", 100, 60), machine("B", "UPS", 100, 60)]
+  tab = open_with(items, crew: 1)
+  tab.click("Shedding")
+  wait(1s)
+  expect stop_times(tab) == ["28:45", "29:15"]
+  expect tab.texts(css(".cost")) == ["27 min 45 s", "28 min 15 s"]
+  expect tab.texts(css(".effects > span")) == ["+27 min 45 s", "B", "+28 min 15 s", "A"]
+}
+
+test "a cost is negative if shedding a machine has it wait for the others" {
+  items = [
+    battery("UPS", "", 20),
+    machine("Sonar", "UPS", 300, 60, policy: :until(10), hands_on: 90),
+    machine("Winch", "UPS", 20, 30, policy: :until(2), hands_on: 200),
+    machine("Wall", "UPS", 150, 0, policy: :until(5)),
+  ]
+  tab = open_with(items, crew: 2)
+  tab.click("Shedding")
+  wait(1s)
+  expect stop_times(tab)[2] == "2:00" and tab.texts(css(".cost"))[2] == "−1 min"
+  tab.click("Shed Winch")
+  expect stop_times(tab)[2] == "3:00"
+}
