@@ -31,6 +31,9 @@
 .card-tools { flex-wrap: nowrap }
 .card-tools select { width: auto }
 .shutdown-card small { display: block; color: var(--muted-foreground) }
+.cut-advice { padding-left: 0.75rem; border-left: 3px solid var(--unpowered) }
+.cut-advice ul { margin: 0.25rem 0 0 }
+.cut-advice li { margin: 0 }
 .step-start { font-size: 1.15rem; font-weight: 700; font-variant-numeric: tabular-nums }
 .step-off.is-danger { color: var(--tone); font-weight: 700 }
 

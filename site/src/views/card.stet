@@ -88,9 +88,14 @@ pub view Card() {
       ". Late isn't, since each time counts on the steps before it."
     </p>
     if readings.counts_on_a_cut(document.plan) {
-      <p class="cut-advice">
-        "This card counts a machine as off from its “Cut at” time. See that it's dark before you stop what it needs. That brings one risk in starting early: the cut may come later, and so may the steps that wait for it."
-      </p>
+      <div class="cut-advice">
+        <strong>"This card counts a machine as off from its “Cut at” time."</strong>
+        <ul>
+          <li>"See that it's dark before you stop what it needs."</li>
+          <li>"If you start early, the cut may come later."</li>
+          <li>"So may the steps that wait for it."</li>
+        </ul>
+      </div>
     }
     <FindingsList
       found={document.found.filter(

@@ -61,6 +61,11 @@ test "a server doesn't wait for a machine that died with the mains" {
   expect tab.texts(css(".step-off")) == ["Cut at 0:00", "4:00"]
   expect tab.texts(css(".step-after")) == ["–", "Desk PC"]
   expect tab.has_text(css(".cut-advice"), "counts a machine as off from its “Cut at” time")
+  expect tab.texts(css(".cut-advice li")) == [
+    "See that it's dark before you stop what it needs.",
+    "If you start early, the cut may come later.",
+    "So may the steps that wait for it.",
+  ]
 }
 
 test "the largest chain of needs doesn't wait for a dead machine at its head" {
