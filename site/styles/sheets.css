@@ -27,7 +27,7 @@
 }
 
 .shutdown-card > header { display: flex; flex-wrap: wrap; align-items: start; justify-content: space-between; gap: 1rem }
-.shutdown-card > header hgroup { flex: 1 }
+.shutdown-card > header hgroup { flex: 1 1 14rem }
 .card-tools { flex-wrap: nowrap }
 .card-tools select { width: auto }
 .shutdown-card small { display: block; color: var(--muted-foreground) }

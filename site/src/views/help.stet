@@ -19,6 +19,9 @@ pub view Help(on.close) {
         "If a machine is short of time, all that could help it is stopped at once. If that isn't enough, it's named. A battery is never drained on purpose to be rid of it sooner."
       </li>
       <li>
+        "With people on watch, each step keeps one of them busy for its hands-on time, so any machine may have to wait. The card is as safe as rushing to the most urgent machine first, but another order might save more."
+      </li>
+      <li>
         "Loads are taken to be steady, and batteries to start full. A plan looks 24 hours ahead, and is only as good as your figures, so test it in port."
       </li>
     </ul>
