@@ -85,7 +85,9 @@ pub fn Outcome.at_risk(self, quickest: Outcome, network: Network) -> List<Size> 
 // The machines that overstay their own power, or that of one they rely on, with weaker batteries.
 pub fn Outcome.short_of_time(self, network: Network) -> List<Size> {
   positions(network.size()).filter(at => network.items[at].is_machine()).flat_map(support => {
-    ([support] + network.reliants[support]).filter(at => @last_use(at, support) > @weak_ends[support])
+    ([support] + network.reliants[support]).filter(
+      at => @last_use(at, support) > @weak_ends[support]
+    )
   })
 }
 
@@ -98,8 +100,9 @@ spec fn covers(outcome: Outcome, network: Network) -> Bool {
 fn Outcome.keeps_pace(self, quickest: Outcome, machine: Size, support: Size) -> Bool {
   (off, quickest_off) = (@last_use(machine, support), quickest.last_use(machine, support))
 
-  // A crew's card can put off the cut of a machine that the rush loses. That does it no harm, though
-  // it's then on for longer after the weaker batteries' times, or the end of one it relies on.
+  // A crew's card can put off the cut of a machine that the rush loses. That does it no harm,
+  // though it's then on for longer after the weaker batteries' times, or the end of one it relies
+  // on.
   is_put_off = quickest.ends[machine] < min(quickest.timetable.offs[machine], @ends[machine])
   may_linger = is_put_off and machine != support
   is_no_worse(off, @ends[support], quickest_off, quickest.ends[support], may_linger)
@@ -113,5 +116,7 @@ fn Outcome.last_use(self, machine: Size, support: Size) -> Int {
 
 fn is_no_worse(off: Int, end: Time, other_off: Int, other_end: Time, may_linger: Bool) -> Bool {
   off <= end
-    or (other_off > other_end and end >= other_end and (may_linger or off - end <= other_off - other_end))
+    or (other_off > other_end
+      and end >= other_end
+      and (may_linger or off - end <= other_off - other_end))
 }

@@ -6,7 +6,8 @@ import ./quickest {
   loses_no_time, power_lasts_longer, quickest_saves_all_it_can, saves_all_it_can,
   weak_power_ends_sooner,
 }
-import ./roster { Person, is_staffed }
+import ./reliance { none_relies_on_itself }
+import ./roster { Person, is_short_handed, is_staffed }
 import ./rushing { Rush }
 import ./ship { Crew, Item, Seconds, Ship }
 import ./staggering
@@ -57,13 +58,45 @@ spec fn is_as_timely(plan: Plan, off: Int, other: Outcome, other_off: Int, at: S
     and (if other_off <= other.weak_ends[at] { off <= plan.weak_ends[at] })
 }
 
+// Nothing starts before the crew can react, and the weaker batteries' times are those of this very
+// timetable, with the ship's own margin.
+spec fn is_for(plan: Plan, ship: Ship) -> Bool {
+  plan.network.items == ship.items
+    and are_ends(plan.network, plan.timetable.offs, ship.margin_percent, plan.weak_ends)
+    and every at, item in ship.items {
+      if item.is_machine() { plan.start(at) >= ship.reaction_seconds }
+    }
+}
+
+// If the crew can work the plan for enough people, its times stay. Otherwise taking longer costs
+// nothing that the rush would have kept.
+spec fn suits_crew(plan: Plan, ample: Plan, ship: Ship, crew: Crew) -> Bool {
+  identical(plan, Plan { ..ample, crew, people: plan.people })
+    or (is_short_handed(ample.network, ample.timetable.starts, ample.ends, crew)
+      and gives_up_nothing(
+        plan,
+        ample.rush(ship.reaction_seconds, crew).outcome(ample.network, ship.margin_percent),
+      ))
+}
+
 pub fn Plan.of(ship: Ship) -> Plan {
+  claim if succeeds { is_for(result, ship) and result.crew == ship.crew }
+  claim if succeeds {
+    Plan.with_enough_people(ship) returns ample and match ship.crew {
+      some(crew) => suits_crew(result, ample, ship, crew)
+      none => identical(result, ample)
+    }
+  }
+
   ample = Plan.with_enough_people(ship)
   if ship.crew is some(crew) { ample.for_crew(ship, crew) } else { ample }
 }
 
 // The plan for a crew, where `self` is the ship's plan for enough people.
 pub fn Plan.for_crew(self, ship: Ship, crew: Crew) -> Plan {
+  proved require is_for(self, ship)
+  claim is_for(result, ship) and result.crew == crew and suits_crew(result, self, ship, crew)
+
   network = @network
   if roster.assign(network, @timetable.starts, @ends, crew) is some(people) {
     return Plan { ..self, crew, people }
@@ -71,17 +104,20 @@ pub fn Plan.for_crew(self, ship: Ship, crew: Crew) -> Plan {
 
   (margin, reaction) = (ship.margin_percent, ship.reaction_seconds)
   rush = @rush(reaction, crew)
-  rushed = Outcome.of(network, margin, rush.timetable)
+  rushed = rush.outcome(network, margin)
   latest = Outcome.of(network, margin, staggering.latest_timetable(network, margin, crew, rush))
   is_sound = latest.timetable.keeps_order(network, latest.ends)
     and latest.timetable.starts.all(start => start >= reaction)
     and latest.is_as_safe_as(rushed, network)
+  spec baseline = rushed
   (chosen, people) = match roster.assign(network, latest.timetable.starts, latest.ends, crew) {
     some(found) if is_sound => (latest, found)
     else => (rushed, rush.people)
   }
 
-  Plan {
+  spec offs = chosen.timetable.offs
+  proof weak_power_ends_sooner(network, offs, chosen.ends, margin, chosen.weak_ends)
+  staggered = Plan {
     ..self,
     timetable: chosen.timetable,
     ends: chosen.ends,
@@ -89,6 +125,10 @@ pub fn Plan.for_crew(self, ship: Ship, crew: Crew) -> Plan {
     crew,
     people,
   }
+
+  proof none_relies_on_itself(network)
+  prove gives_up_nothing(staggered, baseline)
+  staggered
 }
 
 // How a short-handed crew would stop everything, where `self` is the plan for enough people.
@@ -99,7 +139,7 @@ pub fn Plan.rush(self, reaction: Seconds, crew: Crew) -> Rush {
 
 // The plan that the ship would have if its crew were left blank.
 pub fn Plan.with_enough_people(ship: Ship) -> Plan {
-  claim if succeeds { result.network.items == ship.items and result.crew is none }
+  claim if succeeds { is_for(result, ship) and result.crew is none }
 
   // The plan never gives up a machine that waiting out every shutdown would have saved.
   claim if succeeds {
@@ -113,18 +153,6 @@ pub fn Plan.with_enough_people(ship: Ship) -> Plan {
         loses_no_time(result.network, ship.reaction_seconds, result.timetable, result.ends, at)
       }
     }
-  }
-
-  // Nothing starts before the crew can react.
-  claim if succeeds {
-    every at, item in ship.items {
-      if item.is_machine() { result.start(at) >= ship.reaction_seconds }
-    }
-  }
-
-  // The weaker batteries' times are those of this very timetable, with the ship's own margin.
-  claim if succeeds {
-    are_ends(result.network, result.timetable.offs, ship.margin_percent, result.weak_ends)
   }
 
   // Taking longer costs nothing that stopping everything at once would have kept.

@@ -22,7 +22,8 @@ pub fn finish(plan: Plan) -> Time {
 // When the last person is free, which can be after the last shutdown ends.
 pub fn stand_down(plan: Plan) -> Time {
   manned = machines(plan).filter(at => plan.people[at] is not none)
-  manned.map(at => min(plan.start(at) + plan.item(at).hands_on_seconds(), power.horizon)).max() else 0
+  manned.map(at => min(plan.start(at) + plan.item(at).hands_on_seconds(), power.horizon)).max()
+    else 0
 }
 
 // Whether any machine's turn counts on one that needs it losing power.
@@ -142,12 +143,14 @@ pub fn in_hand(plan: Plan, person: Person, time: Time) -> Size? {
   // There's never a second one for the drill to leave out.
   claim if plan.crew is not none {
     every at, item in plan.network.items {
-      (result == at) == (plan.people[at] == person and 0 <= time - plan.start(at) < item.hands_on_seconds())
+      (result == at)
+        == (plan.people[at] == person and 0 <= time - plan.start(at) < item.hands_on_seconds())
     }
   }
 
   positions(plan.network.size()).first_where(at => {
-    plan.people[at] == person and plan.start(at) <= time < plan.start(at) + plan.item(at).hands_on_seconds()
+    plan.people[at] == person
+      and plan.start(at) <= time < plan.start(at) + plan.item(at).hands_on_seconds()
   })
 }
 

@@ -60,3 +60,13 @@ proof fn none_is_let_in(network: Network, at: Size, support: Size, turns: Size) 
     none_is_let_in(network, at, between, turns - 1)
   }
 }
+
+// No machine relies on itself, since all that rely on one stop before it.
+pub proof fn none_relies_on_itself(network: Network) {
+  claim every at in 0..network.size() { not network.reliants[at].has(at) }
+
+  order = network.stop_order
+  prove every turn in 0..order.size {
+    every at in network.reliants[order[turn]] { order[..turn].has(at) }
+  }
+}

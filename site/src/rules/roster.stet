@@ -47,18 +47,64 @@ spec fn has_no_clash(network: Network, starts: [Int], people: [Person?]) -> Bool
   }
 }
 
+// Whether more steps want a person at some moment than the crew has people.
+pub spec fn is_short_handed(network: Network, starts: [Int], ends: [Time], crew: Crew) -> Bool {
+  any time: Int {
+    crew < positions(network.size())
+      .count(at => starts[at] <= time and is_unfinished(network, starts, ends, at, time))
+  }
+}
+
+spec fn is_unfinished(network: Network, starts: [Int], ends: [Time], at: Size, time: Int) -> Bool {
+  item = network.items[at]
+  takes_person(item, starts[at], ends[at]) and time < starts[at] + item.hands_on_seconds()
+}
+
 // Gives each step, in order of time, to the first person who's free. Returns none if the crew is
 // too small.
 pub fn assign(network: Network, starts: [Int], ends: [Time], crew: Crew) -> List<Person?>? {
   require starts.size == ends.size == network.size()
   claim if result is some(people) { is_staffed(network, starts, ends, crew, people) }
+  claim if result is none { is_short_handed(network, starts, ends, crew) }
 
   var people: List<Person?> = List.filled(network.size(), none)
-  var free_from = List.filled(crew, 0)
-  for at in positions(network.size()).sorted_by(at => starts[at]) {
+  var free_from = List.filled(crew, Int.min_value())
+  order = positions(network.size()).sorted_by(at => starts[at])
+  for turn, at in order {
+    invariant people.size == network.size() and free_from.size == crew
+    invariant has_no_clash(network, starts, people)
+    invariant every it, machine in network.items {
+      match people[it] {
+        some(person) => takes_person(machine, starts[it], ends[it])
+          and person <= crew
+          and starts[it] + machine.hands_on_seconds() <= free_from[person - 1]
+        none => not (order[..turn].has(it) and takes_person(machine, starts[it], ends[it]))
+      }
+    }
+
+    // Each person who's still busy at some time has a step of their own that accounts for it.
+    invariant every time: Int {
+      if time >= Int.min_value() {
+        free_from.count(it => it > time)
+          <= order[..turn].count(it => is_unfinished(network, starts, ends, it, time))
+      }
+    }
+
     item = network.items[at]
     if not takes_person(item, starts[at], ends[at]) { continue }
-    free = try free_from.find_where(time => time <= starts[at])
+    free = free_from.find_where(time => time <= starts[at]) else {
+      spec now = starts[at]
+      prove crew <= order[..turn].count(it => is_unfinished(network, starts, ends, it, now))
+      prove crew < order[..turn + 1].count(
+        it => starts[it] <= now and is_unfinished(network, starts, ends, it, now)
+      )
+      prove crew
+        < order.count(it => starts[it] <= now and is_unfinished(network, starts, ends, it, now))
+      prove crew < positions(network.size())
+        .count(it => starts[it] <= now and is_unfinished(network, starts, ends, it, now))
+      return none
+    }
+
     free_from[free] = starts[at] + item.hands_on_seconds()
     people[at] = Person(free + 1)
   }

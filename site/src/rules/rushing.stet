@@ -4,10 +4,11 @@
 // Every machine begins with its turn after the horizon, where it's dark and takes nobody, and is
 // then brought forward in order of time. So the timetable can be worked after every step.
 import ./network { Network }
+import ./outcome { Outcome }
 import ./power { Time, are_ends, find_ends, horizon }
 import ./quickest { soonest_start }
 import ./roster { Person, dark_from, is_staffed, takes_person }
-import ./ship { Crew, Item, Seconds }
+import ./ship { Crew, Item, Margin, Seconds }
 import ./timetable { Timetable, is_orderly }
 import ./wiring { positions }
 
@@ -68,6 +69,11 @@ pub fn Rush.of(network: Network, reaction: Seconds, crew: Crew, urgent_first: [S
   }
 
   rush
+}
+
+pub fn Rush.outcome(self, network: Network, margin: Margin) -> Outcome {
+  weak_ends = find_ends(network, @timetable.offs, margin)
+  Outcome { timetable: @timetable, ends: @ends, weak_ends }
 }
 
 // A machine to start in this second, if there's one left. Those that take nobody come first, since

@@ -9,7 +9,9 @@ pub type Seconds = Int where 0 <= it <= 7200, "Enter a whole number of seconds, 
 pub type Minutes = Int where 0 <= it <= 1440, "Enter a whole number of minutes, up to 1,440."
 
 pub const max_crew = 8
-pub type Crew = Int where 1 <= it <= max_crew, "Enter a whole number from 1 to 8, or leave it blank."
+
+pub type Crew = Int
+  where 1 <= it <= max_crew, "Enter a whole number from 1 to 8, or leave it blank."
 
 // `usable_percent` is what age, cold and the inverter leave of the capacity on the label.
 pub data Battery {

@@ -25,7 +25,7 @@ type Manner = in_turn | giving_way | going_first
 type Search { network: read Network, margin: Margin, crew: Crew, card: Outcome, wishes: List<Int> }
 
 pub fn latest_timetable(network: Network, margin: Margin, crew: Crew, rush: Rush) -> Timetable {
-  card = Outcome.of(network, margin, rush.timetable)
+  card = rush.outcome(network, margin)
   var search = Search { network, margin, crew, card, wishes: rush.wishes }
   set_times = network.items.map(item => item.wanted_until())
   all_day = network.items.map(item => if item.is_kept() { horizon } else { 0 })

@@ -33,7 +33,9 @@ pub view FindingsList(found: [Finding], title: view(Finding) = Headline) {
       <li class="is-{finding.trouble.severity.name}">
         <SeverityIcon severity={finding.trouble.severity}/>
         <strong>title(finding)</strong>
-        <p>{explain.detail(document.plan, finding, rescue: document.rescues.get(finding.subject))}</p>
+        <p>
+          {explain.detail(document.plan, finding, rescue: document.rescues.get(finding.subject))}
+        </p>
       </li>
     }
   </ul>
