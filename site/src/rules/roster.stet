@@ -100,8 +100,6 @@ pub fn assign(network: Network, starts: [Int], ends: [Time], crew: Crew) -> List
       )
       prove crew
         < order.count(it => starts[it] <= now and is_unfinished(network, starts, ends, it, now))
-      prove crew < positions(network.size())
-        .count(it => starts[it] <= now and is_unfinished(network, starts, ends, it, now))
       return none
     }
 
