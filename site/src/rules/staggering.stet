@@ -21,7 +21,7 @@ const most_refits = 8
 // How machines that move later take their place among the rest. Each is tried, in this order.
 type Manner = in_turn | giving_way | going_first
 
-// `card` is what comes of fitting the machines in at their `wishes`, which only ever rise.
+// `card` is what comes of fitting the machines in at their `wishes`, or as soon after as can be.
 type Search { network: read Network, margin: Margin, crew: Crew, card: Outcome, wishes: List<Int> }
 
 pub fn latest_timetable(network: Network, margin: Margin, crew: Crew, rush: Rush) -> Timetable {

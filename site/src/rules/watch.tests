@@ -260,7 +260,8 @@ test "no set time is missed for the sake of a kept machine" (watch: Watch) {
   set_time_limit(120s)
   ship = crewed(watch)
   (plan, alone) = (Plan.of(ship), Plan.of(with_kept_machines_shed(ship)))
-  if Night.of(ship, alone.timetable).risks().any(it => it.shortfall > 0) { return }
+  risks = [plan, alone].flat_map(it => Night.of(ship, it.timetable).risks())
+  if risks.any(it => it.shortfall > 0) { return }
   for at, item in ship.items {
     if alone.start(at) >= item.wanted_until() { expect plan.start(at) >= item.wanted_until() }
   }

@@ -175,3 +175,12 @@ test "a person may have no steps, and the whole card shows once they've left the
   tab.click("Undo")
   expect tab.count(css(".step-name")) == 4 and tab.is_visible("Blackout shutdown card")
 }
+
+test "one person's card for the largest ship leaves nothing out" {
+  set_time_limit(120s)
+  machines = List.filled_by(199, at => machine("{at}", "UPS", 50, at))
+  tab = open_with([battery("UPS", "", 50_000)] + machines, crew: 1)
+  tab.click("Card")
+  tab.type("Card to show", "Person 1")
+  expect Set.of(tab.texts(css(".step-start"))).size == 199 and tab.count(css(".findings li")) == 0
+}
