@@ -6,7 +6,7 @@
 import json
 import test_tabs { BrowserTab, css, open_blank_tab }
 import ./rules/fixtures { battery, machine, ship_with, strip }
-import ./rules/ship { Crew, Item, Margin }
+import ./rules/ship { Crew, Item, Margin, Seconds, WattHours }
 
 pub fn lab() -> List<Item> {
   [
@@ -70,4 +70,41 @@ pub fn lab_for_two() -> List<Item> {
     machine("Server", "UPS", 300, 60, policy: :shed),
     machine("Modem", "UPS", 10, 15, policy: :shed, hands_on: 0),
   ]
+}
+
+// Kept, Modem is off at 5:00. Shed, it's the most urgent, and has one person from 1:00 to 1:30.
+pub fn closet() -> List<Item> { [battery("Closet", "", 5), machine("Modem", "Closet", 60, 30)] }
+
+// Recorder takes 5:00 to stop, and each watt-hour carries it for 36 s.
+pub fn closet_and_lab(watt_hours: WattHours) -> List<Item> {
+  closet() + [battery("Lab", "", watt_hours), machine("Recorder", "Lab", 100, 300)]
+}
+
+// Switch's power ends at 6:00, and Recorder has plenty.
+pub fn closet_and_rack(shutdown: Seconds) -> List<Item> {
+  closet() + [
+    battery("Rack", "", 3),
+    machine("Switch", "Rack", 30, 0),
+    battery("Big", "", 1000),
+    machine("Recorder", "Big", 100, shutdown, needs: ["Switch"]),
+  ]
+}
+
+// What a machine's row in Shedding says, a line at a time.
+pub fn effects(tab: BrowserTab, name: Str) -> List<Text> {
+  cell = "tr:has([aria-label='Shed {name}']) .effects"
+  tab.texts(css("{cell} > span")).chunks(2).map(line => line.join(" "))
+}
+
+// The outline's tags for the latest change, each after its machine's name.
+pub fn tags(tab: BrowserTab) -> List<Text> {
+  names = tab.texts(css("[role=treeitem]:has(.gain) .item-name"))
+  texts = tab.texts(css(".tags .gain"))
+  List.filled_by(names.size, at => "{names[at]} {texts[at]}")
+}
+
+// Whether all that's worse or lost, and nothing else, has the color of a loss.
+pub fn marks_losses(tab: BrowserTab) -> Bool {
+  tab.texts(css(".gain.is-loss"))
+    == tab.texts(css(".gain")).filter(it => it.starts_with("−") or it.starts_with("Worse"))
 }

@@ -1,5 +1,5 @@
-import test_tabs { css }
-import ../lab { lab, lab_with_cut, open_with, row, stop_times }
+import test_tabs { css, open_tab }
+import ../lab { enter, lab, lab_with_cut, marks_losses, open_with, row, stop_times, tags }
 import ../rules/fixtures { battery, machine }
 
 with test_tabs
@@ -39,6 +39,21 @@ test "the rows show what the latest change gave and took" {
   expect tab.texts(css(".gain")) == ["+31 min 45 s", "−15 min 45 s"]
   tab.click("Undo")
   expect tab.texts(css(".gain")) == ["−31 min 45 s", "+15 min 45 s"]
+}
+
+test "a later start is a loss to a machine that can't stop cleanly, and a gain to one that can" {
+  tab = open_tab("/")
+  enter(tab, "Time to react (s)", "90")
+  expect tags(tab).has("ADCP recorder −30 s") and tags(tab).has("Processing PC +30 s")
+  expect marks_losses(tab)
+}
+
+test "a machine that a change saves is tagged in words" {
+  tab = open_tab("/")
+  tab.resize(1360, 820)
+  tab.drag(row("ADCP recorder"), row("Bench strip"))
+  expect tags(tab).filter(it => it.starts_with("ADCP")) == ["ADCP recorder Better: stops cleanly"]
+  expect tags(tab).has("Data server −1 min 45 s") and marks_losses(tab)
 }
 
 test "the rows show how they're tied to the selected machine" {

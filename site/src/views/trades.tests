@@ -1,5 +1,8 @@
-import test_tabs { BrowserTab, css, wait }
-import ../lab { enter, lab, lab_with_cut, open_with, row, stop_times }
+import test_tabs { BrowserTab, css, open_tab, wait }
+import ../lab {
+  closet_and_lab, closet_and_rack, effects, enter, lab, lab_with_cut, marks_losses, open_with, row,
+  stop_times, tags,
+}
 import ../rules/fixtures { battery, machine }
 
 with test_tabs
@@ -116,4 +119,73 @@ test "a cost is negative if shedding a machine has it wait for the others" {
   expect stop_times(tab)[2] == "2:00" and tab.texts(css(".cost"))[2] == "−1 min"
   tab.click("Shed Winch")
   expect stop_times(tab)[2] == "3:00"
+}
+
+fn show_trades(tab: BrowserTab) {
+  tab.click("Shedding")
+  wait(1s)
+}
+
+// Lab ends at 6:00, so Recorder has to have the one person at 1:00.
+test "a row warns that shedding would lose a machine, and the outline says so afterwards" {
+  tab = open_with(closet_and_lab(10), crew: 1)
+  expect stop_times(tab)[1] == "1:00"
+  expect tab.texts(css(".verdict")) == ["Follow the card, and every machine stops cleanly."]
+  show_trades(tab)
+  expect effects(tab, "Modem") == ["Worse Then Recorder can't stop cleanly"] and marks_losses(tab)
+  tab.click("Shed Modem")
+  wait(1s)
+  expect effects(tab, "Modem") == ["Worse Then Recorder can't stop cleanly"]
+  tab.click("Outline")
+  expect stop_times(tab) == ["1:00", "1:30"]
+  expect tags(tab) == ["Modem −3 min 30 s", "Recorder Worse: can't stop cleanly"]
+    and marks_losses(tab)
+  tab.click("Undo")
+  expect tags(tab) == ["Modem +3 min 30 s", "Recorder Better: stops cleanly"] and marks_losses(tab)
+  enter(tab, "People on watch", "2")
+  show_trades(tab)
+  expect effects(tab, "Modem") == ["Nothing"]
+}
+
+test "in the example with one person, a lost machine that has to wait longer has a loss" {
+  tab = open_tab("/")
+  enter(tab, "People on watch", "1")
+  show_trades(tab)
+  expect effects(tab, "Satellite terminal") == ["−30 s ADCP recorder"] and marks_losses(tab)
+  expect effects(tab, "Video wall") == [
+    "+5 min 30 s Multibeam recorder",
+    "+5 min Data server and Core switch",
+    "−30 s ADCP recorder",
+  ]
+  tab.click("Shed Satellite terminal")
+  tab.click("Outline")
+  expect tags(tab).has("ADCP recorder −30 s") and marks_losses(tab)
+}
+
+// The weaker battery ends at 6:16. Recorder is off at 6:15, or at 6:30 with Modem shed.
+test "a row warns that shedding would have a machine need the safety margin" {
+  tab = open_with(closet_and_lab(11), crew: 1, margin: 5)
+  show_trades(tab)
+  expect effects(tab, "Modem") == ["Worse Then Recorder only just makes it"]
+}
+
+// The weaker battery ends at 5:56. Recorder is off at 6:00, or at 6:30 with Modem shed.
+test "going further into the safety margin is a loss" {
+  tab = open_with(closet_and_lab(11), crew: 1, margin: 10)
+  show_trades(tab)
+  expect effects(tab, "Modem") == ["−30 s Recorder"]
+}
+
+// Switch's turn comes 30 s later, but its power ends at 6:00 either way.
+test "a row warns that shedding would have a machine outlive one that it relies on" {
+  tab = open_with(closet_and_rack(300), crew: 1)
+  show_trades(tab)
+  expect effects(tab, "Modem")
+    == ["Worse Then Recorder is still on when one that it relies on loses power"]
+}
+
+test "outliving one that it relies on for longer is a loss" {
+  tab = open_with(closet_and_rack(360), crew: 1)
+  show_trades(tab)
+  expect effects(tab, "Modem") == ["−30 s Recorder"]
 }
