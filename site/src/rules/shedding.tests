@@ -1,4 +1,9 @@
+import random
+import ./blackout { Trial, build, play, relies_on }
 import ./fixtures { battery, machine, ship_with }
+import ./ship { Item, Policy }
+import ./watch { Watch, crewed }
+import ./wiring { positions }
 
 // Kept, the recorder and the sonar are both off at 30:00, and the switch follows the recorder. With
 // the recorder off at 2:00, the sonar has 348,000 watt-seconds, or 58:00.
@@ -13,5 +18,111 @@ test "a trade has the losses as well as the gains, largest gain first" {
   expect trade(ship, Plan.of(ship), 3) == Trade {
     given_up: 1680,
     gains: [Gain { name: "sonar", seconds: 1680 }, Gain { name: "switch", seconds: -1680 }],
+  }
+}
+
+// The worst comes first.
+pub type Plight = unclean | unsupported | marginal | untroubled
+
+// How a machine fares in a blackout that's played out. `seconds` is the time that it lacks, or how
+// long it runs if it has no trouble.
+pub data Lot { plight: Plight, seconds: Int }
+
+pub fn lots(ship: Ship) -> Map<Size, Lot> {
+  (items, timetable) = (ship.items, Plan.of(ship).timetable)
+  ends = play(items, timetable.offs).ends
+  weak_ends = play(items, timetable.offs, margin: ship.margin_percent).ends
+  var found = Map<Size, Lot>()
+  for at, item in items {
+    if not item.is_machine() { continue }
+    (finish, end) = (timetable.offs[at], ends[at])
+    supports = positions(items.size).filter(it => relies_on(items, item, items[it]))
+    losses = supports.map(it => ends[it]).filter(loss => loss < finish and loss < end)
+    found[at] = if item.shutdown_seconds() > 0 and finish > end {
+      Lot { plight: :unclean, seconds: finish - end }
+    } else if losses.min() is some(first) {
+      Lot { plight: :unsupported, seconds: min(finish, end) - first }
+    } else if weak_ends[at] < finish <= end {
+      Lot { plight: :marginal, seconds: finish - weak_ends[at] }
+    } else {
+      Lot { plight: :untroubled, seconds: min(timetable.starts[at], end) }
+    }
+  }
+
+  found
+}
+
+// A machine's figure, or 0 if it's to have none.
+pub fn figure(before: Lot, after: Lot) -> Int {
+  if before.plight != after.plight { return 0 }
+  longer = after.seconds - before.seconds
+  if after.plight == :untroubled { longer } else { -longer }
+}
+
+pub fn with_shed(take ship: Ship, at: Size, is_shed: Bool) -> Ship {
+  if edit ship.items[at].kind is :machine(it) { it.is_shed = is_shed }
+  ship
+}
+
+// One person has five machines, each on a battery with up to five minutes to spare. So a place in
+// the queue often decides how a machine ends, which it seldom does on the other generated ships.
+pub fn close_call(seed: u32) -> Ship {
+  var rng = random.new(seed), items = List<Item>()
+  for at in 0..5 {
+    needs = positions(at).filter(_ => rng.chance(0.15)).map(it => "#{it}")
+    (shutdown, hands_on) = ([0, 30, 240, 300][rng.below(4)], 30 + rng.below(2) * 30)
+    policy = [Policy.keep, :keep, :shed, :until(3)][rng.below(4)]
+
+    // Each watt-hour lasts 30 s.
+    items.push(battery("UPS {at}", "", shutdown / 30 + 2 + rng.below(11), own_watts: 20))
+    items.push(
+      machine("#{at}", "UPS {at}", 100, shutdown, needs: needs, policy: policy, hands_on: hands_on)
+    )
+  }
+
+  ship_with(items, margin: rng.below(3) * 10, crew: 1)
+}
+
+fn expect_true_trades(ship: Ship) {
+  plan = Plan.of(ship)
+  for at in readings.machines(plan) {
+    (kept, shed) = (lots(with_shed(ship, at, false)), lots(with_shed(ship, at, true)))
+    var gains = List<Gain>()
+    for other, before in kept {
+      seconds = figure(before, shed[other])
+      if other != at and seconds != 0 { gains.push(Gain { name: ship.items[other].name, seconds }) }
+    }
+
+    expect trade(ship, plan, at).gains == gains.sorted_by(it => -it.seconds)
+  }
+}
+
+test "a crew's trades agree with blackouts that are played out" (watch: Watch) {
+  set_time_limit(120s)
+  expect_true_trades(crewed(watch))
+}
+
+test "the trades in a close call agree with blackouts that are played out" (seed: u32) {
+  set_time_limit(120s)
+  expect_true_trades(close_call(seed))
+}
+
+// With enough people, shedding neither causes trouble nor eases it.
+test "with the crew blank, a trade is just the change in each machine's time to stop" (
+  trial: Trial,
+) {
+  set_time_limit(120s)
+  ship = build(trial)
+  plan = Plan.of(ship)
+  machines = readings.machines(plan)
+  for at in machines {
+    (kept, shed) = (Plan.of(with_shed(ship, at, false)), Plan.of(with_shed(ship, at, true)))
+    gains = machines
+      .filter(it => it != at and shed.start(it) != kept.start(it))
+      .map(it => Gain { name: ship.items[it].name, seconds: shed.start(it) - kept.start(it) })
+    expect trade(ship, plan, at) == Trade {
+      given_up: kept.start(at) - shed.start(at),
+      gains: gains.sorted_by(it => -it.seconds),
+    }
   }
 }

@@ -12,9 +12,9 @@ import ./wiring { positions }
 
 // `seed` picks the crew and the hands-on times. Most trials have a machine that's beyond help, and
 // so little choice of times, unless they're made roomy.
-data Watch { trial: Trial, seed: u32, is_roomy: Bool }
+pub data Watch { trial: Trial, seed: u32, is_roomy: Bool }
 
-fn crewed(watch: Watch) -> Ship {
+pub fn crewed(watch: Watch) -> Ship {
   var ship = build(watch.trial), rng = random.new(watch.seed)
   ship.crew = [1, 1, 2, 3][rng.below(4)]
   for edit item in ship.items {

@@ -4,6 +4,9 @@ import ../lab {
   stop_times, tags,
 }
 import ../rules/fixtures { battery, machine }
+import ../rules/shedding { Lot, close_call, figure, lots, with_shed }
+import ../rules/ship { Ship }
+import ../words { signed_span }
 
 with test_tabs
 
@@ -188,4 +191,56 @@ test "outliving one that it relies on for longer is a loss" {
   tab = open_with(closet_and_rack(360), crew: 1)
   show_trades(tab)
   expect effects(tab, "Modem") == ["−30 s Recorder"]
+}
+
+// What a machine's line or tag should begin with, if it's to have one.
+fn mark(before: Lot, after: Lot) -> Text? {
+  if Int(after.plight) < Int(before.plight) { return "Worse" }
+  if Int(after.plight) > Int(before.plight) { return "Better" }
+  if figure(before, after) == 0 { none } else { signed_span(figure(before, after)) }
+}
+
+fn expect_true_row(tab: BrowserTab, ship: Ship, at: Size) {
+  (kept, shed) = (lots(with_shed(ship, at, false)), lots(with_shed(ship, at, true)))
+  lines = effects(tab, ship.items[at].name)
+  for other, before in kept {
+    naming = lines.filter(line => line.contains(ship.items[other].name))
+    if mark(before, shed[other]) is some(expected)
+        and (other != at or before.plight != shed[other].plight) {
+      expect naming.size == 1 and naming[0].starts_with("{expected} ")
+    } else {
+      expect naming.is_empty()
+    }
+  }
+}
+
+fn expect_true_tags(tab: BrowserTab, ship: Ship, changed: Ship) {
+  (before, after) = (lots(ship), lots(changed))
+  expect tags(tab).map(tag => Text(tag.cut(':').0)) == before.keys()
+    .filter_map(at => mark(before[at], after[at]).map(it => "{ship.items[at].name} {it}"))
+  expect marks_losses(tab)
+}
+
+// On these ships, shedding brings on each trouble, and makes some better. On the last two, a
+// machine is in trouble for being shed itself.
+test "the rows and the tags agree with blackouts that are played out" {
+  set_time_limit(120s)
+  ship = close_call(each(u32(9), 28, 39, 47, 113, 831))
+  tab = open_with(ship.items, crew: ship.crew, margin: ship.margin_percent)
+  for at, item in ship.items {
+    if not item.is_machine() { continue }
+    show_trades(tab)
+    expect_true_row(tab, ship, at)
+    expect marks_losses(tab)
+    tab.click("Shed {item.name}")
+    tab.click("Outline")
+    expect_true_tags(tab, ship, with_shed(ship, at, not item.is_shed()))
+    tab.click("Undo")
+  }
+
+  ample = Ship { ..ship, crew: none }
+  enter(tab, "People on watch", "")
+  expect_true_tags(tab, ship, ample)
+  enter(tab, "Time to react (s)", "150")
+  expect_true_tags(tab, ample, Ship { ..ample, reaction_seconds: 150 })
 }
