@@ -13,11 +13,12 @@ import ./rules/plan { Plan }
 import ./rules/readings
 import ./rules/rescue
 import ./rules/ship { Item, Kind, Machine, Ship }
+import ./rules/standing { Effect, Standing }
 
 var history = History<Ship>.new(max_steps: 200)
 
-// Each machine's time to stop before the latest change, by its id.
-var earlier_starts = Map<Text, Int>()
+// How each machine stood before the latest change, by its id.
+var earlier_standings = Map<Text, Standing>()
 
 live saved =
   storage.slot("ship", example.ship(), from_text: read_saved, on.outside_change: forget_changes())
@@ -59,20 +60,21 @@ pub fn change(make_change: fn(edit Ship)) {
 }
 
 fn save(next: Ship) {
-  @earlier_starts =
-    Map.of(readings.machines(@plan), at => (copy @plan.item(at).id, @plan.start(at)))
+  @earlier_standings =
+    Map.of(readings.machines(@plan), at => (copy @plan.item(at).id, Standing.of(@plan, at)))
   @saved.set(next)
 }
 
 // This follows another tab's change, which Undo would otherwise erase.
 fn forget_changes() {
   @history.clear()
-  @earlier_starts.clear()
+  @earlier_standings.clear()
 }
 
-// How many seconds the latest change gave a machine, which is negative if it took some away.
-pub fn latest_gain(at: Size) -> Int {
-  @plan.start(at) - (@earlier_starts.get(@plan.item(at).id) else return 0)
+// What the latest change did to an item, if that was a machine before it.
+pub fn latest_effect(at: Size) -> Effect? {
+  before = try @earlier_standings.get(@plan.item(at).id)
+  standing.effect(before, Standing.of(@plan, at))
 }
 
 pub fn undo() {
@@ -90,7 +92,7 @@ pub fn redo() {
 pub fn replace_with(other: Ship) {
   change(it => it = other)
   select(none)
-  @earlier_starts.clear()
+  @earlier_standings.clear()
 }
 
 pub fn change_item(id: Str, make_change: fn(edit Item)) {

@@ -6,6 +6,7 @@ import ./rules/power { Time }
 import ./rules/readings
 import ./rules/rescue { Rescue }
 import ./rules/ship { max_crew }
+import ./rules/standing { Change, Fate }
 import ./words { clock, listed, span }
 
 pub fn names(plan: Plan, items: [Size]) -> Text { listed(items.map(at => plan.item(at).name)) }
@@ -88,6 +89,34 @@ fn rating(plan: Plan, at: Size) -> Int {
 fn last_outliver(plan: Plan, support: Size) -> Int {
   findings.outliving(plan, support).map(at => plan.unattended_ends[at]).max()
     else panic("it's outlived")
+}
+
+pub fn better_or_worse(change: Change) -> Str {
+  if change.is_better { "Better" } else { "Worse" }
+}
+
+// How one machine ends, or how several do.
+pub table fate(ending: Fate, is_plural: Bool) -> Str {
+  :cut_off  | _     => "can't stop cleanly"
+  :stranded | false => "is still on when one that it relies on loses power"
+  :stranded | true  => "are still on when one that they rely on loses power"
+  :tight    | false => "only just makes it"
+  :tight    | true  => "only just make it"
+  :dark     | false => "goes dark unharmed"
+  :dark     | true  => "go dark unharmed"
+  :clean    | false => "stops cleanly"
+  :clean    | true  => "stop cleanly"
+}
+
+// The outline has little room, so the longest of those is put more briefly.
+pub fn tag(change: Change) -> Text {
+  ending = if change.fate == :stranded {
+    "outlives one it relies on"
+  } else {
+    fate(change.fate, false)
+  }
+
+  "{better_or_worse(change)}: {ending}"
 }
 
 pub data Verdict { severity: Severity, sentence: Text }

@@ -73,7 +73,9 @@ pub fn lab_for_two() -> List<Item> {
 }
 
 // Kept, Modem is off at 5:00. Shed, it's the most urgent, and has one person from 1:00 to 1:30.
-pub fn closet() -> List<Item> { [battery("Closet", "", 5), machine("Modem", "Closet", 60, 30)] }
+pub fn closet() -> List<Item> {
+  [battery("Closet", "", 5), machine("Modem", "Closet", 60, 30)]
+}
 
 // Recorder takes 5:00 to stop, and each watt-hour carries it for 36 s.
 pub fn closet_and_lab(watt_hours: WattHours) -> List<Item> {

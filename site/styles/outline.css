@@ -93,6 +93,7 @@
 
 .tie { max-width: 38%; overflow: hidden; text-overflow: ellipsis }
 .gain { color: light-dark(#17703f, #5bcf93); font-weight: 600 }
+.gain.in-words { overflow: hidden; text-overflow: ellipsis }
 .gain.is-loss { color: light-dark(#945a00, #f7b955) }
 
 .legend {

@@ -2,6 +2,7 @@ import random
 import ./blackout { Trial, build, play, relies_on }
 import ./fixtures { battery, machine, ship_with }
 import ./ship { Item, Policy }
+import ./standing { Fate }
 import ./watch { Watch, crewed }
 import ./wiring { positions }
 
@@ -26,7 +27,7 @@ pub type Plight = unclean | unsupported | marginal | untroubled
 
 // How a machine fares in a blackout that's played out. `seconds` is the time that it lacks, or how
 // long it runs if it has no trouble.
-pub data Lot { plight: Plight, seconds: Int }
+pub data Lot { plight: Plight, seconds: Int, goes_dark: Bool = false }
 
 pub fn lots(ship: Ship) -> Map<Size, Lot> {
   (items, timetable) = (ship.items, Plan.of(ship).timetable)
@@ -45,7 +46,7 @@ pub fn lots(ship: Ship) -> Map<Size, Lot> {
     } else if weak_ends[at] < finish <= end {
       Lot { plight: :marginal, seconds: finish - weak_ends[at] }
     } else {
-      Lot { plight: :untroubled, seconds: min(timetable.starts[at], end) }
+      Lot { plight: :untroubled, seconds: min(timetable.starts[at], end), goes_dark: finish > end }
     }
   }
 
@@ -83,17 +84,34 @@ pub fn close_call(seed: u32) -> Ship {
   ship_with(items, margin: rng.below(3) * 10, crew: 1)
 }
 
+table fate_of(plight: Plight, goes_dark: Bool) -> Fate {
+  :unclean     | _     => :cut_off
+  :unsupported | _     => :stranded
+  :marginal    | _     => :tight
+  :untroubled  | true  => :dark
+  :untroubled  | false => :clean
+}
+
 fn expect_true_trades(ship: Ship) {
   plan = Plan.of(ship)
   for at in readings.machines(plan) {
     (kept, shed) = (lots(with_shed(ship, at, false)), lots(with_shed(ship, at, true)))
-    var gains = List<Gain>()
+    var worse = List<Notice>(), better = List<Notice>(), gains = List<Gain>()
     for other, before in kept {
-      seconds = figure(before, shed[other])
-      if other != at and seconds != 0 { gains.push(Gain { name: ship.items[other].name, seconds }) }
+      (name, after) = (ship.items[other].name, shed[other])
+      (fate, seconds) = (fate_of(after.plight, after.goes_dark), figure(before, after))
+      if other != at and seconds != 0 { gains.push(Gain { name, seconds }) }
+      if Int(after.plight) < Int(before.plight) {
+        worse.push(Notice { name, change: Change { fate, is_better: false } })
+      } else if after.plight != before.plight {
+        better.push(Notice { name, change: Change { fate, is_better: true } })
+      }
     }
 
-    expect trade(ship, plan, at).gains == gains.sorted_by(it => -it.seconds)
+    found = trade(ship, plan, at)
+    expect found.gains == gains.sorted_by(it => -it.seconds)
+    expect found.notices
+      == [worse, better].flat_map(news => news.sorted_by(it => Int(it.change.fate)))
   }
 }
 

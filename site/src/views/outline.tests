@@ -1,5 +1,7 @@
 import test_tabs { css, open_tab }
-import ../lab { enter, lab, lab_with_cut, marks_losses, open_with, row, stop_times, tags }
+import ../lab {
+  closet_and_rack, enter, lab, lab_with_cut, marks_losses, open_with, row, stop_times, tags,
+}
 import ../rules/fixtures { battery, machine }
 
 with test_tabs
@@ -54,6 +56,26 @@ test "a machine that a change saves is tagged in words" {
   tab.drag(row("ADCP recorder"), row("Bench strip"))
   expect tags(tab).filter(it => it.starts_with("ADCP")) == ["ADCP recorder Better: stops cleanly"]
   expect tags(tab).has("Data server −1 min 45 s") and marks_losses(tab)
+}
+
+// Lamp's power ends at 1:12, or at 0:57 with a weaker battery.
+test "a machine that needs no shutdown is in no trouble if it goes dark, and its tag says how it ends" {
+  tab = open_with([battery("UPS", "", 2), machine("Lamp", "UPS", 100, 0)], margin: 20)
+  enter(tab, "Time to react (s)", "90")
+  expect tags(tab) == ["Lamp Better: goes dark unharmed"]
+  enter(tab, "Time to react (s)", "120")
+  expect tags(tab).is_empty()
+  enter(tab, "Time to react (s)", "60")
+  expect tags(tab) == ["Lamp Worse: only just makes it"]
+}
+
+test "the longest tag fits its row on a phone" {
+  tab = open_with(closet_and_rack(300), crew: 1)
+  tab.resize(390, 800)
+  enter(tab, "Time to react (s)", "90")
+  expect tags(tab) == ["Recorder Worse: outlives one it relies on"]
+  expect not tab.overflows_horizontally(css(".gain"))
+  expect tab.bounding_box(css(".gain")).height <= tab.bounding_boxes(css(".track"))[0].height
 }
 
 test "the rows show how they're tied to the selected machine" {

@@ -2,6 +2,7 @@ import ../document
 import ../explain
 import ../rules/plan { Plan }
 import ../rules/readings
+import ../rules/standing { Effect }
 import ../words { clock, signed_span }
 import ./findings_list { SeverityIcon }
 import ./item_icon { ItemIcon }
@@ -35,16 +36,26 @@ pub view Row(plan: Plan, id: Str, scale: Scale) {
 // What the latest change did to a machine, and how it's tied to the selected one. These go at
 // the end of the track that's farther from its shutdown.
 view Tags(plan: Plan, at: Size, has_short_bar: Bool) {
-  gain = document.latest_gain(at)
-
   <span class="tags" class.at-end={has_short_bar}>
-    if gain != 0 {
-      <span class="gain" class.is-loss={gain < 0}>{signed_span(gain)}</span>
-    }
+    if document.latest_effect(at) is some(effect) { <EffectTag effect={effect}/> }
     if document.selected is some(selected) {
       name = plan.item(selected).name
       if plan.network.reliants[at].has(selected) { <span class="tie">"needed by {name}"</span> }
       if plan.network.reliants[selected].has(at) { <span class="tie">"needs {name}"</span> }
     }
   </span>
+}
+
+view EffectTag(effect: Effect) {
+  match effect {
+    :change(change) => {
+      words = explain.tag(change)
+      <span class="gain in-words" class.is-loss={not change.is_better} data-tip={words}>
+        {words}
+      </span>
+    }
+    :gain(seconds) => if seconds != 0 {
+      <span class="gain" class.is-loss={seconds < 0}>{signed_span(seconds)}</span>
+    }
+  }
 }

@@ -2,6 +2,7 @@
 import fields
 import extra/data_table { Query, column }
 import ../document
+import ../explain
 import ../rules/network { max_items }
 import ../rules/readings
 import ../rules/shedding { Trade }
@@ -109,9 +110,15 @@ view Cell(line: Line, field: Str, trade: Trade?) {
   }
 }
 
-// Machines that gain the same time share a line.
+// Machines that end the same way, or gain the same time, share a line.
 view Effects(trade: Trade) {
-  if trade.gains.is_empty() { <span class="muted">"Nothing"</span> }
+  if trade.notices.is_empty() and trade.gains.is_empty() { <span class="muted">"Nothing"</span> }
+  for change in Set.of(trade.notices.map(notice => notice.change))
+      key "{change.fate.name} {change.is_better}" {
+    names = trade.notices.filter(it => it.change == change).map(it => it.name)
+    <span class="gain" class.is-loss={not change.is_better}>{explain.better_or_worse(change)}</span>
+    <span>" Then {listed(names)} {explain.fate(change.fate, names.size > 1)}"</span>
+  }
   for seconds in Set.of(trade.gains.map(gain => gain.seconds)) {
     <span class="gain" class.is-loss={seconds < 0}>{signed_span(seconds)}</span>
     <span>" {listed(trade.gains.filter(it => it.seconds == seconds).map(it => it.name))}"</span>

@@ -193,6 +193,18 @@ test "outliving one that it relies on for longer is a loss" {
   expect effects(tab, "Modem") == ["−30 s Recorder"]
 }
 
+// Recorder and Camera are both off at 6:00, or at 6:30 with Modem shed. Lamp then has 12,600
+// watt-seconds, which is 21:00, where it had to stop at 4:15.
+test "machines that would end the same way share a line, ahead of any figures" {
+  extras = [machine("Camera", "Big", 50, 270, needs: ["Switch"]), machine("Lamp", "Closet", 10, 0)]
+  tab = open_with(closet_and_rack(300) + extras, crew: 1)
+  show_trades(tab)
+  expect effects(tab, "Modem") == [
+    "Worse Then Recorder and Camera are still on when one that they rely on loses power",
+    "+16 min 45 s Lamp",
+  ]
+}
+
 // What a machine's line or tag should begin with, if it's to have one.
 fn mark(before: Lot, after: Lot) -> Text? {
   if Int(after.plight) < Int(before.plight) { return "Worse" }
