@@ -26,8 +26,36 @@ pub data Change { fate: Fate, is_better: Bool }
 // A gain is negative for a loss, and 0 if there's nothing to show.
 pub type Effect = change(Change) | gain(seconds: Int)
 
+// Whether the alarm for `support` lists a machine as still running when its power ends.
+spec fn outlives(plan: Plan, at: Size, support: Size) -> Bool {
+  findings.stranded(plan, support).has(at)
+}
+
+// A machine's trouble is the first that the findings give it.
+spec fn is_standing(plan: Plan, at: Size, standing: Standing) -> Bool {
+  (count, seconds, off) = (plan.network.size(), standing.seconds, goes_dark(plan, at))
+  if has_trouble(plan, :cut_off, at) {
+    standing.fate == :cut_off and seconds == plan.off(at) - plan.ends[at]
+  } else if any support in 0..count { outlives(plan, at, support) } {
+    standing.fate == :stranded
+      and (any first in 0..count {
+        outlives(plan, at, first) and seconds == off - plan.ends[first]
+      })
+      and every other in 0..count {
+        if outlives(plan, at, other) { seconds >= off - plan.ends[other] }
+      }
+  } else if has_trouble(plan, :tight, at) {
+    standing.fate == :tight and seconds == off - plan.weak_ends[at]
+  } else {
+    standing.fate == (if plan.start(at) > plan.ends[at] { Fate.dark } else { :clean })
+      and seconds == min(plan.start(at), plan.ends[at])
+  }
+}
+
 pub fn Standing.of(plan: Plan, at: Size) -> Standing {
   require at < plan.network.size()
+  claim never panics
+  claim if plan.item(at).is_machine() { is_standing(plan, at, result) }
 
   if has_trouble(plan, :cut_off, at) {
     Standing { fate: :cut_off, seconds: plan.off(at) - plan.ends[at] }
@@ -45,6 +73,16 @@ pub fn Standing.of(plan: Plan, at: Size) -> Standing {
 // When one that a machine relies on first loses power, if that's while the machine is still on.
 fn first_loss(plan: Plan, at: Size) -> Int? {
   require at < plan.network.size()
+  claim never panics
+  claim every support in 0..plan.network.size() {
+    if outlives(plan, at, support) { result is some(loss) and loss <= plan.ends[support] }
+  }
+
+  claim if result is some(loss) {
+    any support in 0..plan.network.size() {
+      outlives(plan, at, support) and loss == plan.ends[support]
+    }
+  }
 
   off = goes_dark(plan, at)
   positions(plan.network.size())
@@ -60,5 +98,52 @@ pub fn effect(before: Standing, after: Standing) -> Effect {
     :gain(before.seconds - after.seconds)
   } else {
     :gain(after.seconds - before.seconds)
+  }
+}
+
+// Whether a machine is on for `seconds` or more after one that it relies on loses power.
+spec fn overstays_by(plan: Plan, at: Size, seconds: Int) -> Bool {
+  any support in 0..plan.network.size() {
+    plan.network.reliants[support].has(at) and goes_dark(plan, at) - plan.ends[support] >= seconds
+  }
+}
+
+// Whether a machine ends in worse trouble under `after`, or lacks more time for the same one. It's
+// at `was` in the earlier plan. This goes by the plans' own times, and not by a Standing.
+pub spec fn is_harmed(before: Plan, was: Size, after: Plan, at: Size) -> Bool {
+  if has_trouble(after, :cut_off, at) {
+    not has_trouble(before, :cut_off, was)
+      or after.off(at) - after.ends[at] > before.off(was) - before.ends[was]
+  } else if has_trouble(before, :cut_off, was) {
+    false
+  } else if overstays_by(after, at, 1) {
+    any seconds: Int {
+      seconds > 0 and overstays_by(after, at, seconds) and not overstays_by(before, was, seconds)
+    }
+  } else {
+    has_trouble(after, :tight, at)
+      and not overstays_by(before, was, 1)
+      and (not has_trouble(before, :tight, was)
+        or after.off(at) - after.weak_ends[at] > before.off(was) - before.weak_ends[was])
+  }
+}
+
+// Harm is never shown as a gain, or passed over, whatever was changed.
+pub proof fn harm_is_shown(before: Plan, was: Size, after: Plan, at: Size) {
+  require was < before.network.size() and before.item(was).is_machine()
+  require at < after.network.size() and after.item(at).is_machine()
+  claim if is_harmed(before, was, after, at) {
+    match effect(Standing.of(before, was), Standing.of(after, at)) {
+      :change(change) => not change.is_better
+      :gain(seconds) => seconds < 0
+    }
+  }
+
+  // Undoing it is shown as a help.
+  claim if is_harmed(before, was, after, at) {
+    match effect(Standing.of(after, at), Standing.of(before, was)) {
+      :change(change) => change.is_better
+      :gain(seconds) => seconds > 0
+    }
   }
 }
