@@ -100,10 +100,10 @@ pub table fate(ending: Fate, is_plural: Bool) -> Str {
   :cut_off  | _     => "can't stop cleanly"
   :stranded | false => "is still on when one that it relies on loses power"
   :stranded | true  => "are still on when one that they rely on loses power"
+  :dark     | false => "loses power before its turn"
+  :dark     | true  => "lose power before their turn"
   :tight    | false => "only just makes it"
   :tight    | true  => "only just make it"
-  :dark     | false => "goes dark unharmed"
-  :dark     | true  => "go dark unharmed"
   :clean    | false => "stops cleanly"
   :clean    | true  => "stop cleanly"
 }

@@ -22,7 +22,9 @@
   .outline { --names-width: 13.25rem; font-size: 0.85rem }
   .figures { right: 0.5rem; grid-template-columns: 0 3rem 1fr; gap: 0.3rem }
   .figures > :first-child { visibility: hidden; white-space: nowrap }
-  .gain.in-words { padding-inline: 0.25rem; border-radius: 0.4rem; font-size: 0.65rem; line-height: 0.75rem; text-align: center; white-space: normal }
+  /* A row has room for two lines of words, so their tag takes the track's margins too. */
+  .tags:has(.in-words) { min-width: calc(100% + 0.5rem); padding-left: 0 }
+  .gain.in-words { padding-inline: 0.1rem; border-radius: 0.4rem; font-size: 0.65rem; letter-spacing: -0.02em; line-height: 0.75rem; text-align: center; white-space: normal }
   .toolbar { gap: 0.25rem; padding-inline: 0.5rem }
   .toolbar button { gap: 0.15rem; padding-inline: 0.4rem }
   .sheet td { padding-block: 0.15rem }

@@ -23,11 +23,11 @@ test "a trade has the losses as well as the gains, largest gain first" {
 }
 
 // The worst comes first.
-pub type Plight = unclean | unsupported | marginal | untroubled
+pub type Plight = unclean | unsupported | unpowered | marginal | untroubled
 
 // How a machine fares in a blackout that's played out. `seconds` is the time that it lacks, or how
-// long it runs if it has no trouble.
-pub data Lot { plight: Plight, seconds: Int, goes_dark: Bool = false }
+// long it runs if it has no trouble or loses power before its turn.
+pub data Lot { plight: Plight, seconds: Int }
 
 pub fn lots(ship: Ship) -> Map<Size, Lot> {
   (items, timetable) = (ship.items, Plan.of(ship).timetable)
@@ -43,10 +43,12 @@ pub fn lots(ship: Ship) -> Map<Size, Lot> {
       Lot { plight: :unclean, seconds: finish - end }
     } else if losses.min() is some(first) {
       Lot { plight: :unsupported, seconds: min(finish, end) - first }
-    } else if weak_ends[at] < finish <= end {
+    } else if timetable.starts[at] > end {
+      Lot { plight: :unpowered, seconds: end }
+    } else if weak_ends[at] < finish {
       Lot { plight: :marginal, seconds: finish - weak_ends[at] }
     } else {
-      Lot { plight: :untroubled, seconds: min(timetable.starts[at], end), goes_dark: finish > end }
+      Lot { plight: :untroubled, seconds: timetable.starts[at] }
     }
   }
 
@@ -57,7 +59,7 @@ pub fn lots(ship: Ship) -> Map<Size, Lot> {
 pub fn figure(before: Lot, after: Lot) -> Int {
   if before.plight != after.plight { return 0 }
   longer = after.seconds - before.seconds
-  if after.plight == :untroubled { longer } else { -longer }
+  if after.plight is :unpowered | :untroubled { longer } else { -longer }
 }
 
 pub fn with_shed(take ship: Ship, at: Size, is_shed: Bool) -> Ship {
@@ -84,12 +86,12 @@ pub fn close_call(seed: u32) -> Ship {
   ship_with(items, margin: rng.below(3) * 10, crew: 1)
 }
 
-table fate_of(plight: Plight, goes_dark: Bool) -> Fate {
-  :unclean     | _     => :cut_off
-  :unsupported | _     => :stranded
-  :marginal    | _     => :tight
-  :untroubled  | true  => :dark
-  :untroubled  | false => :clean
+table fate_of(plight: Plight) -> Fate {
+  :unclean     => :cut_off
+  :unsupported => :stranded
+  :unpowered   => :dark
+  :marginal    => :tight
+  :untroubled  => :clean
 }
 
 fn expect_true_trades(ship: Ship) {
@@ -99,7 +101,7 @@ fn expect_true_trades(ship: Ship) {
     var worse = List<Notice>(), better = List<Notice>(), gains = List<Gain>()
     for other, before in kept {
       (name, after) = (ship.items[other].name, shed[other])
-      (fate, seconds) = (fate_of(after.plight, after.goes_dark), figure(before, after))
+      (fate, seconds) = (fate_of(after.plight), figure(before, after))
       if other != at and seconds != 0 { gains.push(Gain { name, seconds }) }
       if Int(after.plight) < Int(before.plight) {
         worse.push(Notice { name, change: Change { fate, is_better: false } })

@@ -7,17 +7,17 @@ import ./wiring { positions }
 // How a machine ends, which is the first of these that applies. A gravity of 0 is no trouble.
 pub table Fate | gravity: Int {
   // It can't stop cleanly.
-  cut_off      | 3
+  cut_off      | 4
   // It's still on when one that it relies on loses power.
-  stranded     | 2
+  stranded     | 3
+  // It needs no shutdown, and loses power before its turn.
+  dark         | 2
   // It stops in time only by using the safety margin.
   tight        | 1
-  // It needs no shutdown, and loses power before its turn.
-  dark         | 0
   clean        | 0
 }
 
-// `seconds` is the time that a machine in trouble lacks, and otherwise how long it runs.
+// `seconds` is how long a dark or a clean machine runs, and the time that any other lacks.
 pub data Standing { fate: Fate, seconds: Int }
 
 // A machine's trouble isn't what it was, and `fate` is how it ends now.
@@ -44,11 +44,12 @@ spec fn is_standing(plan: Plan, at: Size, standing: Standing) -> Bool {
       and every other in 0..count {
         if outlives(plan, at, other) { seconds >= off - plan.ends[other] }
       }
+  } else if plan.start(at) > plan.ends[at] {
+    standing.fate == :dark and seconds == plan.ends[at]
   } else if has_trouble(plan, :tight, at) {
     standing.fate == :tight and seconds == off - plan.weak_ends[at]
   } else {
-    standing.fate == (if plan.start(at) > plan.ends[at] { Fate.dark } else { :clean })
-      and seconds == min(plan.start(at), plan.ends[at])
+    standing.fate == :clean and seconds == plan.start(at)
   }
 }
 
@@ -61,10 +62,10 @@ pub fn Standing.of(plan: Plan, at: Size) -> Standing {
     Standing { fate: :cut_off, seconds: plan.off(at) - plan.ends[at] }
   } else if first_loss(plan, at) is some(loss) {
     Standing { fate: :stranded, seconds: goes_dark(plan, at) - loss }
-  } else if has_trouble(plan, :tight, at) {
-    Standing { fate: :tight, seconds: plan.off(at) - plan.weak_ends[at] }
   } else if is_cut(plan, at) {
     Standing { fate: :dark, seconds: plan.ends[at] }
+  } else if has_trouble(plan, :tight, at) {
+    Standing { fate: :tight, seconds: plan.off(at) - plan.weak_ends[at] }
   } else {
     Standing { fate: :clean, seconds: plan.start(at) }
   }
@@ -94,10 +95,10 @@ fn first_loss(plan: Plan, at: Size) -> Int? {
 pub fn effect(before: Standing, after: Standing) -> Effect {
   if after.fate.gravity != before.fate.gravity {
     :change(Change { fate: after.fate, is_better: after.fate.gravity < before.fate.gravity })
-  } else if after.fate.gravity > 0 {
-    :gain(before.seconds - after.seconds)
-  } else {
+  } else if after.fate is :dark | :clean {
     :gain(after.seconds - before.seconds)
+  } else {
+    :gain(before.seconds - after.seconds)
   }
 }
 
@@ -108,8 +109,9 @@ spec fn overstays_by(plan: Plan, at: Size, seconds: Int) -> Bool {
   }
 }
 
-// Whether a machine ends in worse trouble under `after`, or lacks more time for the same one. It's
-// at `was` in the earlier plan. This goes by the plans' own times, and not by a Standing.
+// Whether a machine ends in worse trouble under `after`, lacks more time for the same one, or goes
+// dark sooner. It's at `was` in the earlier plan. This goes by the plans' own times, and not by a
+// Standing.
 pub spec fn is_harmed(before: Plan, was: Size, after: Plan, at: Size) -> Bool {
   if has_trouble(after, :cut_off, at) {
     not has_trouble(before, :cut_off, was)
@@ -120,9 +122,13 @@ pub spec fn is_harmed(before: Plan, was: Size, after: Plan, at: Size) -> Bool {
     any seconds: Int {
       seconds > 0 and overstays_by(after, at, seconds) and not overstays_by(before, was, seconds)
     }
+  } else if overstays_by(before, was, 1) {
+    false
+  } else if after.start(at) > after.ends[at] {
+    before.start(was) <= before.ends[was] or after.ends[at] < before.ends[was]
   } else {
     has_trouble(after, :tight, at)
-      and not overstays_by(before, was, 1)
+      and before.start(was) <= before.ends[was]
       and (not has_trouble(before, :tight, was)
         or after.off(at) - after.weak_ends[at] > before.off(was) - before.weak_ends[was])
   }

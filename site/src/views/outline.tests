@@ -59,23 +59,51 @@ test "a machine that a change saves is tagged in words" {
 }
 
 // Lamp's power ends at 1:12, or at 0:57 with a weaker battery.
-test "a machine that needs no shutdown is in no trouble if it goes dark, and its tag says how it ends" {
+// Each watt-hour lasts 36 s.
+test "losing power before its turn is a trouble, whose figure is how long the machine runs" {
   tab = open_with([battery("UPS", "", 2), machine("Lamp", "UPS", 100, 0)], margin: 20)
   enter(tab, "Time to react (s)", "90")
-  expect tags(tab) == ["Lamp Better: goes dark unharmed"]
+  expect tags(tab) == ["Lamp Worse: loses power before its turn"]
   enter(tab, "Time to react (s)", "120")
   expect tags(tab).is_empty()
   enter(tab, "Time to react (s)", "60")
-  expect tags(tab) == ["Lamp Worse: only just makes it"]
+  expect tags(tab) == ["Lamp Better: only just makes it"]
+  tab.click("Undo")
+  tab.click(row("UPS"))
+  enter(tab, "Capacity (Wh)", "3")
+  expect tags(tab) == ["Lamp +36 s"]
+  tab.click("Undo")
+  expect tags(tab) == ["Lamp −36 s"] and marks_losses(tab)
 }
 
-test "the longest tag fits its row on a phone" {
+// Rack ends at 6:00, and Switch's turn goes from then to 6:30.
+test "a switch that only just made it is worse off for losing power before its turn" {
+  items = [
+    battery("Rack", "", 3),
+    machine("Switch", "Rack", 30, 0),
+    battery("Big", "", 1000),
+    machine("Recorder", "Big", 100, 300, needs: ["Switch"]),
+  ]
+  tab = open_with(items, margin: 10)
+  enter(tab, "Time to react (s)", "90")
+  expect tags(tab)
+    == ["Switch Worse: loses power before its turn", "Recorder Worse: outlives one it relies on"]
+  expect marks_losses(tab)
+  tab.click("Undo")
+  expect tags(tab) == ["Switch Better: only just makes it", "Recorder Better: stops cleanly"]
+}
+
+test "the longest tags fit their rows on a phone" {
   tab = open_with(closet_and_rack(300), crew: 1)
   tab.resize(390, 800)
   enter(tab, "Time to react (s)", "90")
-  expect tags(tab) == ["Recorder Worse: outlives one it relies on"]
-  expect not tab.overflows_horizontally(css(".gain"))
-  expect tab.bounding_box(css(".gain")).height <= tab.bounding_boxes(css(".track"))[0].height
+  expect tags(tab)
+    == ["Switch Worse: loses power before its turn", "Recorder Worse: outlives one it relies on"]
+  for words in tab.texts(css(".gain")) {
+    tag = css(".gain", text: words)
+    expect not tab.overflows_horizontally(tag)
+    expect tab.bounding_box(tag).height <= tab.bounding_boxes(css(".track"))[0].height
+  }
 }
 
 test "the rows show how they're tied to the selected machine" {

@@ -1,7 +1,7 @@
 import test_tabs { BrowserTab, css, open_tab, wait }
 import ../lab {
-  closet_and_lab, closet_and_rack, effects, enter, lab, lab_with_cut, marks_losses, open_with, row,
-  stop_times, tags,
+  closet, closet_and_lab, closet_and_rack, effects, enter, lab, lab_with_cut, marks_losses,
+  open_with, row, stop_times, tags,
 }
 import ../rules/fixtures { battery, machine }
 import ../rules/shedding { Lot, close_call, figure, lots, with_shed }
@@ -183,8 +183,10 @@ test "going further into the safety margin is a loss" {
 test "a row warns that shedding would have a machine outlive one that it relies on" {
   tab = open_with(closet_and_rack(300), crew: 1)
   show_trades(tab)
-  expect effects(tab, "Modem")
-    == ["Worse Then Recorder is still on when one that it relies on loses power"]
+  expect effects(tab, "Modem") == [
+    "Worse Then Recorder is still on when one that it relies on loses power",
+    "Worse Then Switch loses power before its turn",
+  ]
 }
 
 test "outliving one that it relies on for longer is a loss" {
@@ -201,8 +203,23 @@ test "machines that would end the same way share a line, ahead of any figures" {
   show_trades(tab)
   expect effects(tab, "Modem") == [
     "Worse Then Recorder and Camera are still on when one that they rely on loses power",
+    "Worse Then Switch loses power before its turn",
     "+16 min 45 s Lamp",
   ]
+}
+
+// Rack still ends at 6:00.
+test "machines that would lose power before their turn share a line too" {
+  items = closet() + [
+    battery("Rack", "", 3),
+    machine("Switch", "Rack", 30, 0),
+    machine("Hub", "Rack", 0, 0, hands_on: 0),
+    battery("Big", "", 1000),
+    machine("Recorder", "Big", 100, 300, needs: ["Switch", "Hub"]),
+  ]
+  tab = open_with(items, crew: 1)
+  show_trades(tab)
+  expect effects(tab, "Modem")[1..] == ["Worse Then Switch and Hub lose power before their turn"]
 }
 
 // What a machine's line or tag should begin with, if it's to have one.
