@@ -3,11 +3,12 @@ import ./network { Network }
 import ./outcome { Outcome }
 import ./power { Time, are_ends, horizon }
 import ./quickest {
-  loses_no_time, power_lasts_longer, quickest_saves_all_it_can, saves_all_it_can,
+  loses_no_time, power_lasts_longer, quickest_saves_all_it_can, saves_all_it_can, soonest_start,
   weak_power_ends_sooner,
 }
 import ./reliance { none_relies_on_itself }
 import ./roster { Person, is_short_handed, is_staffed }
+import ./rounding { Draft, Rounding }
 import ./rushing { Rush }
 import ./ship { Crew, Item, Seconds, Ship }
 import ./staggering
@@ -88,12 +89,41 @@ pub fn Plan.of(ship: Ship) -> Plan {
     }
   }
 
-  ample = Plan.with_enough_people(ship)
-  if ship.crew is some(crew) { ample.for_crew(ship, crew) } else { ample }
+  Plan.with_enough_people(ship).card_for(ship, ship.crew)
 }
 
-// The plan for a crew, where `self` is the ship's plan for enough people.
-pub fn Plan.for_crew(self, ship: Ship, crew: Crew) -> Plan {
+// The plan that the page would show for some crew, where `self` is the plan for enough people.
+pub fn Plan.card_for(self, ship: Ship, crew: Crew?) -> Plan {
+  proved require is_for(self, ship)
+
+  exact = if crew is some(it) { @for_crew(ship, it) } else { self }
+  if not ship.has_whole_minutes { return exact }
+
+  // With the times for enough people, a machine that waits a second for a cut keeps that second.
+  soonest = if exact.timetable == @timetable {
+    Outcome.quickest(@network, ship.margin_percent, ship.reaction_seconds).timetable.starts
+  } else {
+    ship.items.map(item => soonest_start(item, ship.reaction_seconds))
+  }
+
+  draft = Draft { outcome: exact.outcome(), people: exact.people }
+  rounding = Rounding { network: @network, margin: ship.margin_percent, crew, exact: draft }
+  Draft { outcome, people } = rounding.on_whole_minutes(soonest)
+  Plan {
+    ..exact,
+    timetable: outcome.timetable,
+    ends: outcome.ends,
+    weak_ends: outcome.weak_ends,
+    people,
+  }
+}
+
+fn Plan.outcome(self) -> Outcome {
+  Outcome { timetable: @timetable, ends: @ends, weak_ends: @weak_ends }
+}
+
+// The plan for a crew, to the second, where `self` is the ship's plan for enough people.
+fn Plan.for_crew(self, ship: Ship, crew: Crew) -> Plan {
   proved require is_for(self, ship)
   claim is_for(result, ship) and result.crew == crew and suits_crew(result, self, ship, crew)
 
@@ -137,7 +167,7 @@ pub fn Plan.rush(self, reaction: Seconds, crew: Crew) -> Rush {
   Rush.of(@network, reaction, crew, rushing.by_urgency(@network, is_doomed, @unattended_ends))
 }
 
-// The plan that the ship would have if its crew were left blank.
+// The plan that the ship would have with its crew left blank, and without whole minutes.
 pub fn Plan.with_enough_people(ship: Ship) -> Plan {
   claim if succeeds { is_for(result, ship) and result.crew is none }
 

@@ -17,7 +17,7 @@ pub fn find_all(ship: Ship, plan: Plan) -> Map<Size, Rescue> {
   lost.retain(at => not is_cut(ample, at))
   for larger in crew + 1..=max_crew {
     if lost.is_empty() { break }
-    other = ample.for_crew(ship, larger)
+    other = ample.card_for(ship, larger)
     for at in lost.filter(at => not is_cut(other, at)) { found[at] = :by_crew(larger) }
     lost.retain(at => is_cut(other, at))
   }

@@ -53,11 +53,13 @@ pub data Item { key id: Text, name: Text, parent: Text?, kind: Kind }
 
 // Nobody starts a shutdown before `reaction_seconds`. The card is timed for batteries that hold
 // `margin_percent` less than they should. `crew` is the people on watch, or none for enough people.
+// `has_whole_minutes` rounds the card's starts down, so that they're easier to call out.
 pub data Ship {
   name: Text,
   reaction_seconds: Seconds = 60,
   margin_percent: Margin = 15,
   crew: Crew? = none,
+  has_whole_minutes: Bool = false,
   items: List<Item>,
 }
 
