@@ -1,6 +1,6 @@
 import test_tabs { BrowserTab, css, open_tab }
 import ./lab { lab, open_with, row, stop_times }
-import ./rules/fixtures { machine, ship_with }
+import ./rules/fixtures { battery, machine, ship_with }
 
 with test_tabs
 
@@ -75,6 +75,25 @@ test "an older file opens with the crew blank, and 30 seconds of hands-on time" 
   expect stop_times(tab) == List.filled(8, Text("21:30")) and tab.value("People on watch") == ""
   tab.click(row("PC 0"))
   expect tab.value("Hands-on (s)") == "30"
+}
+
+test "whole minutes go with the outline and its file, and are off in an older file or a new outline" {
+  tab = open_with([battery("UPS", "", 200), machine("Logger", "UPS", 100, 45)])
+  expect stop_times(tab) == ["1:59:15"]
+  tab.click("Whole minutes")
+  tab.reload()
+  expect stop_times(tab) == ["1:59:00"] and tab.is_checked("Whole minutes")
+  tab.click("Download a copy")
+  other = open_tab("/", browser: "other")
+  choose_file(other, "copy.json", tab.downloads()[0].text())
+  expect stop_times(other) == ["1:59:00"] and other.is_checked("Whole minutes")
+  choose_file(other, "older.json", older_file())
+  other.click("Replace")
+  expect stop_times(other)[0] == "21:30" and not other.is_checked("Whole minutes")
+  tab.click("New outline")
+  tab.click("An empty ship")
+  tab.click("Replace")
+  expect not tab.is_checked("Whole minutes")
 }
 
 test "a file whose crew or hands-on time is out of range is refused" {

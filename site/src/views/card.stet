@@ -65,6 +65,7 @@ pub view Card() {
         <p>
           "{ship.name} · {ship.margin_percent}% safety margin"
           if ship.crew is some(crew) { " · {crew.with_noun("person", "people")} on watch" }
+          if ship.has_whole_minutes { " · whole minutes" }
           if @today is some(day) { " · {locale.date(day)}" }
         </p>
       </hgroup>

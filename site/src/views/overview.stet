@@ -67,4 +67,15 @@ view ShipFields() {
   <p class="hint">
     "The card is timed for this many people, from 1 to 8. Leave it blank if there are always enough."
   </p>
+  <label>
+    <input
+      type="checkbox"
+      checked={document.ship.has_whole_minutes}
+      on.change={document.change(it => it.has_whole_minutes = checked)}
+    />
+    "Whole minutes"
+  </label>
+  <p class="hint">
+    "Starts are rounded down, to be easier to call out. One keeps some seconds if it has to wait for the time to react, another machine or a person."
+  </p>
 }
