@@ -90,3 +90,14 @@ test "a switch keeps its seconds on the card, so as to wait for its recorder" {
   tab.click("Card")
   expect tab.texts(css(".step-start, .step-off")) == ["8:00", "9:30", "9:30", "9:45"]
 }
+
+test "one person's card for the largest ship still has one step at a time" {
+  set_time_limit(120s)
+  machines = List.filled_by(199, at => machine("{at}", "UPS", 50, at))
+  tab = open_with([battery("UPS", "", 50_000)] + machines, crew: 1)
+  tab.click("Whole minutes")
+  tab.click("Card")
+  starts = tab.texts(css(".step-start"))
+  expect Set.of(starts).size == 199 and tab.count(css(".findings li")) == 0
+  expect starts.all(start => start.ends_with(":00") or start.ends_with(":30"))
+}

@@ -191,7 +191,10 @@ test "the busy ships have every kind of trouble, so the tests below aren't idle"
 
 test "the plan and its findings agree with a blackout that's played out" (trial: Trial) {
   set_time_limit(120s)
-  ship = build(trial)
+  expect_true_findings(build(trial))
+}
+
+pub fn expect_true_findings(ship: Ship) {
   plan = Plan.of(ship)
   (items, offs) = (ship.items, plan.timetable.offs)
   Blackout { ends, trips } = play(items, offs)

@@ -1,7 +1,13 @@
+import ./blackout { expect_true_findings, puts_off_a_cut }
+import ./findings { is_cut }
 import ./fixtures { battery, machine, ship_with }
+import ./outcome { Outcome }
 import ./plan { Plan }
 import ./readings
+import ./shedding { close_call, expect_true_trades }
 import ./ship { Item, Seconds, Ship }
+import ./timetable { Timetable }
+import ./watch { Night, Watch, crewed, expect_true_rescues }
 import ../words { clock }
 
 // Each machine's start without the tick, and then with it.
@@ -53,4 +59,90 @@ test "the extra second's wait for a cut stays" {
   crew: Crew? = each(none, 8)
   expect moves(items, crew: crew) == ["1:00 to 1:00", "3:01 to 3:01"]
   expect moves(items + logger, crew: crew) == ["1:00 to 1:00", "3:01 to 3:01", "5:00 to 5:00"]
+}
+
+type Sample = ample(Watch) | with_crew(Watch) | close(seed: u32)
+
+fn ticked(sample: Sample) -> Ship {
+  ship = match sample {
+    :ample(watch) => Ship { ..crewed(watch), crew: none }
+    :with_crew(watch) => crewed(watch)
+    :close(seed) => close_call(seed)
+  }
+
+  Ship { ..ship, has_whole_minutes: true }
+}
+
+fn night_at(ship: Ship, starts: List<Int>) -> Night {
+  offs = List.filled_by(starts.size, at => starts[at] + ship.items[at].shutdown_seconds())
+  Night.of(ship, Timetable { starts, offs })
+}
+
+fn expect_true_rounding(ship: Ship) {
+  plan = Plan.of(ship)
+  card = Night.of(ship, plan.timetable)
+  exact = Night.of(ship, Plan.of(Ship { ..ship, has_whole_minutes: false }).timetable)
+  expect card.can_be_worked() and card.is_as_safe_as(exact)
+
+  quickest = Outcome.quickest(plan.network, 0, ship.reaction_seconds).timetable
+  var goals = exact.starts.map(start => max(start / 60 * 60, ship.reaction_seconds))
+  for at in readings.machines(plan) {
+    expect goals[at] <= card.starts[at] <= exact.starts[at]
+    if exact.offs[at] <= exact.ends[at] { expect card.offs[at] <= card.ends[at] }
+    if card.starts[at] == goals[at] { continue }
+
+    // A start that misses its minute has a reason to, which may be the extra second.
+    var starts = copy card.starts
+    starts[at] = max(goals[at], card.ready(at))
+    sooner = night_at(ship, starts)
+    expect starts[at] == card.starts[at]
+      or not (sooner.can_be_worked() and sooner.is_as_safe_as(exact))
+      or (card.offs[at] == starts[at] + 1
+        and puts_off_a_cut(ship.items, quickest.offs, at, starts[at]))
+  }
+
+  plain = night_at(ship, goals)
+  if plain.can_be_worked() and plain.is_as_safe_as(exact) and not readings.counts_on_a_cut(plan) {
+    expect card.starts == plain.starts
+  }
+}
+
+test "a card is rounded as far as the rules allow, and no machine is the worse for it" (
+  sample: Sample,
+) {
+  set_time_limit(120s)
+  expect_true_rounding(ticked(sample))
+}
+
+test "a rounded card's findings agree with a blackout that's played out" (sample: Sample) {
+  set_time_limit(120s)
+  expect_true_findings(ticked(sample))
+  if ticked(sample).crew is not none { expect_true_rescues(ticked(sample)) }
+}
+
+test "a rounded card's trades agree with blackouts that are played out" (sample: Sample) {
+  set_time_limit(120s)
+  expect_true_trades(ticked(sample))
+}
+
+// Item 2 can't be saved, and is cut off at 7:29. Item 3 shares its battery, and starts at 1:15.
+test "a cut follows from the new starts, unless another machine's turn counts on it" {
+  var ship = ticked(:with_crew(Watch { trial: :busy(13_096), seed: 13_103, is_roomy: false }))
+  free = Plan.of(ship)
+  expect [free.start(3), free.ends[2]].map(clock) == ["1:00", "7:37"]
+
+  server = machine("Server", "Rack", 30, 30, policy: :shed, hands_on: 0)
+  ship.items.extend([battery("Rack", "", 20, own_watts: 40), server])
+  if edit ship.items[2].kind is :machine(it) { it.needs.push("Server") }
+  held = Plan.of(ship)
+  expect [held.start(3), held.ends[2], held.start(11)].map(clock) == ["1:15", "7:29", "7:29"]
+  expect_true_rounding(ship)
+}
+
+test "a machine that rounding saves is no longer lost, and a larger crew's card is rounded too" {
+  ship = ticked(:close(3073))
+  (exact, rounded) = (Plan.of(Ship { ..ship, has_whole_minutes: false }), Plan.of(ship))
+  expect readings.machines(exact).any(at => is_cut(exact, at) and not is_cut(rounded, at))
+  expect_true_findings(ship)
+  for seed in [u32(649), 1263] { expect_true_rescues(ticked(:close(seed))) }
 }

@@ -94,7 +94,7 @@ table fate_of(plight: Plight) -> Fate {
   :untroubled  => :clean
 }
 
-fn expect_true_trades(ship: Ship) {
+pub fn expect_true_trades(ship: Ship) {
   plan = Plan.of(ship)
   for at in readings.machines(plan) {
     (kept, shed) = (lots(with_shed(ship, at, false)), lots(with_shed(ship, at, true)))

@@ -33,9 +33,9 @@ pub fn crewed(watch: Watch) -> Ship {
 }
 
 // A timetable, and the ends of power that come of playing it out.
-data Night { ship: Ship, starts: List<Int>, offs: List<Int>, ends: List<Int> }
+pub data Night { ship: Ship, starts: List<Int>, offs: List<Int>, ends: List<Int> }
 
-fn Night.of(ship: Ship, timetable: Timetable) -> Night {
+pub fn Night.of(ship: Ship, timetable: Timetable) -> Night {
   ends = play(ship.items, timetable.offs).ends
   Night { ship, starts: timetable.starts, offs: timetable.offs, ends }
 }
@@ -59,16 +59,19 @@ fn Night.in_hand(self, second: Int) -> List<Size> {
   })
 }
 
-fn Night.crew(self) -> Int { @ship.crew else panic("a watch has a crew") }
+// A blank crew has a person for every machine.
+fn Night.crew(self) -> Int {
+  if @ship.crew is some(crew) { crew } else { @ship.items.size }
+}
 
 // When all that rely on a machine are off, and have had their rows on the card.
-fn Night.ready(self, at: Size) -> Int {
+pub fn Night.ready(self, at: Size) -> Int {
   releases =
     reliants_of(@ship.items, @ship.items[at]).map(it => max(@starts[it], min(@offs[it], @ends[it])))
   max(@ship.reaction_seconds, releases.max() else 0)
 }
 
-fn Night.can_be_worked(self) -> Bool {
+pub fn Night.can_be_worked(self) -> Bool {
   machines(@ship).all(at => @starts[at] >= @ready(at) and @in_hand(@starts[at]).size <= @crew())
 }
 
@@ -169,7 +172,7 @@ fn Night.risks(self) -> List<Risk> {
 
 // No risk is new, and none has its power end sooner. Nor does any shortfall grow, except as a
 // result of putting off a machine's cut.
-fn Night.is_as_safe_as(self, other: Night) -> Bool {
+pub fn Night.is_as_safe_as(self, other: Night) -> Bool {
   (risks, others) = (@risks(), other.risks())
   positions(risks.size).all(at => {
     (risk, before, machine) = (risks[at], others[at], risks[at].machine)
@@ -279,7 +282,10 @@ test "a machine that's lost for lack of hands gets the smallest larger crew that
   watch: Watch,
 ) {
   set_time_limit(120s)
-  ship = crewed(watch)
+  expect_true_rescues(crewed(watch))
+}
+
+pub fn expect_true_rescues(ship: Ship) {
   found = rescue.find_all(ship, Plan.of(ship))
   crews: List<Crew?> = [none, 1, 2, 3, 4, 5, 6, 7, 8]
   nights = crews.map(crew => Night.of(ship, Plan.of(Ship { ..ship, crew }).timetable))
