@@ -10,9 +10,29 @@ import ./wiring { positions }
 // `weak_ends` is when the power would end if the batteries held less, by the safety margin.
 pub data Outcome { timetable: Timetable, ends: List<Time>, weak_ends: List<Time> }
 
-spec fn is_true_to(outcome: Outcome, network: Network, margin: Margin) -> Bool {
+pub spec fn is_true_to(outcome: Outcome, network: Network, margin: Margin) -> Bool {
   are_ends(network, outcome.timetable.offs, 0, outcome.ends)
     and are_ends(network, outcome.timetable.offs, margin, outcome.weak_ends)
+}
+
+// Wherever `other` has a machine off in time for its own power, or for that of one it relies on, so
+// does `outcome`. The same goes for the power that weaker batteries would give.
+pub spec fn gives_up_nothing(network: Network, outcome: Outcome, other: Outcome) -> Bool {
+  (offs, other_offs) = (outcome.timetable.offs, other.timetable.offs)
+  covers(outcome, network) and covers(other, network) and every at, item in network.items {
+    if item.is_machine() {
+      is_as_timely(outcome, offs[at], other, other_offs[at], at)
+        and every reliant in network.reliants[at] {
+          dark = min(offs[reliant], outcome.ends[reliant])
+          is_as_timely(outcome, dark, other, min(other_offs[reliant], other.ends[reliant]), at)
+        }
+    }
+  }
+}
+
+spec fn is_as_timely(outcome: Outcome, off: Int, other: Outcome, other_off: Int, at: Size) -> Bool {
+  (if other_off <= other.ends[at] { off <= outcome.ends[at] })
+    and (if other_off <= other.weak_ends[at] { off <= outcome.weak_ends[at] })
 }
 
 pub fn Outcome.of(network: Network, margin: Margin, take timetable: Timetable) -> Outcome {

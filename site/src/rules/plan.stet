@@ -1,6 +1,6 @@
 // The shutdown plan that the page shows. Other files can read a Plan, and can't make or change one.
 import ./network { Network }
-import ./outcome { Outcome }
+import ./outcome { Outcome, gives_up_nothing }
 import ./power { Time, are_ends, horizon }
 import ./quickest {
   loses_no_time, power_lasts_longer, quickest_saves_all_it_can, saves_all_it_can, soonest_start,
@@ -39,26 +39,6 @@ pub type Plan {
     is_staffed(@network, @timetable.starts, @ends, crew, @people)
   }
 
-// Wherever `other` has a machine off in time for its own power, or for that of one it relies on, so
-// does the plan. The same goes for the power that weaker batteries would give.
-spec fn gives_up_nothing(plan: Plan, other: Outcome) -> Bool {
-  (offs, other_offs) = (plan.timetable.offs, other.timetable.offs)
-  every at, item in plan.network.items {
-    if item.is_machine() {
-      is_as_timely(plan, offs[at], other, other_offs[at], at)
-        and every reliant in plan.network.reliants[at] {
-          dark = min(offs[reliant], plan.ends[reliant])
-          is_as_timely(plan, dark, other, min(other_offs[reliant], other.ends[reliant]), at)
-        }
-    }
-  }
-}
-
-spec fn is_as_timely(plan: Plan, off: Int, other: Outcome, other_off: Int, at: Size) -> Bool {
-  (if other_off <= other.ends[at] { off <= plan.ends[at] })
-    and (if other_off <= other.weak_ends[at] { off <= plan.weak_ends[at] })
-}
-
 // Nothing starts before the crew can react, and the weaker batteries' times are those of this very
 // timetable, with the ship's own margin.
 spec fn is_for(plan: Plan, ship: Ship) -> Bool {
@@ -69,48 +49,125 @@ spec fn is_for(plan: Plan, ship: Ship) -> Bool {
     }
 }
 
-// If the crew can work the plan for enough people, its times stay. Otherwise taking longer costs
-// nothing that the rush would have kept.
+// If the crew can work the plan for enough people, its times stay.
 spec fn suits_crew(plan: Plan, ample: Plan, ship: Ship, crew: Crew) -> Bool {
   identical(plan, Plan { ..ample, crew, people: plan.people })
-    or (is_short_handed(ample.network, ample.timetable.starts, ample.ends, crew)
-      and gives_up_nothing(
-        plan,
-        ample.rush(ship.reaction_seconds, crew).outcome(ample.network, ship.margin_percent),
-      ))
+    or keeps_up_with_rush(plan, ample, ship, crew)
+}
+
+// The crew is short-handed, and taking longer costs nothing that the rush would have kept.
+spec fn keeps_up_with_rush(plan: Plan, ample: Plan, ship: Ship, crew: Crew) -> Bool {
+  is_short_handed(ample.network, ample.timetable.starts, ample.ends, crew)
+    and gives_up_nothing(
+      plan.network,
+      plan.outcome(),
+      ample.rush(ship.reaction_seconds, crew).outcome(ample.network, ship.margin_percent),
+    )
+}
+
+// What a plan promises if it has enough people, whether or not it's on whole minutes.
+spec fn is_ample(plan: Plan, ship: Ship) -> Bool {
+  (network, reaction) = (plan.network, ship.reaction_seconds)
+  quickest = Outcome.quickest(network, ship.margin_percent, reaction)
+
+  // The plan never gives up a machine that waiting out every shutdown would have saved.
+  saves_all_it_can(network, reaction, plan.timetable.offs, plan.ends)
+    // A machine that runs out of power was never kept waiting for one that's already off.
+    and (every at, item in network.items {
+      if item.is_machine() and plan.timetable.offs[at] > plan.ends[at] {
+        loses_no_time(network, reaction, plan.timetable, plan.ends, at)
+      }
+    })
+    // Taking longer costs nothing that stopping everything at once would have kept.
+    and gives_up_nothing(plan.network, plan.outcome(), quickest)
+    and has_cuts_of(plan, quickest)
+}
+
+// No machine starts sooner than in `quickest`, and one that's cut off has the same times as there.
+spec fn has_cuts_of(plan: Plan, quickest: Outcome) -> Bool {
+  every at, item in plan.network.items {
+    if item.is_machine() {
+      quickest.timetable.starts[at] <= plan.start(at)
+        and if plan.off(at) > plan.ends[at] {
+          plan.start(at) == quickest.timetable.starts[at] and plan.ends[at] >= quickest.ends[at]
+        }
+    }
+  }
+}
+
+// Each start stays in its minute, and is no later than in `exact`. No power ends sooner, so no
+// machine loses its clean stop. Whatever was off in time there still is.
+spec fn is_rounding_of(plan: Plan, exact: Plan) -> Bool {
+  identical(plan.network, exact.network)
+    and gives_up_nothing(plan.network, plan.outcome(), exact.outcome())
+    and every at in 0..plan.network.size() {
+      exact.start(at).floor_div(60) * 60 <= plan.start(at) <= exact.start(at)
+        and plan.ends[at] >= exact.ends[at]
+        and if exact.off(at) <= exact.ends[at] { plan.off(at) <= plan.ends[at] }
+    }
+}
+
+spec fn follows_tick(plan: Plan, exact: Plan, ship: Ship) -> Bool {
+  if ship.has_whole_minutes { is_rounding_of(plan, exact) } else { identical(plan, exact) }
 }
 
 pub fn Plan.of(ship: Ship) -> Plan {
   claim if succeeds { is_for(result, ship) and result.crew == ship.crew }
   claim if succeeds {
     Plan.with_enough_people(ship) returns ample and match ship.crew {
-      some(crew) => suits_crew(result, ample, ship, crew)
-      none => identical(result, ample)
+      some(crew) => if ample.for_crew(ship, crew) returns exact {
+        suits_crew(exact, ample, ship, crew)
+          and follows_tick(result, exact, ship)
+          and (is_ample(result, ship) or keeps_up_with_rush(result, ample, ship, crew))
+      }
+      none => follows_tick(result, ample, ship) and is_ample(result, ship)
     }
   }
 
-  Plan.with_enough_people(ship).card_for(ship, ship.crew)
+  ample = Plan.with_enough_people(ship)
+  crew = ship.crew else return ample.as_called(ship, ample)
+  ample.for_crew(ship, crew).as_called(ship, ample)
 }
 
-// The plan that the page would show for some crew, where `self` is the plan for enough people.
-pub fn Plan.card_for(self, ship: Ship, crew: Crew?) -> Plan {
-  proved require is_for(self, ship)
+// The plan as its steps are called, which is on whole minutes if the ship has that tick. `ample` is
+// the ship's plan for enough people.
+pub fn Plan.as_called(self, ship: Ship, ample: Plan) -> Plan {
+  proved require is_for(self, ship) and identical(@network, ample.network) and is_ample(ample, ship)
+  claim is_for(result, ship) and result.crew == @crew and follows_tick(result, self, ship)
+  claim if ship.has_whole_minutes and @outcome() == ample.outcome() { is_ample(result, ship) }
 
-  exact = if crew is some(it) { @for_crew(ship, it) } else { self }
-  if not ship.has_whole_minutes { return exact }
-
-  // With the times for enough people, a machine that waits a second for a cut keeps that second.
-  soonest = if exact.timetable == @timetable {
-    Outcome.quickest(@network, ship.margin_percent, ship.reaction_seconds).timetable.starts
-  } else {
-    ship.items.map(item => soonest_start(item, ship.reaction_seconds))
+  if not ship.has_whole_minutes { return self }
+  (margin, reaction) = (ship.margin_percent, ship.reaction_seconds)
+  if @timetable != ample.timetable {
+    return @on_whole_minutes(ship, List.filled(@network.size(), Int(reaction)))
   }
 
-  draft = Draft { outcome: exact.outcome(), people: exact.people }
-  rounding = Rounding { network: @network, margin: ship.margin_percent, crew, exact: draft }
-  Draft { outcome, people } = rounding.on_whole_minutes(soonest)
+  // With the times for enough people, a machine that waits a second for a cut keeps that second.
+  quickest = Outcome.quickest(@network, margin, reaction)
+  @on_whole_minutes(ship, quickest.timetable.starts)
+}
+
+// No machine moves to before its time in `soonest`.
+fn Plan.on_whole_minutes(self, ship: Ship, soonest: [Int]) -> Plan {
+  proved require is_for(self, ship) and soonest.size == @network.size()
+  proved require every at, item in @network.items {
+    if item.is_machine() { ship.reaction_seconds <= soonest[at] <= @start(at) }
+  }
+
+  claim is_for(result, ship) and result.crew == @crew and is_rounding_of(result, self)
+  claim every at, item in @network.items {
+    if item.is_machine() { result.start(at) >= soonest[at] }
+  }
+
+  (network, margin) = (@network, ship.margin_percent)
+  exact = Draft { outcome: @outcome(), people: @people }
+  rounding = Rounding { network, margin, crew: @crew, exact }
+  Draft { outcome, people } = rounding.toward(rounding.plain(soonest))
+  spec offs = outcome.timetable.offs
+  proof weak_power_ends_sooner(network, offs, outcome.ends, margin, outcome.weak_ends)
+  proof power_lasts_longer(network, offs, outcome.ends, @timetable.offs, @ends)
   Plan {
-    ..exact,
+    ..self,
     timetable: outcome.timetable,
     ends: outcome.ends,
     weak_ends: outcome.weak_ends,
@@ -123,7 +180,7 @@ fn Plan.outcome(self) -> Outcome {
 }
 
 // The plan for a crew, to the second, where `self` is the ship's plan for enough people.
-fn Plan.for_crew(self, ship: Ship, crew: Crew) -> Plan {
+pub fn Plan.for_crew(self, ship: Ship, crew: Crew) -> Plan {
   proved require is_for(self, ship)
   claim is_for(result, ship) and result.crew == crew and suits_crew(result, self, ship, crew)
 
@@ -157,7 +214,7 @@ fn Plan.for_crew(self, ship: Ship, crew: Crew) -> Plan {
   }
 
   proof none_relies_on_itself(network)
-  prove gives_up_nothing(staggered, baseline)
+  prove gives_up_nothing(staggered.network, staggered.outcome(), baseline)
   staggered
 }
 
@@ -170,28 +227,7 @@ pub fn Plan.rush(self, reaction: Seconds, crew: Crew) -> Rush {
 // The plan that the ship would have with its crew left blank, and without whole minutes.
 pub fn Plan.with_enough_people(ship: Ship) -> Plan {
   claim if succeeds { is_for(result, ship) and result.crew is none }
-
-  // The plan never gives up a machine that waiting out every shutdown would have saved.
-  claim if succeeds {
-    saves_all_it_can(result.network, ship.reaction_seconds, result.timetable.offs, result.ends)
-  }
-
-  // A machine that runs out of power was never kept waiting for one that's already off.
-  claim if succeeds {
-    every at, item in result.network.items {
-      if item.is_machine() and result.timetable.offs[at] > result.ends[at] {
-        loses_no_time(result.network, ship.reaction_seconds, result.timetable, result.ends, at)
-      }
-    }
-  }
-
-  // Taking longer costs nothing that stopping everything at once would have kept.
-  claim if succeeds {
-    gives_up_nothing(
-      result,
-      Outcome.quickest(result.network, ship.margin_percent, ship.reaction_seconds),
-    )
-  }
+  claim if succeeds { is_ample(result, ship) }
 
   network = Network.of(ship.items)
   (margin, reaction) = (ship.margin_percent, ship.reaction_seconds)

@@ -14,10 +14,12 @@ pub fn find_all(ship: Ship, plan: Plan) -> Map<Size, Rescue> {
   crew = plan.crew else return found
   if lost.is_empty() { return found }
   ample = Plan.with_enough_people(ship) catch _ { panic("the ship has a plan already") }
+
+  // With enough people, whole minutes neither save a machine nor lose one.
   lost.retain(at => not is_cut(ample, at))
   for larger in crew + 1..=max_crew {
     if lost.is_empty() { break }
-    other = ample.card_for(ship, larger)
+    other = ample.for_crew(ship, larger).as_called(ship, ample)
     for at in lost.filter(at => not is_cut(other, at)) { found[at] = :by_crew(larger) }
     lost.retain(at => is_cut(other, at))
   }
