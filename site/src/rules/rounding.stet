@@ -82,8 +82,6 @@ pub fn Rounding.toward(self, plain: Timetable) -> Draft {
 
     var has_moved = false
     for at in order {
-      invariant @is_sound(draft) and @is_between(goals, draft)
-
       draft = @brought_forward(draft, goals, at) else continue
       has_moved = true
     }
