@@ -1,7 +1,7 @@
 import test_tabs { BrowserTab, css }
 import ../lab { enter, lab, open_with, row, stop_times }
 import ../rules/fixtures { battery, machine, strip }
-import ../rules/ship { Item, Policy }
+import ../rules/ship { Item, Policy, Seconds }
 
 with test_tabs
 
@@ -287,4 +287,62 @@ test "an early stop looks through other machines and batteries, and names each m
   expect tab.texts(css(".findings .is-warning p")) == [
     "It's wanted until 10:00, but the card stops it at 1:00. It relies on Disk and Hub, whose power is cut. It shares a battery with Tape, which can't stop cleanly.",
   ]
+}
+
+// Rack ends at 6:00. One person is at Disk by then, so Switch is dark before its turn.
+fn recorder_behind_a_disk(shutdown: Seconds) -> List<Item> {
+  [
+    battery("Rack", "", 3),
+    machine("Switch", "Rack", 30, 0),
+    battery("Big", "", 1000),
+    machine("Disk", "Big", 100, 0, needs: ["Switch"]),
+    machine("Recorder", "Big", 100, shutdown, needs: ["Disk"]),
+  ]
+}
+
+const switch_needs_margin = "Switch will last long enough only by using the safety margin."
+
+test "a switch whose safety margin a recorder needs spoils the verdict, though it goes dark" {
+  tab = open_with(recorder_behind_a_disk(280), crew: 1, margin: 15)
+  expect tab.texts(css(".verdict.is-warning")) == [switch_needs_margin]
+  expect tab.texts(css(".findings strong")) == [
+    "Switch only just lasts while it's needed",
+    "Disk and Recorder would outlive Switch",
+    "Switch simply goes dark",
+  ]
+  tab.click("Card")
+  tab.set_printing(true)
+  expect tab.texts(css(".step-start")) == ["1:00", "5:40", "6:01"]
+  expect tab.texts(css(".step-off")) == ["5:40", "5:40", "Cut at 6:00"]
+  expect tab.texts(css(".findings p")) == [
+    "It lasts until 6:00, but only by using the safety margin. Weaker batteries would end its power at 5:06, with Disk and Recorder still running.",
+  ]
+}
+
+// The weaker Rack ends at 5:42.
+test "a recorder that's off in the very second of its switch's weaker battery is in time" {
+  verdicts = [Seconds(282), 283].flat_map(
+    shutdown => open_with(recorder_behind_a_disk(shutdown), crew: 1, margin: 5)
+      .texts(css(".verdict"))
+  )
+  expect verdicts == [all_clear, switch_needs_margin]
+}
+
+test "the verdict names a switch that only just lasts along with a machine that only just makes it" {
+  tape = [battery("Small", "", 10), machine("Tape", "Small", 100, 280, hands_on: 0)]
+  tab = open_with(tape + recorder_behind_a_disk(280), crew: 1, margin: 15)
+  expect tab.texts(css(".verdict.is-warning"))
+    == ["Tape and Switch will last long enough only by using the safety margin."]
+}
+
+// However weak Toy is, Camera is never on without Hub.
+test "machines that need no shutdown and go dark together allow the all-clear" {
+  items = [
+    battery("Toy", "", 1),
+    machine("Hub", "Toy", 60, 0),
+    machine("Camera", "Toy", 60, 0, needs: ["Hub"]),
+  ]
+  tab = open_with(items, margin: 15)
+  expect tab.texts(css(".findings strong")) == ["Hub simply goes dark", "Camera simply goes dark"]
+  expect tab.texts(css(".verdict")) == [all_clear]
 }
