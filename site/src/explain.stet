@@ -133,6 +133,16 @@ pub fn verdict(plan: Plan, found: [Finding]) -> Verdict {
     }
   }
 
+  // Nor if, with weaker batteries, a machine would be on without one that it relies on.
+  claim if findings.find_all(plan) returns all and found == all and result.severity == :note {
+    every support, reliants in plan.network.reliants {
+      every at in reliants {
+        not plan.item(support).is_machine()
+          or min(plan.off(at), plan.weak_ends[at]) <= plan.weak_ends[support]
+      }
+    }
+  }
+
   // Nor is it given while a battery could trip, whenever it takes over and whatever is still on.
   claim if findings.find_all(plan) returns all and found == all and result.severity == :note {
     every at, item in plan.network.items {
