@@ -31,6 +31,7 @@ pub fn headline(plan: Plan, finding: Finding) -> Text {
     :cut_off => "{name} can't stop cleanly"
     :strands => "{name} dies while it's still needed"
     :overloaded => "{name} is overloaded"
+    :barely_lasts => "{name} only just lasts while it's needed"
     :tight => "{name} only just makes it"
     :over_rating => "{name} is over its rating"
     :outlived => "{names(plan, findings.victims(plan, finding))} would outlive {name}"
@@ -48,6 +49,7 @@ pub fn detail(plan: Plan, finding: Finding, rescue: Rescue? = none) -> Text {
     :cut_off => "Its power ends at {clock(end)}, but it can't be off before {clock(off)}. That's {span(off - end)} short, {cause(rescue)}"
     :strands => "Its power ends at {clock(end)}, with {names(plan, findings.stranded(plan, at))} still running."
     :overloaded => "Its outlets would have to carry {findings.first_load(plan, at).with_commas()} W, which is over its rating, so it trips at {clock(end)}."
+    :barely_lasts => "It lasts until {clock(end)}, but only by using the safety margin. Weaker batteries would end its power at {clock(plan.weak_ends[at])}, with {names(plan, findings.stranded_if_weak(plan, at))} still running."
     :tight => "It's off at {clock(off)}, but only by using the safety margin. Weaker batteries would end its power at {clock(plan.weak_ends[at])}."
     :over_rating => "With everything running, its outlets carry {findings.peak_load(plan, at).with_commas()} W, but it's rated for {rating(plan, at).with_commas()} W."
     :outlived => "If nobody acts, {plan.item(at).name} dies at {clock(plan.unattended_ends[at])}, but is relied on until {clock(last_outliver(plan, at))}. Following the card prevents that."
@@ -167,11 +169,21 @@ pub fn verdict(plan: Plan, found: [Finding]) -> Verdict {
     }
   }
 
+  prove every support, reliants in plan.network.reliants {
+    every at in reliants {
+      if plan.item(support).is_machine() { findings.is_named_if_weak(plan, at, support) }
+    }
+  } by {
+    findings.weak_supports_are_named(plan, at, support)
+  }
+
   subjects = names(plan, findings.worst_subjects(found))
   (severity, sentence) = match findings.worst_trouble(found) {
     some(:cut_off) => (Severity.danger, "{subjects} can't stop cleanly before the power ends.")
     some(:strands) => (:danger, "{subjects} will lose power while still needed.")
     some(:overloaded) => (:danger, "{subjects} will trip from overload.")
+    some(:barely_lasts) =>
+      (:warning, "{subjects} will last long enough only by using the safety margin.")
     some(:tight) => (:warning, "{subjects} will stop cleanly only by using the safety margin.")
     some(:over_rating) => (:warning, "The load on {subjects} is over the rated output.")
     some(:early) | some(:dropped_early) => (:warning, "{subjects} will miss the set time.")

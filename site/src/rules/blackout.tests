@@ -3,6 +3,7 @@ import random
 import ../explain
 import ./findings { Finding, Severity, Trouble }
 import ./fixtures { battery, machine, strip }
+import ./margin { near_thing }
 import ./outcome { Outcome }
 import ./plan { Plan }
 import ./ship { Item, Margin, Percent, Policy, Seconds, Ship }
@@ -182,9 +183,13 @@ pub fn reliants_of(items: [Item], support: Item) -> List<Size> {
   positions(items.size).filter(at => relies_on(items, items[at], support))
 }
 
-test "the busy ships have every kind of trouble, so the tests below aren't idle" {
-  found = List.filled_by(100, seed => findings.find_all(Plan.of(build(:busy(u32(seed))))))
+test "the generated ships have every kind of trouble, so the tests aren't idle" {
   for trouble in Trouble.all {
+    found = List.filled_by(100, seed => {
+      ship = if trouble == :barely_lasts { near_thing(u32(seed)) } else { build(:busy(u32(seed))) }
+      findings.find_all(Plan.of(ship))
+    })
+
     expect found.any(it => it.any(finding => finding.trouble == trouble))
   }
 }
@@ -212,6 +217,10 @@ pub fn expect_true_findings(ship: Ship) {
     expect findings.victims(plan, Finding { trouble: :strands, subject: at }) == stranded
     expect findings.victims(plan, Finding { trouble: :outlived, subject: at }) == outliving
 
+    exposed =
+      reliants.filter(it => offs[it] > weak[at] and ends[it] > weak[at] and weak[it] != weak[at])
+    expect findings.victims(plan, Finding { trouble: :barely_lasts, subject: at }) == exposed
+
     is_lost = item.is_machine() and offs[at] > ends[at]
     is_clean = item.is_machine() and not is_lost
     is_dark = is_lost and item.shutdown_seconds() == 0
@@ -219,6 +228,7 @@ pub fn expect_true_findings(ship: Ship) {
       :cut_off => is_lost and item.shutdown_seconds() > 0
       :strands => stranded.size > 0
       :overloaded => trips[at]
+      :barely_lasts => is_dark and stranded.is_empty() and exposed.size > 0
       :tight => is_clean and offs[at] > weak[at]
       :over_rating => is_over_rating(items, at) and not trips[at]
       :outlived => outliving.size > 0
@@ -245,7 +255,7 @@ test "the verdict names all with the first trouble that counts, or gives the all
     ([:cut_off], :danger),
     ([:strands], :danger),
     ([:overloaded], :danger),
-    ([:tight], :warning),
+    ([:barely_lasts, :tight], :warning),
     ([:over_rating], :warning),
     ([:early, :dropped_early], :warning),
   ]

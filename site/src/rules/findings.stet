@@ -15,6 +15,9 @@ pub table Trouble | severity: Severity | rank: Int? {
   strands         | :danger            | 2
   // A battery is asked for more than its rating, and trips.
   overloaded      | :danger            | 3
+  // A machine that goes dark before its turn outlasts those that rely on it only by using the
+  // safety margin. Any other machine for which that's so has an alarm, or is `tight`.
+  barely_lasts    | :warning           | 4
   // A machine stops in time only by using the safety margin.
   tight           | :warning           | 4
   // A battery doesn't trip on the card, but would if it took over with everything running.
@@ -92,6 +95,10 @@ pub fn has_trouble(plan: Plan, trouble: Trouble, at: Size) -> Bool {
     :cut_off => is_late and item.shutdown_seconds() > 0
     :strands => not stranded(plan, at).is_empty()
     :overloaded => item.kind is :battery(battery) and first_load(plan, at) > battery.max_watts
+    :barely_lasts => is_late
+      and item.shutdown_seconds() == 0
+      and stranded(plan, at).is_empty()
+      and not stranded_if_weak(plan, at).is_empty()
     :tight => item.is_machine() and not is_late and plan.off(at) > plan.weak_ends[at]
     :over_rating => item.kind is :battery(battery)
       and first_load(plan, at) <= battery.max_watts < peak_load(plan, at)
@@ -119,6 +126,7 @@ pub fn victims(plan: Plan, finding: Finding) -> List<Size> {
 
   match finding.trouble {
     :strands => stranded(plan, finding.subject)
+    :barely_lasts => stranded_if_weak(plan, finding.subject)
     :outlived => outliving(plan, finding.subject)
     else => []
   }
@@ -164,6 +172,18 @@ pub fn stranded(plan: Plan, support: Size) -> List<Size> {
   claim never panics
 
   plan.network.reliants[support].filter(at => goes_dark(plan, at) > plan.ends[support])
+}
+
+// The machines that would be stranded if the batteries of `support` were weaker. Their own may not
+// be, so they count as on until the card has them off, unless the two would go dark together.
+pub fn stranded_if_weak(plan: Plan, support: Size) -> List<Size> {
+  require support < plan.network.size()
+  claim never panics
+
+  end = plan.weak_ends[support]
+  plan.network.reliants[support].filter(
+    at => goes_dark(plan, at) > end and plan.weak_ends[at] != end
+  )
 }
 
 // The machines that would be stranded if nobody acted, but which the plan takes care of.
@@ -281,6 +301,26 @@ pub proof fn nothing_is_lost_unannounced(plan: Plan, at: Size, support: Size) {
   require relies_on(plan.network.items, at, support)
   claim has_trouble(plan, :strands, support)
     or goes_dark(plan, at) <= min(plan.start(support), plan.ends[support])
+
+  reliants_are_exact(plan.network, at, support)
+  needs_count_through_others(plan, at, support)
+}
+
+// With weaker batteries a machine is never on without `support`, or else that one has an alarm or a
+// warning about the safety margin.
+pub spec fn is_named_if_weak(plan: Plan, at: Size, support: Size) -> Bool {
+  min(plan.off(at), plan.weak_ends[at]) <= plan.weak_ends[support]
+    or has_trouble(plan, :cut_off, support)
+    or has_trouble(plan, :strands, support)
+    or has_trouble(plan, :barely_lasts, support)
+    or has_trouble(plan, :tight, support)
+}
+
+// That holds for all that a machine relies on, even one that goes dark before its turn.
+pub proof fn weak_supports_are_named(plan: Plan, at: Size, support: Size) {
+  require support < plan.network.size() and plan.item(support).is_machine()
+  require plan.network.reliants[support].has(at)
+  claim is_named_if_weak(plan, at, support)
 
   reliants_are_exact(plan.network, at, support)
   needs_count_through_others(plan, at, support)

@@ -9,7 +9,7 @@ import ./ship { Ship }
 
 // Each watt-hour carries Switch for a minute, and Camera for the same. One person can be at another
 // machine for long enough that either is dark before its turn.
-fn near_thing(seed: u32) -> Ship {
+pub fn near_thing(seed: u32) -> Ship {
   var rng = random.new(seed)
   items = [
     battery("Rack", "", 4 + rng.below(3), own_watts: 1),

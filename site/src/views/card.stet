@@ -100,7 +100,7 @@ pub view Card() {
     }
     <FindingsList
       found={document.found.filter(
-        it => it.trouble.severity == :danger or it.trouble is :tight | :over_rating
+        it => it.trouble.severity == :danger or it.trouble is :barely_lasts | :tight | :over_rating
       )}
     />
     <data_table.Table
