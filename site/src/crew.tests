@@ -126,3 +126,43 @@ test "one of two set times is missed if there's no power to run past it" {
   enter(tab, "People on watch", "2")
   expect stop_times(tab) == ["10:00", "10:00"] and details(tab).is_empty()
 }
+
+// With enough people, Modem starts at 9:00, and the other two at 3:58:30.
+fn lab_and_closet() -> List<Item> {
+  [
+    battery("Lab", "", 1000),
+    machine("Recorder", "Lab", 200, 90),
+    machine("Logger", "Lab", 50, 90),
+    battery("Closet", "", 50),
+    machine("Modem", "Closet", 300, 60),
+  ]
+}
+
+// Each machine's start, in seconds.
+fn starts(tab: BrowserTab) -> List<Int> {
+  stop_times(tab).map(time => {
+    var seconds = 0
+    for part in time.split(':') {
+      seconds = seconds * 60 + (part.to_int() else panic("not a time"))
+    }
+
+    seconds
+  })
+}
+
+// The allowance is 135 s.
+test "one person's kept machines share a battery much as they do with enough people" {
+  tab = open_with(lab_and_closet())
+  expect stop_times(tab) == ["3:58:30", "3:58:30", "9:00"]
+  enter(tab, "People on watch", "1")
+  [recorder, logger, modem] = starts(tab) else panic("there are three machines")
+  expect is_all_clear(tab) and modem >= 6 * 60 + 45
+  expect min(recorder, logger) >= (3 * 60 + 56) * 60 + 15
+}
+
+test "kept machines share a battery fairly beside one that's shed" {
+  tab = open_with(lab_and_closet() + [machine("Display", "Lab", 100, 30, policy: :shed)], crew: 1)
+  [recorder, logger, display, _] = starts(tab) else panic("there are four machines")
+  expect is_all_clear(tab) and display == 60
+  expect min(recorder, logger) >= (3 * 60 + 54) * 60
+}
