@@ -127,3 +127,16 @@ test "a kept machine goes early if that lets a set time be met" {
   )
   expect plan.start(1) == 600 and findings.find_all(plan).is_empty()
 }
+
+// The winches burn 300,000 watt-seconds while they wait, which costs the other two 20 minutes.
+test "kept machines share what a short-handed crew leaves, though it's less than their shares" {
+  items = [
+    battery("Lab", "", 1000),
+    machine("Recorder", "Lab", 200, 90),
+    machine("Logger", "Lab", 50, 90),
+    battery("Closet", "", 50),
+    machine("Modem", "Closet", 300, 60),
+  ]
+  winches = List.filled_by(5, at => machine("Winch {at}", "Lab", 1000, 0, policy: :shed))
+  expect starts(items + winches)[..3] == ["3:18:30", "3:18:00", "9:00"]
+}
