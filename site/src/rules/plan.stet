@@ -192,7 +192,8 @@ pub fn Plan.for_crew(self, ship: Ship, crew: Crew) -> Plan {
   (margin, reaction) = (ship.margin_percent, ship.reaction_seconds)
   rush = @rush(reaction, crew)
   rushed = rush.outcome(network, margin)
-  latest = Outcome.of(network, margin, staggering.latest_timetable(network, margin, crew, rush))
+  proposed = staggering.latest_timetable(network, margin, crew, rush, @timetable.starts)
+  latest = Outcome.of(network, margin, proposed)
   is_sound = latest.timetable.keeps_order(network, latest.ends)
     and latest.timetable.starts.all(start => start >= reaction)
     and latest.is_as_safe_as(rushed, network)

@@ -24,18 +24,54 @@ type Manner = in_turn | giving_way | going_first
 // `card` is what comes of fitting the machines in at their `wishes`, or as soon after as can be.
 type Search { network: read Network, margin: Margin, crew: Crew, card: Outcome, wishes: List<Int> }
 
-pub fn latest_timetable(network: Network, margin: Margin, crew: Crew, rush: Rush) -> Timetable {
+// `ample` has the starts for enough people.
+pub fn latest_timetable(
+  network: Network,
+  margin: Margin,
+  crew: Crew,
+  rush: Rush,
+  ample: [Int],
+) -> Timetable {
   card = rush.outcome(network, margin)
   var search = Search { network, margin, crew, card, wishes: rush.wishes }
   set_times = network.items.map(item => item.wanted_until())
-  all_day = network.items.map(item => if item.is_kept() { horizon } else { 0 })
   search.rise(search.free_to_rise(set_times), set_times)
   _ = search.serve(set_times, rush.wishes)
   loop {
-    search.rise(search.free_to_rise(all_day), all_day)
-    while search.rise_again(all_day) {}
+    // Starting from the shares saves rising twice. But a machine that's short of time first has to
+    // gain what it can, as the kept ones make way.
+    if search.card.short_of_time(network).is_empty() { _ = search.give_shares(ample, rush.wishes) }
+    search.rise_kept()
+    if search.give_shares(ample, rush.wishes) { search.rise_kept() }
     if not search.serve(set_times, rush.wishes) { return search.card.timetable }
   }
+}
+
+fn Search.rise_kept(edit self) {
+  all_day = @network.items.map(item => if item.is_kept() { horizon } else { 0 })
+  @rise(@free_to_rise(all_day), all_day)
+  while @rise_again(all_day) {}
+}
+
+// A kept machine's share is its start with enough people, less all the hands-on times. If one has
+// less than that, this puts them all at their shares, and returns whether it was safe to.
+//
+// Taken in turn, no machine waits for longer than all the hands-on times. So if all are kept, and
+// no share is before the time to react, none starts later than in `ample`, and the card is as safe.
+fn Search.give_shares(edit self, ample: [Int], soonest: [Int]) -> Bool {
+  longest_wait = @network.items.sum(item => Int(item.hands_on_seconds()))
+  short = Set.of(@card.short_of_time(@network))
+  kept = positions(ample.size).filter(at => @network.items[at].is_kept() and not short.has(at))
+  var wishes = copy @wishes
+  for at in kept {
+    wishes[at] = max(rounded(ample[at] - longest_wait), soonest[at])
+  }
+
+  if kept.all(at => @start(at) >= wishes[at]) { return false }
+  card = @refitted(copy wishes, @in_turn(wishes)) else return false
+  if not card.is_as_safe_as(@card, @network) { return false }
+  (@card, @wishes) = (card, wishes)
+  true
 }
 
 // Gives the set times what more they can have, and returns whether any gained. They come first, so
@@ -70,18 +106,25 @@ fn Search.rise(edit self, take rising: List<Size>, goals: [Int]) {
     level = @highest_level(rising, goals, rounded(lowest))
     _ = @try_wishes(@raised(rising, goals, level))
     @keep_places(rising, goals)
+    if level >= horizon { return }
     too_late = @raised(rising, goals, level + watch_tick)
-    failed = @refitted(too_late, :giving_way) else copy @card
-    var left =
-      @still_rising(rising, goals, failed.timetable.starts, failed.at_risk(@card, @network))
-
-    // If none is short of power, then one of those that moved has found no gap.
-    if left.size == rising.size {
-      left.remove(left.find_where(at => too_late[at] > @start(at)) else 0)
-    }
-
-    rising = left
+    failed = @refitted(too_late, @order_of(too_late, :giving_way)) else copy @card
+    left = @still_rising(rising, goals, failed.timetable.starts, failed.at_risk(@card, @network))
+    rising = if left.size < rising.size { left } else { @move_singly(rising, too_late) }
   }
+}
+
+// If none is short of power, then some may have no gap. This moves those that have one to their
+// `wishes`, and returns them.
+fn Search.move_singly(edit self, rising: [Size], wishes: [Int]) -> List<Size> {
+  var moved = List<Size>()
+  for at in rising {
+    var trial = copy @wishes
+    trial[at] = wishes[at]
+    if @try_wishes(trial) { moved.push(at) }
+  }
+
+  moved
 }
 
 // A machine that dropped out may have room since others have moved. Returns whether any had.
@@ -174,7 +217,7 @@ fn Search.harmed_by(self, starts: [Int]) -> List<Size> {
 fn Search.safe_card(self, wishes: [Int]) -> Outcome? {
   if positions(wishes.size).all(at => wishes[at] <= @start(at)) { return @card }
   for manner in Manner.all {
-    card = @refitted(copy wishes, manner) else continue
+    card = @refitted(copy wishes, @order_of(wishes, manner)) else continue
     if card.is_as_safe_as(@card, @network) { return card }
   }
 
@@ -183,8 +226,7 @@ fn Search.safe_card(self, wishes: [Int]) -> Outcome? {
 
 // A machine that moves up can put off a cut, and so the steps that wait for that. So this fits them
 // all again until the cuts are where it took them to be.
-fn Search.refitted(self, take wishes: List<Int>, manner: Manner) -> Outcome? {
-  order = @order_of(wishes, manner)
+fn Search.refitted(self, take wishes: List<Int>, order: [Size]) -> Outcome? {
   var cuts = @cuts_in(@card)
   for _ in 0..most_refits {
     card = Outcome.of(@network, @margin, @fit(order, wishes, cuts))
@@ -223,8 +265,7 @@ fn Search.cuts_in(self, other: Outcome) -> List<Time> {
 // The order in which the machines choose their gaps. Each comes after all that need it.
 fn Search.order_of(self, wishes: [Int], manner: Manner) -> List<Size> {
   later = List.filled_by(wishes.size, at => max(wishes[at], @start(at)))
-  turns = Timetable.of(@network, later, @card.ends).starts
-  in_turn = @network.stop_order.sorted_by(at => (turns[at], @start(at)))
+  in_turn = @in_turn(later)
   var is_moving = List.filled_by(wishes.size, at => wishes[at] > @start(at))
   match manner {
     :in_turn => in_turn
@@ -246,4 +287,9 @@ fn Search.order_of(self, wishes: [Int], manner: Manner) -> List<Size> {
       in_turn.sorted_by(at => not is_moving[at])
     }
   }
+}
+
+fn Search.in_turn(self, wishes: [Int]) -> List<Size> {
+  turns = Timetable.of(@network, wishes, @card.ends).starts
+  @network.stop_order.sorted_by(at => (turns[at], @start(at)))
 }
