@@ -1,0 +1,82 @@
+// Whether a machine could run on for free, judged by blackouts that are played out.
+import random
+import ./blackout { Trial, build, play }
+import ./fixtures { battery, machine, ship_with }
+import ./plan { Plan }
+import ./ship { Item, Policy, Ship }
+import ./watch { Night }
+
+// Heavy loads that wait for each other, on a battery that also carries packs with light ones.
+fn with_packs(seed: u32) -> Ship {
+  var rng = random.new(seed)
+  var items: List<Item> = [
+    battery("Lab", "", 30 + rng.below(100), own_watts: 20),
+    battery("Pack", "Lab", 10 + rng.below(30), own_watts: 15),
+    battery(
+      "Spare",
+      ["Lab", "Pack", ""][rng.below(3)],
+      10 + rng.below(30),
+      own_watts: 15,
+      max_watts: [10, 30, 1000][rng.below(3)],
+    ),
+    battery("Mini", "Spare", 10 + rng.below(20), own_watts: 15),
+  ]
+  for at in 0..3 + rng.below(5) {
+    outlet = if at < 2 { "Lab" } else { items[rng.below(4)].id }
+    needs =
+      List.filled_by(at, it => "#{it}").filter(_ => rng.chance(if at == 1 { 0.7 } else { 0.1 }))
+    items.push(
+      machine(
+        "#{at}",
+        outlet,
+        if outlet == "Lab" { 100 + rng.below(200) } else { 1 + rng.below(20) },
+        [0, 30, 120, rng.below(200)][rng.below(4)],
+        needs: needs,
+        policy: [Policy.keep, :keep, :keep, :shed, :until(20), :until(60)][rng.below(6)],
+      )
+    )
+  }
+
+  ship_with(items, margin: rng.below(2) * 15)
+}
+
+pub type Outline = any_ship(Trial) | packs(seed: u32)
+
+pub fn Outline.ship(self) -> Ship {
+  match self {
+    :any_ship(trial) => build(trial)
+    :packs(seed) => with_packs(seed)
+  }
+}
+
+// Starts a machine 15 minutes later. The kept machines that it relies on wait, and no others do.
+fn run_longer(card: Night, at: Size) -> Night {
+  var night = copy card, moving = at, start = card.starts[at] + 15 * 60
+  loop {
+    night.starts[moving] = start
+    night.offs[moving] = start + card.ship.items[moving].shutdown_seconds()
+    moving = positions(night.starts.size)
+        .first_where(it => card.ship.items[it].is_kept() and night.starts[it] < night.ready(it))
+      else return Night { ..night, ends: play(card.ship.items, night.offs).ends }
+    start = night.ready(moving)
+  }
+}
+
+fn trips_more(night: Night, other: Night) -> Bool {
+  (trips, others) =
+    (play(night.ship.items, night.offs).trips, play(other.ship.items, other.offs).trips)
+  positions(trips.size).any(at => trips[at] and not others[at])
+}
+
+test "no machine that's kept, or short of its set time, could run 15 minutes longer for free" (
+  outline: Outline,
+) {
+  set_time_limit(120s)
+  ship = outline.ship()
+  card = Night.of(ship, Plan.of(ship).timetable)
+  for at, item in ship.items {
+    if not (item.is_kept() or card.starts[at] + 15 * 60 <= item.wanted_until()) { continue }
+    later = run_longer(card, at)
+    expect not (later.can_be_worked() and later.is_as_safe_as(card)) or trips_more(later, card)
+  }
+}
