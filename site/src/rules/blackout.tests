@@ -301,7 +301,10 @@ test "an early stop gives its two times, and names just the lost machines that b
 
 test "the plan is as safe as the quickest, with full batteries and weaker ones" (trial: Trial) {
   set_time_limit(120s)
-  ship = build(trial)
+  expect_as_safe_as_quickest(build(trial))
+}
+
+pub fn expect_as_safe_as_quickest(ship: Ship) {
   plan = Plan.of(ship)
   (items, offs) = (ship.items, plan.timetable.offs)
   quickest = Outcome.quickest(plan.network, ship.margin_percent, ship.reaction_seconds)
@@ -329,13 +332,22 @@ test "no kept machine could have two more minutes" (trial: Trial) {
   quickest = Outcome.quickest(network, margin, ship.reaction_seconds)
 
   // Rounding leaves a little energy over, so it's the unrounded times that have no room to spare.
-  exact =
-    quickest.delayed(network, margin, stretching.latest_wishes(network, margin, quickest, tick: 1))
+  wishes = stretching.latest_wishes(network, margin, quickest, is_rounded: false)
+  exact = quickest.delayed(network, margin, wishes).timetable.starts
+
+  // These have run on, by 15 minutes from a rounded time, or else to their set times.
+  runners = positions(exact.size).filter(at => {
+    plan.start(at) > exact[at] + 15 * 60 - 30
+      or plan.start(at) >= ship.items[at].wanted_until() > exact[at]
+  })
+
   for at, item in network.items {
     :machine(it) = item.kind else continue
-    expect 0 <= exact.timetable.starts[at] - plan.start(at) < 15
+    expect plan.start(at) <= exact[at] or not runners.is_empty()
+    expect plan.start(at) > exact[at] - 15
+      or runners.any(runner => ship.items[runner].wanted_until() > exact[runner])
     if it.policy() is :keep {
-      var later = copy exact.timetable.starts
+      var later = copy exact
       later[at] += 120
       expect not quickest.delayed(network, margin, later).is_as_safe_as(quickest, network)
     }
@@ -352,11 +364,14 @@ pub fn with_kept_machines_shed(take ship: Ship) -> Ship {
 
 test "a set time is served first, and is only missed for want of power" (trial: Trial) {
   set_time_limit(120s)
-  ship = build(trial)
+  expect_set_times_first(build(trial))
+}
+
+pub fn expect_set_times_first(ship: Ship) {
   (plan, alone) = (Plan.of(ship), Plan.of(with_kept_machines_shed(ship)))
   (network, margin) = (alone.network, ship.margin_percent)
   quickest = Outcome.quickest(network, margin, ship.reaction_seconds)
-  exact = stretching.latest_wishes(network, margin, quickest, tick: 1)
+  exact = stretching.latest_wishes(network, margin, quickest, is_rounded: false)
   for at, item in ship.items {
     if item.wanted_until() == 0 { continue }
     expect plan.start(at) >= alone.start(at)
@@ -378,7 +393,7 @@ test "rooms that share no battery and no need have the times that each would hav
   expect starts_of(ship, fore + aft) == starts_of(ship, fore) + starts_of(ship, aft)
 }
 
-fn starts_of(ship: Ship, items: List<Item>) -> List<Int> {
+pub fn starts_of(ship: Ship, items: List<Item>) -> List<Int> {
   Plan.of(Ship { ..ship, items }).timetable.starts
 }
 

@@ -111,6 +111,13 @@ pub fn Outcome.short_of_time(self, network: Network) -> List<Size> {
   })
 }
 
+// Whether an item is a battery that's over its rating when it takes over.
+pub fn Outcome.trips(self, network: Network, at: Size) -> Bool {
+  :battery(battery) = network.items[at].kind else return false
+  start = power.supply_end(network, @ends, at)
+  power.output_at(network, @timetable.offs, at, start) > battery.max_watts
+}
+
 spec fn covers(outcome: Outcome, network: Network) -> Bool {
   outcome.timetable.offs.size == outcome.ends.size == outcome.weak_ends.size == network.size()
 }

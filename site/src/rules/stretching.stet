@@ -4,31 +4,98 @@
 // Nothing here is proved. Plan.of checks the answer before it uses it.
 import ./network { Network }
 import ./outcome { Outcome }
-import ./power { horizon }
+import ./power { Time, horizon }
 import ./ship { Margin }
 import ./timetable { Timetable }
-import ./wiring { positions }
+import ./wiring { is_under, positions }
 
 // A machine that can't gain this many seconds without harm to one that has run out of time stops
 // with that one, which makes a simpler card.
 pub const least_gain = 60
 
+// A machine that has dropped out goes on after all, if it can gain this many seconds for free.
+const free_run = 15 * 60
+
 pub const watch_tick = 15
 
-type Search { network: read Network, margin: Margin, quickest: read Outcome, wishes: List<Int> }
+// No safe wishes trip a battery that's `spared`.
+type Search {
+  network: read Network,
+  margin: Margin,
+  quickest: read Outcome,
+  wishes: List<Int>,
+  spared: List<Size> = [],
+}
 
 // Machines that are wanted until a set time are served first, and those that are wanted for as long
-// as possible share what's left. Times are rounded down to a `tick`, to be read off a watch.
+// as possible share what's left. Times are rounded down, to be read off a watch, and none runs on
+// until they are. Tests can ask for them as they'd be without either.
 pub fn latest_wishes(
   network: Network,
   margin: Margin,
   quickest: Outcome,
-  tick: Int = watch_tick,
+  is_rounded: Bool = true,
 ) -> List<Int> {
   var search = Search { network, margin, quickest, wishes: quickest.timetable.starts }
-  search.stretch(network.items.map(item => item.wanted_until()))
-  search.stretch(network.items.map(item => if item.is_kept() { horizon } else { 0 }))
-  search.wishes.map(wish => wish - wish % tick)
+  set_times = network.items.map(item => item.wanted_until())
+  all_day = network.items.map(item => if item.is_kept() { horizon } else { 0 })
+  search.stretch(set_times)
+  if is_rounded {
+    // A set time may run on into what rounding saves, but the kept machines don't share the rest.
+    unrounded = copy search.wishes
+    search.run_on(set_times)
+    search.stretch(unrounded)
+  }
+
+  search.stretch(all_day)
+  if is_rounded {
+    search.run_on(List.filled_by(all_day.size, at => max(set_times[at], all_day[at])))
+  }
+
+  search.wishes
+}
+
+// Rounds the wishes down, and raises those that can then go much further with the rest as they are.
+// A load on a pack drops out with its neighbors, since its next minute comes from their battery.
+// But once they're off it costs them no more, and what rounding saves may carry it until then.
+fn Search.run_on(edit self, goals: [Int]) {
+  loop {
+    for at, soonest in @quickest.timetable.starts {
+      @wishes[at] = max(@wishes[at] - @wishes[at] % watch_tick, soonest)
+    }
+
+    var card = @card(@wishes), free_goals = List.filled(goals.size, 0)
+    @spared = positions(goals.size)
+      .filter(at => @network.items[at].is_battery() and not card.trips(@network, at))
+    for at, goal in goals {
+      start = card.timetable.starts[at]
+      if start >= goal or not @has_charge_to_run_on(card, at) { continue }
+      var trial = copy @wishes
+      trial[at] = start + free_run
+      if not @at_risk(trial).is_empty() { continue }
+      (@wishes[at], free_goals[at]) = (min(trial[at], goal), goal)
+      card = @card(@wishes)
+    }
+
+    @stretch(free_goals)
+    @spared.clear()
+    if free_goals.all(goal => goal == 0) { return }
+  }
+}
+
+// This only saves time. It rules most machines out by the charge of their last battery.
+fn Search.has_charge_to_run_on(self, card: Outcome, machine: Size) -> Bool {
+  var offs = copy card.timetable.offs
+  offs[machine] += free_run
+  off = Time.of(offs[machine]) else return false
+  for at, item in reverse @network.items {
+    if item.kind is :battery(battery) and is_under(@network.parents, machine, at) {
+      start = power.supply_end(@network, card.weak_ends, at)
+      return power.energy(@network, offs, at, start, off) <= power.capacity(battery, @margin)
+    }
+  }
+
+  false
 }
 
 fn Search.stretch(edit self, goals: [Int]) {
@@ -83,5 +150,8 @@ fn Search.still_rising(self, rising: [Size], goals: [Int], out_of_time: Set<Size
 }
 
 fn Search.at_risk(self, wishes: [Int]) -> List<Size> {
-  @quickest.delayed(@network, @margin, wishes).at_risk(@quickest, @network)
+  card = @card(wishes)
+  card.at_risk(@quickest, @network) + @spared.filter(at => card.trips(@network, at))
 }
+
+fn Search.card(self, wishes: [Int]) -> Outcome { @quickest.delayed(@network, @margin, wishes) }

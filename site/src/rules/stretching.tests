@@ -1,7 +1,10 @@
 // Whether a machine could run on for free, judged by blackouts that are played out.
 import random
-import ./blackout { Trial, build, play }
+import ./blackout {
+  Trial, build, expect_as_safe_as_quickest, expect_set_times_first, play, starts_of,
+}
 import ./fixtures { battery, machine, ship_with }
+import ./findings
 import ./plan { Plan }
 import ./ship { Item, Policy, Ship }
 import ./watch { Night }
@@ -40,9 +43,9 @@ fn with_packs(seed: u32) -> Ship {
   ship_with(items, margin: rng.below(2) * 15)
 }
 
-pub type Outline = any_ship(Trial) | packs(seed: u32)
+type Outline = any_ship(Trial) | packs(seed: u32)
 
-pub fn Outline.ship(self) -> Ship {
+fn Outline.ship(self) -> Ship {
   match self {
     :any_ship(trial) => build(trial)
     :packs(seed) => with_packs(seed)
@@ -79,4 +82,31 @@ test "no machine that's kept, or short of its set time, could run 15 minutes lon
     later = run_longer(card, at)
     expect not (later.can_be_worked() and later.is_as_safe_as(card)) or trips_more(later, card)
   }
+}
+
+test "running on costs no machine its clean stop, its margin or its set time" (seed: u32) {
+  set_time_limit(120s)
+  expect_as_safe_as_quickest(with_packs(seed))
+  expect_set_times_first(with_packs(seed))
+}
+
+test "a machine that runs on doesn't change the times in another room" (seed: u32, other: Trial) {
+  set_time_limit(120s)
+  ship = with_packs(seed)
+  (fore, aft) = (ship.items, build(other, room: "aft ").items)
+  expect starts_of(ship, fore + aft) == starts_of(ship, fore) + starts_of(ship, aft)
+}
+
+// Lab ends at 30:00 and Pack at 1:30:00. Toy would then trip, and Spare would carry Logger on.
+test "a machine runs on until a battery would trip for it" {
+  plan = Plan.of(ship_with([
+    battery("Lab", "", 200),
+    machine("Recorder", "Lab", 200, 60, needs: ["Server"]),
+    machine("Server", "Lab", 200, 120),
+    battery("Pack", "Lab", 20),
+    battery("Toy", "Pack", 20, max_watts: 10),
+    battery("Spare", "Toy", 200),
+    machine("Logger", "Spare", 20, 30),
+  ]))
+  expect plan.off(6) == 90 * 60 and not findings.has_trouble(plan, :overloaded, 4)
 }
