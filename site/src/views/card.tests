@@ -1,4 +1,4 @@
-import test_tabs { css }
+import test_tabs { css, open_tab }
 import ../lab { enter, lab, lab_for_two, near_misses, open_with, row }
 import ../rules/fixtures { battery, machine }
 import ../words { clock }
@@ -183,4 +183,13 @@ test "one person's card for the largest ship leaves nothing out" {
   tab.click("Card")
   tab.type("Card to show", "Person 1")
   expect Set.of(tab.texts(css(".step-start"))).size == 199 and tab.count(css(".findings li")) == 0
+}
+
+test "the example's card says to wait for the machines that a step comes after" {
+  tab = open_tab("/")
+  tab.click("Card")
+  tab.set_printing(each(false, true))
+  expect tab.texts(css(".advice")) == [
+    "Start a stopwatch when the mains fail, and work down the list. Early is safe if you keep the order, and wait for the machines under “Once these are off”. Late isn't, since each time counts on the steps before it.",
+  ]
 }
