@@ -1,6 +1,7 @@
 import test_tabs { css, open_tab }
 import ../lab { enter, lab, lab_for_two, near_misses, open_with, row }
 import ../rules/fixtures { battery, machine }
+import ../rules/ship { Crew }
 import ../words { clock }
 
 with test_tabs
@@ -192,4 +193,18 @@ test "the example's card says to wait for the machines that a step comes after" 
   expect tab.texts(css(".advice")) == [
     "Start a stopwatch when the mains fail, and work down the list. Early is safe if you keep the order, and wait for the machines under “Once these are off”. Late isn't, since each time counts on the steps before it.",
   ]
+}
+
+test "every kind of card says to wait for those machines, on the screen and in print" {
+  set_time_limit(120s)
+  crew: Crew? = each(none, 1, 8)
+  tab = open_with(lab_for_two(), crew: crew)
+  if each(false, true) { tab.click("Whole minutes") }
+  tab.click("Card")
+  if crew is not none { tab.type("Card to show", each("Whole card", "Person 1")) }
+  for is_printing in [false, true] {
+    tab.set_printing(is_printing)
+    expect tab.has_text(css(".advice"), "wait for the machines under “Once these are off”")
+    expect tab.has_text(css(".advice"), ", whoever has them.") == (crew is not none)
+  }
 }
