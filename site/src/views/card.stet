@@ -82,10 +82,8 @@ pub view Card() {
       </div>
     </header>
     <p class="advice">
-      "Start a stopwatch when the mains fail, and work down the list. Early is safe if you keep the order"
-      if ship.crew is not none {
-        ", and wait for the machines under “Once these are off”, whoever has them"
-      }
+      "Start a stopwatch when the mains fail, and work down the list. Early is safe if you keep the order, and wait for the machines under “Once these are off”"
+      if ship.crew is not none { ", whoever has them" }
       ". Late isn't, since each time counts on the steps before it."
     </p>
     if readings.counts_on_a_cut(document.plan) {
