@@ -1,4 +1,4 @@
-import test_tabs { open_tab }
+import test_tabs { css, open_tab }
 import ../lab { enter, lab, open_with, row }
 
 with test_tabs
@@ -42,5 +42,21 @@ test "a crew or a hands-on time that's out of range is refused" {
   }
 
   tab.click("Undo")
+  expect tab.is_disabled("Undo")
+}
+
+test "Escape drops an entry in the ship's settings, and leaves nothing to undo" {
+  (field, old_entry, typed) = each(
+    ("Safety margin (%)", "15", "0"),
+    ("Time to react (s)", "60", "0"),
+    ("People on watch", "", "1"),
+    ("Ship's name", "RV Storm Petrel", "RV Fulmar"),
+  )
+  tab = open_tab("/")
+  tab.type(field, typed)
+  tab.press("escape")
+  expect tab.value(field) == old_entry and tab.is_focused(field)
+  tab.click("Card")
+  expect tab.texts(css("tr:has([aria-label='Data server is off']) .step-start")) == ["21:30"]
   expect tab.is_disabled("Undo")
 }
