@@ -1,6 +1,6 @@
 import test_tabs { BrowserTab, css, open_tab }
 import ./lab { enter, lab, open_with, row, stop_times }
-import ./rules/fixtures { strip }
+import ./rules/fixtures { battery, machine, strip }
 
 with test_tabs
 
@@ -140,4 +140,33 @@ test "an entry isn't cut short when a keyboard on the screen shrinks the window"
   tab.type("Load (W)", "1")
   tab.resize(1180, 420)
   expect tab.is_focused("Load (W)") and tab.is_disabled("Undo")
+}
+
+// The fields are found on the page, so one that's added later is tried too. In an item's details,
+// Escape closes them as well.
+test "Escape drops the entry in every field, whether or not it's valid" {
+  set_time_limit(120s)
+  tab = open_with([battery("UPS", "", 100), machine("PC", "UPS", 100, 60, policy: :until(10))])
+  tab.resize(each(1180, 390), 820)
+  item: Text? = each(none, "UPS", "PC")
+  panel = if item is none { "[aria-label=Overview]" } else { "[aria-label='Selected item']" }
+  if item is some(name) { tab.click(row(name)) }
+  input = "input:not([type=radio], [type=checkbox], [role=combobox])"
+  var fields = tab.texts(css("{panel} label:has({input})"))
+  if item == "PC" { fields.push("Minutes to keep it") }
+  expect fields.size == tab.count(css("{panel} {input}")) >= 4
+  saved = tab.stored(:local, "ship")
+  for field in fields {
+    old_entry = tab.value(field)
+    for typed in ["7", "x"] {
+      tab.type(field, typed)
+      tab.press("escape")
+      if item is some(name) { tab.click(row(name)) }
+      expect tab.value(field) == old_entry
+      tab.press_in(field, "tab")
+    }
+  }
+
+  expect tab.stored(:local, "ship") == saved and tab.is_disabled("Undo")
+  expect not tab.screen().contains("isn't valid")
 }
