@@ -9,3 +9,9 @@ pub fn finish() {
   field.focus()
   await next_draw()
 }
+
+// The id of the field that has the focus, if it has one.
+pub fn field_id() -> Text? {
+  id = (try document.active_element).id
+  if id.is_empty() { none } else { id }
+}

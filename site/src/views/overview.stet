@@ -1,10 +1,19 @@
 // What's beside the outline while nothing is selected.
 import ../document
+import ../entry
 import ../example
 import ./findings_list { FindingsList, Headline }
 
 pub view Overview() {
-  <aside class="panel" aria-label="Overview">
+  var escapes = 0
+
+  // A field that's taken away saves nothing, and the one in its place has the old entry.
+  fn drop_entry() {
+    @escapes += 1
+    if entry.field_id() is some(id) { Window.focus(id) }
+  }
+
+  <aside class="panel" aria-label="Overview" on.keydown.escape={drop_entry()}>
     <h2>"Findings"</h2>
     if document.found.is_empty() {
       <p class="muted">"Nothing is cut off, and nothing outlives what it needs."</p>
@@ -22,14 +31,16 @@ pub view Overview() {
       </p>
     }
     <h2>"This ship"</h2>
-    <ShipFields/>
+    <ShipFields key={@escapes}/>
   </aside>
 }
 
+// Each field has an id, by which it gets the focus back after Escape.
 view ShipFields() {
   <label>
     "Ship's name"
     <input
+      id="ship-name"
       value={document.ship.name}
       on.change={if not value.is_blank() { document.change(it => it.name = value.trim()) }}
     />
@@ -38,6 +49,7 @@ view ShipFields() {
     <label>
       "Time to react (s)"
       <input
+        id="reaction"
         inputmode="numeric"
         value={document.ship.reaction_seconds}
         on.change={document.change(it => it.reaction_seconds = value)}
@@ -46,6 +58,7 @@ view ShipFields() {
     <label>
       "Safety margin (%)"
       <input
+        id="margin"
         inputmode="numeric"
         value={document.ship.margin_percent}
         on.change={document.change(it => it.margin_percent = value)}
@@ -58,6 +71,7 @@ view ShipFields() {
   <label>
     "People on watch"
     <input
+      id="crew"
       inputmode="numeric"
       placeholder="Enough people"
       value={document.ship.crew}
@@ -69,6 +83,7 @@ view ShipFields() {
   </p>
   <label>
     <input
+      id="whole-minutes"
       type="checkbox"
       checked={document.ship.has_whole_minutes}
       on.change={document.change(it => it.has_whole_minutes = checked)}

@@ -60,3 +60,15 @@ test "Escape drops an entry in the ship's settings, and leaves nothing to undo" 
   expect tab.texts(css("tr:has([aria-label='Data server is off']) .step-start")) == ["21:30"]
   expect tab.is_disabled("Undo")
 }
+
+test "Escape goes back to the last entry that took effect, and typing can go straight on" {
+  tab = open_tab("/")
+  enter(tab, "Safety margin (%)", "2")
+  tab.type("Safety margin (%)", "25")
+  tab.press("escape")
+  expect tab.value("Safety margin (%)") == "2"
+  for key in ["end", "5", "enter"] { tab.press(key) }
+  expect tab.value("Safety margin (%)") == "25"
+  tab.click("Undo")
+  expect tab.value("Safety margin (%)") == "2"
+}
