@@ -170,3 +170,14 @@ test "Escape drops the entry in every field, whether or not it's valid" {
   expect tab.stored(:local, "ship") == saved and tab.is_disabled("Undo")
   expect not tab.screen().contains("isn't valid")
 }
+
+test "Escape drops what's typed to find a need, and a second closes the details" {
+  tab = open_with(lab())
+  tab.click(row("Recorder"))
+  tab.type("Needs these machines", "Wall")
+  tab.press("escape")
+  expect tab.value("Needs these machines") == "" and tab.is_focused("Needs these machines")
+  expect not tab.is_visible(css("[role=option]")) and tab.is_disabled("Undo")
+  tab.press("escape")
+  expect not tab.is_visible("Needs these machines")
+}

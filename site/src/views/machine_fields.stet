@@ -55,6 +55,14 @@ fn as_option(item: Item) -> Option { Option { value: item.id, label: item.name }
 // Machines that rely on this one aren't offered, since needing one would make a circle.
 view NeedsField(at: Size, needs: [Text], on.change: List<Text>) {
   var search = ""
+  var escapes = 0
+
+  // The list closes by itself, but only a new field loses its text.
+  fn drop_search() {
+    if @search.is_empty() { return }
+    (@search, @escapes) = ("", @escapes + 1)
+    Window.focus("needs")
+  }
 
   plan = document.plan
   offered = readings.machines(plan)
@@ -64,11 +72,13 @@ view NeedsField(at: Size, needs: [Text], on.change: List<Text>) {
   <div class="field">
     <label for="needs">"Needs these machines"</label>
     <MultiSelect
+      key={@escapes}
       id="needs"
       placeholder="Add"
       no_options="No other machine fits. Those that rely on this one aren't offered."
       chosen={plan.network.items.filter(item => needs.has(item.id)).map(as_option)}
       options={offered.filter(option => text_search.contains(option.label, @search))}
+      on.keydown.escape={drop_search()}
       on.search={@search = value}
       on.change={on.change(value.map(option => option.value))}
     />
