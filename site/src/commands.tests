@@ -1,5 +1,5 @@
 import test_tabs { BrowserTab, css, open_tab }
-import ./lab { enter, lab, open_with, row, stop_times }
+import ./lab { enter, lab, open_with, row, stop_times, tags }
 import ./rules/fixtures { battery, machine, strip }
 
 with test_tabs
@@ -180,4 +180,16 @@ test "Escape drops what's typed to find a need, and a second closes the details"
   expect not tab.is_visible(css("[role=option]")) and tab.is_disabled("Undo")
   tab.press("escape")
   expect not tab.is_visible("Needs these machines")
+}
+
+test "removing a battery moves its load to the outlet that it was in" {
+  tab = open_with([
+    battery("Outer", "", 10), battery("Pack", "Outer", 10), machine("GPS", "Pack", 60, 0),
+  ])
+  expect stop_times(tab) == ["20:00"]
+  tab.click(row("Pack"))
+  tab.click("Remove")
+  expect stop_times(tab) == ["10:00"] and tags(tab) == ["GPS −10 min"]
+  tab.click(row("GPS"))
+  expect tab.value("Plugged into") == "Outer"
 }

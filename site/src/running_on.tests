@@ -49,3 +49,14 @@ test "the example's times stay as they are" {
   expect stop_times(open_tab("/")).join(" ")
     == "21:30 19:30 1:00 12:00 13:00 21:30 25:30 4:00 15:00 36:30 35:30 1:00"
 }
+
+// With both off at 11:45, UPS has 7,500 watt-seconds left if Clock draws 1 W, and 2,565 at 7 W.
+test "a clock runs on into what rounding saves, but only if that gives it 15 minutes" {
+  (watts, start) = each((1, "2:05:00"), (7, "11:45"))
+  tab = open_with([
+    battery("UPS", "", 100),
+    machine("Sonar", "UPS", 500, 0),
+    machine("Clock", "UPS", watts, 0),
+  ])
+  expect stop_times(tab) == ["11:45", start]
+}

@@ -108,3 +108,13 @@ test "a file whose crew or hands-on time is out of range is refused" {
     expect tab.has_text(css(".toasts"), "That file wasn't opened.") and tab.is_disabled("Undo")
   }
 }
+
+test "a file with too large a battery is refused, and the reason gives the limit" {
+  tab = open_with(lab())
+  before = tab.stored(:local, "ship")
+  choose_file(tab, "huge.json", older_file().replace(`"watt_hours":700`, `"watt_hours":1000001`))
+  expect tab.has_text(css(".toasts"), "That file wasn't opened.")
+  expect tab.has_text(css(".toasts"), "Enter whole watt-hours, up to 1,000,000.")
+  expect tab.stored(:local, "ship") == before and tab.is_disabled("Undo")
+  expect stop_times(tab) == ["7:30", "15:45", "16:45", "9:30"]
+}

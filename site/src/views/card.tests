@@ -1,10 +1,15 @@
-import test_tabs { css, open_tab }
+import test_tabs { BrowserTab, css, open_tab }
 import ../lab { enter, lab, lab_for_two, near_misses, open_with, row }
 import ../rules/fixtures { battery, machine }
 import ../rules/ship { Crew }
 import ../words { clock }
 
 with test_tabs
+
+// Each step's start and its machine.
+fn timed_steps(tab: BrowserTab) -> List<Text> {
+  tab.texts(css(".step-start, .step-name")).chunks(2).map(it => it.join(" "))
+}
 
 test "the card lists each machine in the order of its time, with its note" {
   tab = open_with(lab())
@@ -207,4 +212,48 @@ test "every kind of card says to wait for those machines, on the screen and in p
     expect tab.has_text(css(".advice"), "wait for the machines under “Once these are off”")
     expect tab.has_text(css(".advice"), ", whoever has them.") == (crew is not none)
   }
+}
+
+test "the example's card has the all-clear once ADCP recorder is on Bench strip" {
+  tab = open_tab("/")
+  tab.resize(1360, 820)
+  tab.drag(row("ADCP recorder"), row("Bench strip"))
+  tab.click("Card")
+  expect tab.texts(css(".verdict")) == ["Follow the card, and every machine stops cleanly."]
+  expect timed_steps(tab) == [
+    "1:00 Processing PC",
+    "4:00 Satellite terminal",
+    "5:00 ADCP recorder",
+    "12:00 CTD computer",
+    "13:00 CTD deck unit",
+    "15:00 Gravimeter",
+    "17:45 Multibeam recorder",
+    "19:45 Data server",
+    "19:45 Video wall",
+    "23:45 Core switch",
+    "35:30 Navigation logger",
+    "36:30 GPS and motion unit",
+  ]
+}
+
+test "one person takes every step of the example's card" {
+  tab = open_tab("/")
+  enter(tab, "People on watch", "1")
+  tab.click("Card")
+  expect tab.texts(css(".step-who")) == List.filled(12, Text("Person 1"))
+  expect timed_steps(tab) == [
+    "1:00 Processing PC",
+    "1:30 ADCP recorder",
+    "4:00 Satellite terminal",
+    "12:00 CTD computer",
+    "13:00 CTD deck unit",
+    "15:00 Gravimeter",
+    "19:15 Multibeam recorder",
+    "21:15 Video wall",
+    "21:45 Data server",
+    "25:45 Core switch",
+    "35:45 Navigation logger",
+    "36:45 GPS and motion unit",
+  ]
+  expect tab.texts(css(".step-off"))[1] == "Cut at 4:00"
 }

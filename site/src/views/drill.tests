@@ -118,3 +118,16 @@ test "the drill goes on until the last person is free" {
   wait(5s)
   expect tab.texts(role(:timer)) == ["1:30"] and tab.texts(css(".whereabouts")) == ["free"]
 }
+
+test "a battery that trips is out from the start, and the next one carries its load" {
+  tab = open_with([
+    battery("Toy", "", 10, max_watts: 5),
+    battery("UPS", "Toy", 100),
+    machine("PC", "UPS", 50, 30),
+  ])
+  tab.click("Drill")
+  tab.type("Time", "3600")
+  expect tab.texts(css(".cell")) == ["0%", "50%"]
+  expect tab.texts(css(".gauge p")) == ["Out since 0:00", "Supplying 50 W"]
+  expect tab.texts(css(".gauge:has(li) h3")) == ["UPS"] and tab.texts(css(".gauge li")) == ["PC"]
+}

@@ -346,3 +346,13 @@ test "machines that need no shutdown and go dark together allow the all-clear" {
   expect tab.texts(css(".findings strong")) == ["Hub simply goes dark", "Camera simply goes dark"]
   expect tab.texts(css(".verdict")) == [all_clear]
 }
+
+test "a set time that the end of the day cuts short is still missed" {
+  logger = machine("Logger", "UPS", 10, 60, policy: :until(1440))
+  tab = open_with([battery("UPS", "", 1000), logger])
+  expect tab.texts(css(".verdict")) == ["Logger will miss the set time."]
+  expect tab.texts(css(".findings p"))
+    == ["It's wanted until 24:00:00, but the card stops it at 23:59:00."]
+  tab.click("Card")
+  expect tab.texts(css(".step-start, .step-off")) == ["23:59:00", "24:00:00"]
+}

@@ -126,3 +126,17 @@ test "a machine that's shed in its details gets its set time back there" {
   tab.click("Keep it for a set time")
   expect tab.value("Minutes to keep it") == "14" and stop_times(tab)[2] == "14:00"
 }
+
+test "a ninth battery can't be plugged into a chain" {
+  chain = List.filled_by(8, at => battery("B{at + 1}", if at == 0 { "" } else { "B{at}" }, 10))
+  tab = open_with(chain + [battery("Spare", "", 10)])
+  tab.click(row("Spare"))
+  tab.type("Plugged into", "B8")
+  expect tab.has_text(
+    css(".toast"),
+    "A chain can have up to 8 batteries, each plugged into the last.",
+  )
+
+  // The field's value for "Ship's mains" is blank.
+  expect tab.value("Plugged into") == "" and tab.is_disabled("Undo")
+}
