@@ -1,5 +1,5 @@
 import test_tabs { css, open_tab }
-import ./lab { enter, row }
+import ./testing/page { enter, is_all_clear, row }
 
 with test_tabs
 
@@ -13,7 +13,7 @@ test "the example's hint mends its fault" {
   tab.resize(1360, 820)
   expect tab.texts(css(".verdict")) == ["ADCP recorder can't stop cleanly before the power ends."]
   tab.drag(row("ADCP recorder"), row("Bench strip"))
-  expect tab.texts(css(".verdict")) == ["Follow the card, and every machine stops cleanly."]
+  expect is_all_clear(tab)
 }
 
 test "the help opens by its key" {

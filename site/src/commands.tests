@@ -1,6 +1,7 @@
 import test_tabs { BrowserTab, css, open_tab }
-import ./lab { enter, lab, open_with, row, stop_times, tags }
-import ./rules/fixtures { battery, machine, strip }
+import ./testing/fixtures { battery, machine, strip }
+import ./testing/lab { lab }
+import ./testing/page { enter, open_with, row, stop_times, tags }
 
 with test_tabs
 

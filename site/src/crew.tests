@@ -1,14 +1,10 @@
 // The times and findings for the people on watch, as the page gives them.
 import test_tabs { BrowserTab, css }
-import ./lab { enter, open_with, row, stop_times }
-import ./rules/fixtures { battery, machine }
 import ./rules/ship { Item }
+import ./testing/fixtures { battery, machine }
+import ./testing/page { enter, is_all_clear, open_with, row, stop_times }
 
 with test_tabs
-
-const all_clear = "Follow the card, and every machine stops cleanly."
-
-fn is_all_clear(tab: BrowserTab) -> Bool { tab.texts(css(".verdict")) == [all_clear] }
 
 fn details(tab: BrowserTab) -> List<Text> { tab.texts(css(".findings p")) }
 

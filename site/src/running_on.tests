@@ -1,14 +1,10 @@
 // A machine with a battery of its own runs on after its neighbors, as the page gives it.
-import test_tabs { BrowserTab, css, open_tab }
-import ./lab { open_with, stop_times }
-import ./rules/fixtures { battery, machine }
+import test_tabs { css, open_tab }
 import ./rules/ship { Crew, Item, Policy }
+import ./testing/fixtures { battery, machine }
+import ./testing/page { is_all_clear, open_with, stop_times }
 
 with test_tabs
-
-fn is_all_clear(tab: BrowserTab) -> Bool {
-  tab.texts(css(".verdict")) == ["Follow the card, and every machine stops cleanly."]
-}
 
 // Lab holds 720,000 watt-seconds. With Server off at 29:30, and 20 W on Pack, it has 600 left.
 fn lab_with_pack(recorder: Policy = :keep) -> List<Item> {

@@ -1,6 +1,7 @@
 import test_tabs { BrowserTab, css, open_tab }
-import ./lab { lab, open_with, row, stop_times }
-import ./rules/fixtures { battery, machine, ship_with }
+import ./testing/fixtures { battery, machine, ship_with }
+import ./testing/lab { lab }
+import ./testing/page { open_with, row, stop_times }
 
 with test_tabs
 

@@ -1,7 +1,7 @@
 // What the page shows with "Whole minutes" ticked.
-import test_tabs { css, open_tab, wait }
-import ./lab { effects, enter, open_with, stop_times, tags }
-import ./rules/fixtures { battery, machine }
+import test_tabs { css, open_tab }
+import ./testing/fixtures { battery, machine }
+import ./testing/page { effects, enter, open_with, show_trades, stop_times, tags }
 
 with test_tabs
 
@@ -65,8 +65,7 @@ test "Shedding compares two cards that are both on whole minutes" {
   ])
   expect stop_times(tab) == ["30:00", "30:30"]
   tab.click("Whole minutes")
-  tab.click("Shedding")
-  wait(1s)
+  show_trades(tab)
   expect stop_times(tab) == ["30:00", "30:00"] and tab.texts(css(".cost")) == ["29 min", "29 min"]
   expect effects(tab, "A") == ["+29 min B"] and effects(tab, "B") == ["+29 min A"]
 }

@@ -1,14 +1,14 @@
 // Plays out generated ships one second at a time, with none of the planner's arithmetic.
 import random
-import ../explain
 import ./findings { Finding, Severity, Trouble }
-import ./fixtures { battery, machine, strip }
 import ./margin { near_thing }
 import ./outcome { Outcome }
 import ./plan { Plan }
 import ./ship { Item, Margin, Percent, Policy, Seconds, Ship }
 import ./stretching
 import ./wiring { positions }
+import ../explain
+import ../testing/fixtures { battery, machine, strip }
 import ../words { clock }
 
 pub type Small = Int where 0 <= it <= 9

@@ -1,5 +1,5 @@
-import ./fixtures { battery, machine, strip }
 import ./network { Flaw }
+import ../testing/fixtures { battery, machine, strip }
 
 fn rack() -> List<Item> {
   [

@@ -1,5 +1,5 @@
-import ./fixtures { battery, machine, ship_with }
 import ./ship { Item, Margin }
+import ../testing/fixtures { battery, machine, ship_with }
 
 fn troubles(items: List<Item>, margin: Margin = 0) -> List<Text> {
   plan = Plan.of(ship_with(items, margin: margin))

@@ -1,5 +1,5 @@
-import ./fixtures { machine }
 import ./wiring { positions }
+import ../testing/fixtures { machine }
 
 fn starts(
   crew: Crew,

@@ -1,8 +1,8 @@
 import ./findings
-import ./fixtures { battery, machine, ship_with }
 import ./plan { Plan }
 import ./ship { Item, Margin, Ship }
 import ./steps
+import ../testing/fixtures { battery, machine, ship_with }
 import ../words { clock }
 
 // Each machine's row on the card. It says "lost" if the findings name the machine as cut off.

@@ -1,11 +1,11 @@
 // Generated ships on which a switch's power ends at about the time that its users are off.
 import random
-import ../explain
 import ./blackout { expect_true_findings, play, reliants_of }
 import ./findings
-import ./fixtures { battery, machine, ship_with }
 import ./plan { Plan }
 import ./ship { Ship }
+import ../explain
+import ../testing/fixtures { battery, machine, ship_with }
 
 // Each watt-hour carries Switch for a minute, and Camera for the same. One person can be at another
 // machine for long enough that either is dark before its turn.

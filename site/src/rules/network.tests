@@ -1,4 +1,4 @@
-import ./fixtures { battery, machine, strip }
+import ../testing/fixtures { battery, machine, strip }
 
 test "an outlet carries all that's nested under it" {
   network = Network.of([

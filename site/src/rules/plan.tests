@@ -1,5 +1,5 @@
-import ./fixtures { battery, machine, ship_with }
 import ./ship { Margin, Policy }
+import ../testing/fixtures { battery, machine, ship_with }
 
 // The battery holds 360,000 watt-seconds, and each machine takes a minute to stop.
 fn starts_of_pair(first: Policy, second: Policy, margin: Margin = 0) -> (Int, Int) {

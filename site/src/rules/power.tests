@@ -1,4 +1,4 @@
-import ./fixtures { battery, machine, strip }
+import ../testing/fixtures { battery, machine, strip }
 
 fn unattended(network: Network, margin: Margin = 0) -> List<Time> {
   find_ends(network, List.filled(network.size(), horizon), margin)

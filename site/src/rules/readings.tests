@@ -1,4 +1,4 @@
-import ./fixtures { battery, machine, ship_with }
+import ../testing/fixtures { battery, machine, ship_with }
 
 test "the inner battery stays full until the outer one is empty" {
   plan = Plan.of(ship_with([

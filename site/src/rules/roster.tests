@@ -1,4 +1,4 @@
-import ./fixtures { machine }
+import ../testing/fixtures { machine }
 
 test "a step takes nobody if it has no hands-on time, or its cut has come" {
   (slow, instant) = (machine("slow", "", 1, 60), machine("instant", "", 1, 0))

@@ -1,6 +1,5 @@
 import ./blackout { expect_true_findings, puts_off_a_cut }
 import ./findings { is_cut }
-import ./fixtures { battery, machine, ship_with }
 import ./outcome { Outcome }
 import ./plan { Plan }
 import ./readings
@@ -8,6 +7,7 @@ import ./shedding { close_call, expect_true_trades }
 import ./ship { Item, Seconds, Ship }
 import ./timetable { Timetable }
 import ./watch { Night, Watch, crewed, expect_true_rescues }
+import ../testing/fixtures { battery, machine, ship_with }
 import ../words { clock }
 
 // Each machine's start without the tick, and then with it.

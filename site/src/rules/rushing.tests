@@ -1,6 +1,6 @@
-import ./fixtures { battery, machine, ship_with }
 import ./plan { Plan }
 import ./ship { Ship }
+import ../testing/fixtures { battery, machine, ship_with }
 import ../words { clock }
 
 // Each machine's turn in the rush, in the outline's order, with its person if it takes one.

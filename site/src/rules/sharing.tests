@@ -1,11 +1,11 @@
 // Generated ships whose batteries last for hours, so that there's much to share out.
 import random
-import ../explain
 import ./findings
-import ./fixtures { battery, machine, ship_with }
 import ./plan { Plan }
 import ./readings
 import ./ship { Item, Policy, Ship }
+import ../explain
+import ../testing/fixtures { battery, machine, ship_with }
 
 // Each machine has one of `policies`.
 pub fn long_haul(seed: u32, policies: [Policy]) -> Ship {

@@ -1,10 +1,10 @@
 import random
 import ./blackout { Trial, build, play, relies_on }
-import ./fixtures { battery, machine, ship_with }
 import ./ship { Item, Policy }
 import ./standing { Fate }
 import ./watch { Watch, crewed }
 import ./wiring { positions }
+import ../testing/fixtures { battery, machine, ship_with }
 
 // Kept, the recorder and the sonar are both off at 30:00, and the switch follows the recorder. With
 // the recorder off at 2:00, the sonar has 348,000 watt-seconds, or 58:00.

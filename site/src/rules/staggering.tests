@@ -1,8 +1,8 @@
 import ./findings
-import ./fixtures { battery, machine, ship_with }
 import ./plan { Plan }
 import ./readings
 import ./ship { Item }
+import ../testing/fixtures { battery, machine, ship_with }
 import ../words { clock }
 
 // Each machine's start for one person, in the outline's order.

@@ -3,11 +3,11 @@ import random
 import ./blackout {
   Trial, build, expect_as_safe_as_quickest, expect_set_times_first, play, starts_of,
 }
-import ./fixtures { battery, machine, ship_with }
 import ./findings
 import ./plan { Plan }
 import ./ship { Item, Policy, Ship }
 import ./watch { Night }
+import ../testing/fixtures { battery, machine, ship_with }
 
 // Heavy loads that wait for each other, on a battery that also carries packs with light ones.
 fn with_packs(seed: u32) -> Ship {

@@ -1,4 +1,4 @@
-import ./fixtures { machine }
+import ../testing/fixtures { machine }
 
 test "a machine waits for the slowest of those that need it, and for its own time" {
   network = Network.of([

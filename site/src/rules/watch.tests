@@ -6,7 +6,7 @@ import ./blackout {
 import ./plan { Plan }
 import ./readings
 import ./rescue { Rescue }
-import ./ship { Crew, Item, Ship }
+import ./ship { Crew, Ship }
 import ./timetable { Timetable }
 import ./wiring { positions }
 

@@ -1,7 +1,8 @@
 import test_tabs { BrowserTab, css, open_tab }
-import ../lab { enter, lab, lab_for_two, near_misses, open_with, row }
-import ../rules/fixtures { battery, machine }
 import ../rules/ship { Crew }
+import ../testing/fixtures { battery, machine }
+import ../testing/lab { lab, lab_for_two, near_misses }
+import ../testing/page { enter, is_all_clear, open_with, row }
 import ../words { clock }
 
 with test_tabs
@@ -219,7 +220,7 @@ test "the example's card has the all-clear once ADCP recorder is on Bench strip"
   tab.resize(1360, 820)
   tab.drag(row("ADCP recorder"), row("Bench strip"))
   tab.click("Card")
-  expect tab.texts(css(".verdict")) == ["Follow the card, and every machine stops cleanly."]
+  expect is_all_clear(tab)
   expect timed_steps(tab) == [
     "1:00 Processing PC",
     "4:00 Satellite terminal",

@@ -1,6 +1,7 @@
 import test_tabs { css, role, wait }
-import ../lab { lab, lab_for_two, lab_with_cut, near_misses, open_with, row }
-import ../rules/fixtures { battery, machine }
+import ../testing/fixtures { battery, machine }
+import ../testing/lab { lab, lab_for_two, lab_with_cut, near_misses }
+import ../testing/page { open_with, row }
 
 with test_tabs
 

@@ -1,15 +1,14 @@
 import test_tabs { BrowserTab, css }
-import ../lab { enter, lab, open_with, row, stop_times }
-import ../rules/fixtures { battery, machine, strip }
 import ../rules/ship { Item, Policy, Seconds }
+import ../testing/fixtures { battery, machine, strip }
+import ../testing/lab { lab }
+import ../testing/page { all_clear, enter, is_all_clear, open_with, row, stop_times }
 
 with test_tabs
 
-const all_clear = "Follow the card, and every machine stops cleanly."
-
 test "a recorder that would outlive its switch is exposed" {
   tab = open_with(lab())
-  expect tab.texts(css(".verdict")) == [all_clear]
+  expect is_all_clear(tab)
   expect tab.texts(css(".findings strong")) == ["Recorder would outlive Switch"]
   expect tab.texts(css(".findings p")) == [
     "If nobody acts, Switch dies at 10:00, but is relied on until 15:00. Following the card prevents that.",
@@ -344,7 +343,7 @@ test "machines that need no shutdown and go dark together allow the all-clear" {
   ]
   tab = open_with(items, margin: 15)
   expect tab.texts(css(".findings strong")) == ["Hub simply goes dark", "Camera simply goes dark"]
-  expect tab.texts(css(".verdict")) == [all_clear]
+  expect is_all_clear(tab)
 }
 
 test "a set time that the end of the day cuts short is still missed" {

@@ -1,6 +1,7 @@
 import test_tabs { css }
-import ../lab { enter, lab, open_with, row, stop_times }
-import ../rules/fixtures { battery, machine }
+import ../testing/fixtures { battery, machine }
+import ../testing/lab { lab }
+import ../testing/page { enter, open_with, row, stop_times }
 
 with test_tabs
 

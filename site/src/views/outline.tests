@@ -1,8 +1,7 @@
 import test_tabs { css, open_tab }
-import ../lab {
-  closet_and_rack, enter, lab, lab_with_cut, marks_losses, open_with, row, stop_times, tags,
-}
-import ../rules/fixtures { battery, machine }
+import ../testing/fixtures { battery, machine }
+import ../testing/lab { closet_and_rack, lab, lab_with_cut }
+import ../testing/page { enter, marks_losses, open_with, row, stop_times, tags }
 
 with test_tabs
 

@@ -1,5 +1,6 @@
 import test_tabs { css, open_tab }
-import ../lab { enter, lab, open_with, row }
+import ../testing/lab { lab }
+import ../testing/page { enter, open_with, row }
 
 with test_tabs
 

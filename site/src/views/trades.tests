@@ -1,11 +1,11 @@
 import test_tabs { BrowserTab, css, open_tab, wait }
-import ../lab {
-  closet, closet_and_lab, closet_and_rack, effects, enter, lab, lab_with_cut, marks_losses,
-  open_with, row, stop_times, tags,
-}
-import ../rules/fixtures { battery, machine }
 import ../rules/shedding { Lot, close_call, figure, lots, with_shed }
 import ../rules/ship { Ship }
+import ../testing/fixtures { battery, machine }
+import ../testing/lab { closet, closet_and_lab, closet_and_rack, lab, lab_with_cut }
+import ../testing/page {
+  effects, enter, is_all_clear, marks_losses, open_with, row, show_trades, stop_times, tags,
+}
 import ../words { signed_span }
 
 with test_tabs
@@ -14,8 +14,7 @@ with test_tabs
 // which is 19:00.
 test "each machine's trade is listed, largest load first, and can be taken" {
   tab = open_with(lab())
-  tab.click("Shedding")
-  wait(1s)
+  show_trades(tab)
   expect tab.texts(css(".trades strong")) == ["Wall", "Recorder", "PC", "Switch"]
   expect stop_times(tab) == ["16:45", "7:30", "15:45", "9:30"]
   expect tab.texts(css(".cost")) == ["15 min 45 s", "6 min 30 s", "14 min 45 s", "0 s"]
@@ -36,8 +35,7 @@ test "a machine that's shed and then restored gets its set time back" {
   tab.click("Shedding")
   tab.click("Shed Wall")
   tab.reload()
-  tab.click("Shedding")
-  wait(1s)
+  show_trades(tab)
   expect tab.texts(css(".cost"))[0] == "3 min"
   tab.click("Shed Wall")
   tab.click("Outline")
@@ -47,8 +45,7 @@ test "a machine that's shed and then restored gets its set time back" {
 // If Server were kept, it and Logger would both be off at 15:00.
 test "shedding a server gains from when the machine that needs it is cut off" {
   tab = open_with(lab_with_cut())
-  tab.click("Shedding")
-  wait(1s)
+  show_trades(tab)
   expect tab.texts(css(".trades strong")) == ["Server", "Recorder", "Logger"]
   expect tab.texts(css(".cost")) == ["10 min", "0 s", "43 min"]
   expect tab.texts(css(".effects > span")) == ["+30 min", "Logger", "Nothing", "Nothing"]
@@ -63,8 +60,7 @@ test "shedding a machine does nothing for those on a battery that it has no tie 
     battery("Mess UPS", "", 20),
     machine("Wall", "Mess UPS", 110, 0),
   ])
-  tab.click("Shedding")
-  wait(1s)
+  show_trades(tab)
   expect tab.texts(css(".trades strong")) == ["Sonar", "Wall", "Clock"]
   expect tab.texts(css(".effects"))[1] == "Nothing"
   expect stop_times(tab) == ["11:45", "10:45", "11:45"]
@@ -102,8 +98,7 @@ test "shedding and restoring a machine leaves the outline as it was, wherever ea
 test "the trades follow the crew's card" {
   items = [battery("UPS", "", 100), machine("A", "UPS", 100, 60), machine("B", "UPS", 100, 60)]
   tab = open_with(items, crew: 1)
-  tab.click("Shedding")
-  wait(1s)
+  show_trades(tab)
   expect stop_times(tab) == ["28:45", "29:15"]
   expect tab.texts(css(".cost")) == ["27 min 45 s", "28 min 15 s"]
   expect tab.texts(css(".effects > span")) == ["+27 min 45 s", "B", "+28 min 15 s", "A"]
@@ -117,23 +112,17 @@ test "a cost is negative if shedding a machine has it wait for the others" {
     machine("Wall", "UPS", 150, 0, policy: :until(5)),
   ]
   tab = open_with(items, crew: 2)
-  tab.click("Shedding")
-  wait(1s)
+  show_trades(tab)
   expect stop_times(tab)[2] == "2:00" and tab.texts(css(".cost"))[2] == "−1 min"
   tab.click("Shed Winch")
   expect stop_times(tab)[2] == "3:00"
-}
-
-fn show_trades(tab: BrowserTab) {
-  tab.click("Shedding")
-  wait(1s)
 }
 
 // Lab ends at 6:00, so Recorder has to have the one person at 1:00.
 test "a row warns that shedding would lose a machine, and the outline says so afterwards" {
   tab = open_with(closet_and_lab(10), crew: 1)
   expect stop_times(tab)[1] == "1:00"
-  expect tab.texts(css(".verdict")) == ["Follow the card, and every machine stops cleanly."]
+  expect is_all_clear(tab)
   show_trades(tab)
   expect effects(tab, "Modem") == ["Worse Then Recorder can't stop cleanly"] and marks_losses(tab)
   tab.click("Shed Modem")

@@ -1,13 +1,10 @@
-// A small ship for the page tests, whose figures can be worked out by hand.
-//
+// Small ships for the page tests, whose figures can be worked out by hand.
+import ./fixtures { battery, machine, strip }
+import ../rules/ship { Item, Seconds, WattHours }
+
 // Small UPS holds 36,000 watt-seconds, which carries Switch for 10:00. So Switch starts stopping at
 // 9:30, and Recorder, which needs it, at 7:30. Big UPS holds 360,000. Recorder uses 57,000 of
 // those, and PC and Wall share the rest, at 300 W, until 16:50. That's rounded down to 16:45.
-import json
-import test_tabs { BrowserTab, css, open_blank_tab }
-import ./rules/fixtures { battery, machine, ship_with, strip }
-import ./rules/ship { Crew, Item, Margin, Seconds, WattHours }
-
 pub fn lab() -> List<Item> {
   [
     battery("Big UPS", "", 100),
@@ -43,24 +40,6 @@ pub fn near_misses() -> List<Item> {
   ]
 }
 
-pub fn open_with(items: List<Item>, crew: Crew? = none, margin: Margin = 0) -> BrowserTab {
-  tab = open_blank_tab()
-  tab.store(:local, "ship", json.encode(ship_with(items, margin: margin, crew: crew)))
-  tab.visit("/")
-  tab
-}
-
-pub fn row(name: Str) -> Text { css(".item-name", text: name) }
-
-pub fn stop_times(tab: BrowserTab) -> List<Text> {
-  tab.texts(css(".stop-time")).filter(it => not it.is_empty())
-}
-
-pub fn enter(tab: BrowserTab, field: Str, text: Str) {
-  tab.type(field, text)
-  tab.press("enter")
-}
-
 // For two people. One is at Recorder from 1:00 to 3:00, and the other has PC and then Server.
 pub fn lab_for_two() -> List<Item> {
   [
@@ -90,23 +69,4 @@ pub fn closet_and_rack(shutdown: Seconds) -> List<Item> {
     battery("Big", "", 1000),
     machine("Recorder", "Big", 100, shutdown, needs: ["Switch"]),
   ]
-}
-
-// What a machine's row in Shedding says, a line at a time.
-pub fn effects(tab: BrowserTab, name: Str) -> List<Text> {
-  cell = "tr:has([aria-label='Shed {name}']) .effects"
-  tab.texts(css("{cell} > span")).chunks(2).map(line => line.join(" "))
-}
-
-// The outline's tags for the latest change, each after its machine's name.
-pub fn tags(tab: BrowserTab) -> List<Text> {
-  names = tab.texts(css("[role=treeitem]:has(.gain) .item-name"))
-  texts = tab.texts(css(".tags .gain"))
-  List.filled_by(names.size, at => "{names[at]} {texts[at]}")
-}
-
-// Whether all that's worse or lost, and nothing else, has the color of a loss.
-pub fn marks_losses(tab: BrowserTab) -> Bool {
-  tab.texts(css(".gain.is-loss"))
-    == tab.texts(css(".gain")).filter(it => it.starts_with("−") or it.starts_with("Worse"))
 }

@@ -1,5 +1,5 @@
 // Short ways to write an outline in a test. An item's id is also its name, and "" is the mains.
-import ./ship {
+import ../rules/ship {
   Battery, Crew, Item, Kind, Machine, Margin, Percent, Policy, Seconds, Ship, WattHours, Watts,
 }
 
