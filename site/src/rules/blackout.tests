@@ -1,115 +1,14 @@
 // Plays out generated ships one second at a time, with none of the planner's arithmetic.
-import random
 import ./findings { Finding, Severity, Trouble }
-import ./margin { near_thing }
 import ./outcome { Outcome }
 import ./plan { Plan }
-import ./ship { Item, Margin, Percent, Policy, Seconds, Ship }
+import ./ship { Item, Margin, Ship }
 import ./stretching
 import ./wiring { positions }
 import ../explain
-import ../testing/fixtures { battery, machine, strip }
+import ../testing/fixtures { with_kept_machines_shed }
+import ../testing/generators { Trial, build, near_thing }
 import ../words { clock }
-
-pub type Small = Int where 0 <= it <= 9
-
-// `wear` is the part of a battery that isn't usable.
-pub type Shape =
-  | ups(size: Small, rating: Small, wear: Percent)
-  | bar
-  | load(watts: Small, time: Small, wanted: Small)
-
-pub data Sketch { shape: Shape, outlet: Small, need: Small, other_need: Small }
-pub type Sketches = List<Sketch> where it.size <= 9
-
-pub data Voyage {
-  sketches: Sketches,
-  wear: Percent,
-  reaction: Seconds,
-  margin: Margin,
-  is_sorted: Bool,
-}
-
-// A generated Voyage can have any figures, but is often small or hopeless. A busy one never is.
-pub type Trial = any_figures(Voyage) | busy(seed: u32)
-
-// Round figures come up often, since they make the ties in which a second matters.
-fn busy_voyage(seed: u32) -> Voyage {
-  var rng = random.new(seed)
-  var sketches = List<Sketch>()
-  for _ in 0..9 {
-    (first, second, third) = (small(edit rng), small(edit rng), small(edit rng))
-    shape: Shape = match small(edit rng) {
-      0..=2 => :ups(first, second, wear(edit rng))
-      3 => :bar
-      else => :load(first, second, third)
-    }
-
-    (outlet, need, other_need) = (small(edit rng), small(edit rng), small(edit rng))
-    sketches.push(Sketch { shape, outlet, need, other_need })
-  }
-
-  reaction = [0, 60, rng.below(300)][rng.below(3)]
-  Voyage {
-    sketches,
-    wear: wear(edit rng),
-    reaction,
-    margin: rng.below(51),
-    is_sorted: rng.chance(0.5),
-  }
-}
-
-fn small(edit rng: random.Rng) -> Small { rng.below(10) }
-
-fn wear(edit rng: random.Rng) -> Percent { rng.below(2) * rng.below(60) }
-
-// Every ship has at least one battery, and most items are plugged into something. Each id begins
-// with `room`.
-pub fn build(trial: Trial, room: Str = "") -> Ship {
-  voyage = match trial {
-    :any_figures(it) => it
-    :busy(seed) => busy_voyage(seed)
-  }
-
-  var items: List<Item> = [
-    battery("{room}main", "", 30, own_watts: 30, usable_percent: 100 - voyage.wear),
-  ]
-  for at, sketch in voyage.sketches {
-    id = "{room}{at}"
-    outlets = items.filter(item => not item.is_machine())
-    parent = if sketch.outlet == 9 { "" } else { outlets[sketch.outlet % outlets.size].id }
-    machines = items.filter(item => item.is_machine())
-    needs = [sketch.need, sketch.other_need].filter_map(pick => copy machines.get(pick)?.id)
-    items.push(match sketch.shape {
-      :ups(size, rating, worn) => battery(
-        id,
-        parent,
-        size * 4,
-        own_watts: 40,
-        max_watts: 1000 - rating * 100,
-        usable_percent: 100 - worn,
-      )
-      :bar => strip(id, parent)
-      :load(watts, time, wanted) =>
-        machine(id, parent, watts * 23, time * 17, needs: needs, policy: policy(wanted))
-    })
-  }
-
-  // Without this, no machine would need one that's listed after it.
-  if voyage.is_sorted {
-    items.sort_by(item => if item.is_machine() { item.watts() } else { -1 })
-  }
-
-  Ship { name: "RV Test", reaction_seconds: voyage.reaction, margin_percent: voyage.margin, items }
-}
-
-table policy(wanted: Small) -> Policy {
-  0..=4  => :keep
-  5 or 6 => :shed
-  7      => :until(1)
-  8      => :until(4)
-  else   => :until(11)
-}
 
 // The batteries between an item and the mains, nearest first.
 fn batteries_over(items: [Item], item: Item) -> List<Size> {
@@ -352,14 +251,6 @@ test "no kept machine could have two more minutes" (trial: Trial) {
       expect not quickest.delayed(network, margin, later).is_as_safe_as(quickest, network)
     }
   }
-}
-
-pub fn with_kept_machines_shed(take ship: Ship) -> Ship {
-  for edit item in ship.items {
-    if edit item.kind is :machine(it) and it.policy() is :keep { it.is_shed = true }
-  }
-
-  ship
 }
 
 test "a set time is served first, and is only missed for want of power" (trial: Trial) {

@@ -3,11 +3,12 @@ import ./findings { is_cut }
 import ./outcome { Outcome }
 import ./plan { Plan }
 import ./readings
-import ./shedding { close_call, expect_true_trades }
+import ./shedding { expect_true_trades }
 import ./ship { Item, Seconds, Ship }
 import ./timetable { Timetable }
-import ./watch { Night, Watch, crewed, expect_true_rescues }
+import ./watch { Night, expect_true_rescues }
 import ../testing/fixtures { battery, machine, ship_with }
+import ../testing/generators { Sample, Watch, ticked }
 import ../words { clock }
 
 // Each machine's start without the tick, and then with it.
@@ -59,18 +60,6 @@ test "the extra second's wait for a cut stays" {
   crew: Crew? = each(none, 8)
   expect moves(items, crew: crew) == ["1:00 to 1:00", "3:01 to 3:01"]
   expect moves(items + logger, crew: crew) == ["1:00 to 1:00", "3:01 to 3:01", "5:00 to 5:00"]
-}
-
-type Sample = ample(Watch) | with_crew(Watch) | close(seed: u32)
-
-fn ticked(sample: Sample) -> Ship {
-  ship = match sample {
-    :ample(watch) => Ship { ..crewed(watch), crew: none }
-    :with_crew(watch) => crewed(watch)
-    :close(seed) => close_call(seed)
-  }
-
-  Ship { ..ship, has_whole_minutes: true }
 }
 
 fn night_at(ship: Ship, starts: List<Int>) -> Night {

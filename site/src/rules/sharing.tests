@@ -1,39 +1,10 @@
 // Generated ships whose batteries last for hours, so that there's much to share out.
-import random
 import ./findings
 import ./plan { Plan }
 import ./readings
-import ./ship { Item, Policy, Ship }
+import ./ship { Ship }
 import ../explain
-import ../testing/fixtures { battery, machine, ship_with }
-
-// Each machine has one of `policies`.
-pub fn long_haul(seed: u32, policies: [Policy]) -> Ship {
-  var rng = random.new(seed), items = List<Item>()
-  batteries = 1 + rng.below(4)
-  for at in 0..batteries {
-    outlet = if at > 0 and rng.chance(0.3) { "UPS {rng.below(at)}" } else { "" }
-    watt_hours = [50, 200, 1000, 50 + rng.below(1000)][rng.below(4)]
-    items.push(battery("UPS {at}", outlet, watt_hours, own_watts: rng.below(2) * 20))
-  }
-
-  for at in 0..3 + rng.below(8) {
-    needs = List.filled_by(at, it => "#{it}").filter(_ => rng.chance(0.1))
-    items.push(
-      machine(
-        "#{at}",
-        "UPS {rng.below(batteries)}",
-        [5, 50, 200, 20 + rng.below(300)][rng.below(4)],
-        [0, 30, 90, rng.below(300)][rng.below(4)],
-        needs: needs,
-        policy: policies[rng.below(policies.size)],
-        hands_on: [0, 30, 30, 30, rng.below(200)][rng.below(5)],
-      )
-    )
-  }
-
-  ship_with(items, margin: rng.below(2) * 15, crew: [1, 1, 2, 3][rng.below(4)])
-}
+import ../testing/generators { long_haul }
 
 fn is_all_clear(plan: Plan) -> Bool {
   explain.verdict(plan, findings.find_all(plan)).severity == :note

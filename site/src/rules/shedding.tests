@@ -1,10 +1,8 @@
-import random
-import ./blackout { Trial, build, play, relies_on }
-import ./ship { Item, Policy }
+import ./blackout { play, relies_on }
 import ./standing { Fate }
-import ./watch { Watch, crewed }
 import ./wiring { positions }
-import ../testing/fixtures { battery, machine, ship_with }
+import ../testing/fixtures { battery, machine, ship_with, with_shed }
+import ../testing/generators { Trial, Watch, build, close_call, crewed }
 
 // Kept, the recorder and the sonar are both off at 30:00, and the switch follows the recorder. With
 // the recorder off at 2:00, the sonar has 348,000 watt-seconds, or 58:00.
@@ -60,30 +58,6 @@ pub fn figure(before: Lot, after: Lot) -> Int {
   if before.plight != after.plight { return 0 }
   longer = after.seconds - before.seconds
   if after.plight is :unpowered | :untroubled { longer } else { -longer }
-}
-
-pub fn with_shed(take ship: Ship, at: Size, is_shed: Bool) -> Ship {
-  if edit ship.items[at].kind is :machine(it) { it.is_shed = is_shed }
-  ship
-}
-
-// One person has five machines, each on a battery with up to five minutes to spare. So a place in
-// the queue often decides how a machine ends, which it seldom does on the other generated ships.
-pub fn close_call(seed: u32) -> Ship {
-  var rng = random.new(seed), items = List<Item>()
-  for at in 0..5 {
-    needs = positions(at).filter(_ => rng.chance(0.15)).map(it => "#{it}")
-    (shutdown, hands_on) = ([0, 30, 240, 300][rng.below(4)], 30 + rng.below(2) * 30)
-    policy = [Policy.keep, :keep, :shed, :until(3)][rng.below(4)]
-
-    // Each watt-hour lasts 30 s.
-    items.push(battery("UPS {at}", "", shutdown / 30 + 2 + rng.below(11), own_watts: 20))
-    items.push(
-      machine("#{at}", "UPS {at}", 100, shutdown, needs: needs, policy: policy, hands_on: hands_on)
-    )
-  }
-
-  ship_with(items, margin: rng.below(3) * 10, crew: 1)
 }
 
 table fate_of(plight: Plight) -> Fate {

@@ -1,56 +1,10 @@
 // Whether a machine could run on for free, judged by blackouts that are played out.
-import random
-import ./blackout {
-  Trial, build, expect_as_safe_as_quickest, expect_set_times_first, play, starts_of,
-}
+import ./blackout { expect_as_safe_as_quickest, expect_set_times_first, play, starts_of }
 import ./findings
 import ./plan { Plan }
-import ./ship { Item, Policy, Ship }
 import ./watch { Night }
 import ../testing/fixtures { battery, machine, ship_with }
-
-// Heavy loads that wait for each other, on a battery that also carries packs with light ones.
-fn with_packs(seed: u32) -> Ship {
-  var rng = random.new(seed)
-  var items: List<Item> = [
-    battery("Lab", "", 30 + rng.below(100), own_watts: 20),
-    battery("Pack", "Lab", 10 + rng.below(30), own_watts: 15),
-    battery(
-      "Spare",
-      ["Lab", "Pack", ""][rng.below(3)],
-      10 + rng.below(30),
-      own_watts: 15,
-      max_watts: [10, 30, 1000][rng.below(3)],
-    ),
-    battery("Mini", "Spare", 10 + rng.below(20), own_watts: 15),
-  ]
-  for at in 0..3 + rng.below(5) {
-    outlet = if at < 2 { "Lab" } else { items[rng.below(4)].id }
-    needs =
-      List.filled_by(at, it => "#{it}").filter(_ => rng.chance(if at == 1 { 0.7 } else { 0.1 }))
-    items.push(
-      machine(
-        "#{at}",
-        outlet,
-        if outlet == "Lab" { 100 + rng.below(200) } else { 1 + rng.below(20) },
-        [0, 30, 120, rng.below(200)][rng.below(4)],
-        needs: needs,
-        policy: [Policy.keep, :keep, :keep, :shed, :until(20), :until(60)][rng.below(6)],
-      )
-    )
-  }
-
-  ship_with(items, margin: rng.below(2) * 15)
-}
-
-type Outline = any_ship(Trial) | packs(seed: u32)
-
-fn Outline.ship(self) -> Ship {
-  match self {
-    :any_ship(trial) => build(trial)
-    :packs(seed) => with_packs(seed)
-  }
-}
+import ../testing/generators { Outline, Trial, build, with_packs }
 
 // Starts a machine 15 minutes later. The kept machines that it relies on wait, and no others do.
 fn run_longer(card: Night, at: Size) -> Night {

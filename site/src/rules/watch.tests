@@ -1,36 +1,13 @@
 // Generated ships with a small crew, checked against the ticket's words and blackouts played out.
-import random
-import ./blackout {
-  Trial, build, play, puts_off_a_cut, reliants_of, relies_on, with_kept_machines_shed,
-}
+import ./blackout { play, puts_off_a_cut, reliants_of, relies_on }
 import ./plan { Plan }
 import ./readings
 import ./rescue { Rescue }
 import ./ship { Crew, Ship }
 import ./timetable { Timetable }
 import ./wiring { positions }
-
-// `seed` picks the crew and the hands-on times. Most trials have a machine that's beyond help, and
-// so little choice of times, unless they're made roomy.
-pub data Watch { trial: Trial, seed: u32, is_roomy: Bool }
-
-pub fn crewed(watch: Watch) -> Ship {
-  var ship = build(watch.trial), rng = random.new(watch.seed)
-  ship.crew = [1, 1, 2, 3][rng.below(4)]
-  for edit item in ship.items {
-    if edit item.kind is :machine(it) {
-      it.hands_on_seconds = [0, 17, 30, 30, 60, rng.below(100), rng.below(600)][rng.below(7)]
-    }
-
-    if not watch.is_roomy { continue }
-    if item.is_machine() and item.parent is none { item.parent = "main" }
-    if edit item.kind is :battery(it) {
-      (it.watt_hours, it.max_watts) = (it.watt_hours * 2 + 20, 100_000)
-    }
-  }
-
-  ship
-}
+import ../testing/fixtures { with_kept_machines_shed }
+import ../testing/generators { Watch, crewed }
 
 // A timetable, and the ends of power that come of playing it out.
 pub data Night { ship: Ship, starts: List<Int>, offs: List<Int>, ends: List<Int> }

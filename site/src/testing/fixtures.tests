@@ -1,7 +1,5 @@
 // Short ways to write an outline in a test. An item's id is also its name, and "" is the mains.
-import ../rules/ship {
-  Battery, Crew, Item, Kind, Machine, Margin, Percent, Policy, Seconds, Ship, WattHours, Watts,
-}
+import ../rules/ship { Battery, Crew, Item, Kind, Machine, Margin, Percent, Policy, Seconds, Ship, WattHours, Watts }
 
 fn item(id: Str, parent: Str, kind: Kind) -> Item {
   Item { id, name: id, parent: if parent.is_empty() { none } else { parent }, kind }
@@ -36,4 +34,17 @@ pub fn machine(
 // The crew takes a minute to react.
 pub fn ship_with(items: List<Item>, margin: Margin = 0, crew: Crew? = none) -> Ship {
   Ship { name: "RV Test", reaction_seconds: 60, margin_percent: margin, crew, items }
+}
+
+pub fn with_kept_machines_shed(take ship: Ship) -> Ship {
+  for edit item in ship.items {
+    if edit item.kind is :machine(it) and it.policy() is :keep { it.is_shed = true }
+  }
+
+  ship
+}
+
+pub fn with_shed(take ship: Ship, at: Size, is_shed: Bool) -> Ship {
+  if edit ship.items[at].kind is :machine(it) { it.is_shed = is_shed }
+  ship
 }
