@@ -1,9 +1,10 @@
 // Generated ships on which a switch's power ends at about the time that its users are off.
-import ./blackout { expect_true_findings, play, reliants_of }
 import ./findings
 import ./plan { Plan }
 import ../explain
+import ../testing/checks { expect_true_findings }
 import ../testing/generators { near_thing }
+import ../testing/playback { play, reliants_of }
 
 test "with the all-clear, weaker batteries leave no machine on without one that it relies on" (
   seed: u32,

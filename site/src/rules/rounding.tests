@@ -1,14 +1,14 @@
-import ./blackout { expect_true_findings, puts_off_a_cut }
 import ./findings { is_cut }
 import ./outcome { Outcome }
 import ./plan { Plan }
 import ./readings
-import ./shedding { expect_true_trades }
 import ./ship { Item, Seconds, Ship }
 import ./timetable { Timetable }
-import ./watch { Night, expect_true_rescues }
+import ../testing/checks { expect_true_findings, expect_true_rescues, expect_true_trades }
 import ../testing/fixtures { battery, machine, ship_with }
 import ../testing/generators { Sample, Watch, ticked }
+import ../testing/night { Night }
+import ../testing/playback { puts_off_a_cut }
 import ../words { clock }
 
 // Each machine's start without the tick, and then with it.

@@ -1,10 +1,61 @@
-// Whether a machine could run on for free, judged by blackouts that are played out.
-import ./blackout { expect_as_safe_as_quickest, expect_set_times_first, play, starts_of }
 import ./findings
 import ./plan { Plan }
-import ./watch { Night }
-import ../testing/fixtures { battery, machine, ship_with }
+import ./ship { Ship }
+import ../testing/checks { expect_as_safe_as_quickest, expect_rooms_apart }
+import ../testing/fixtures { battery, machine, ship_with, with_kept_machines_shed }
 import ../testing/generators { Outline, Trial, build, with_packs }
+import ../testing/night { Night }
+import ../testing/playback { play }
+
+test "no kept machine could have two more minutes" (trial: Trial) {
+  ship = build(trial)
+  plan = Plan.of(ship)
+  (network, margin) = (plan.network, ship.margin_percent)
+  quickest = Outcome.quickest(network, margin, ship.reaction_seconds)
+
+  // Rounding leaves a little energy over, so it's the unrounded times that have no room to spare.
+  wishes = latest_wishes(network, margin, quickest, is_rounded: false)
+  exact = quickest.delayed(network, margin, wishes).timetable.starts
+
+  // These have run on, by 15 minutes from a rounded time, or else to their set times.
+  runners = positions(exact.size).filter(at => {
+    plan.start(at) > exact[at] + 15 * 60 - 30
+      or plan.start(at) >= ship.items[at].wanted_until() > exact[at]
+  })
+
+  for at, item in network.items {
+    :machine(it) = item.kind else continue
+    expect plan.start(at) <= exact[at] or not runners.is_empty()
+    expect plan.start(at) > exact[at] - 15
+      or runners.any(runner => ship.items[runner].wanted_until() > exact[runner])
+    if it.policy() is :keep {
+      var later = copy exact
+      later[at] += 120
+      expect not quickest.delayed(network, margin, later).is_as_safe_as(quickest, network)
+    }
+  }
+}
+
+test "a set time is served first, and is only missed for want of power" (trial: Trial) {
+  set_time_limit(120s)
+  expect_set_times_first(build(trial))
+}
+
+fn expect_set_times_first(ship: Ship) {
+  (plan, alone) = (Plan.of(ship), Plan.of(with_kept_machines_shed(ship)))
+  (network, margin) = (alone.network, ship.margin_percent)
+  quickest = Outcome.quickest(network, margin, ship.reaction_seconds)
+  exact = latest_wishes(network, margin, quickest, is_rounded: false)
+  for at, item in ship.items {
+    if item.wanted_until() == 0 { continue }
+    expect plan.start(at) >= alone.start(at)
+    if plan.start(at) < item.wanted_until() {
+      var later = copy exact
+      later[at] = min(plan.start(at) + 120, item.wanted_until())
+      expect not quickest.delayed(network, margin, later).is_as_safe_as(quickest, network)
+    }
+  }
+}
 
 // Starts a machine 15 minutes later. The kept machines that it relies on wait, and no others do.
 fn run_longer(card: Night, at: Size) -> Night {
@@ -46,9 +97,7 @@ test "running on costs no machine its clean stop, its margin or its set time" (s
 
 test "a machine that runs on doesn't change the times in another room" (seed: u32, other: Trial) {
   set_time_limit(120s)
-  ship = with_packs(seed)
-  (fore, aft) = (ship.items, build(other, room: "aft ").items)
-  expect starts_of(ship, fore + aft) == starts_of(ship, fore) + starts_of(ship, aft)
+  expect_rooms_apart(with_packs(seed), build(other, room: "aft ").items)
 }
 
 // Lab ends at 30:00 and Pack at 1:30:00. Toy would then trip, and Spare would carry Logger on.

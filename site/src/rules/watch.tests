@@ -1,56 +1,12 @@
-// Generated ships with a small crew, checked against the ticket's words and blackouts played out.
-import ./blackout { play, puts_off_a_cut, reliants_of, relies_on }
+// Generated ships with a small crew, checked against blackouts that are played out.
 import ./plan { Plan }
 import ./readings
-import ./rescue { Rescue }
-import ./ship { Crew, Ship }
-import ./timetable { Timetable }
-import ./wiring { positions }
+import ./ship { Ship }
+import ../testing/checks { expect_true_rescues }
 import ../testing/fixtures { with_kept_machines_shed }
 import ../testing/generators { Watch, crewed }
-
-// A timetable, and the ends of power that come of playing it out.
-pub data Night { ship: Ship, starts: List<Int>, offs: List<Int>, ends: List<Int> }
-
-pub fn Night.of(ship: Ship, timetable: Timetable) -> Night {
-  ends = play(ship.items, timetable.offs).ends
-  Night { ship, starts: timetable.starts, offs: timetable.offs, ends }
-}
-
-fn machines(ship: Ship) -> List<Size> {
-  positions(ship.items.size).filter(at => ship.items[at].is_machine())
-}
-
-fn Night.hands_on(self, at: Size) -> Int { @ship.items[at].hands_on_seconds() }
-
-// Whether a machine's step would take a person, if it started at `start`.
-fn Night.wants_person(self, at: Size, start: Int) -> Bool {
-  is_cut = start + @ship.items[at].shutdown_seconds() > @ends[at]
-  @hands_on(at) > 0 and not (is_cut and @ends[at] <= start)
-}
-
-// The machines that have a person at them.
-fn Night.in_hand(self, second: Int) -> List<Size> {
-  machines(@ship).filter(at => {
-    @wants_person(at, @starts[at]) and @starts[at] <= second < @starts[at] + @hands_on(at)
-  })
-}
-
-// A blank crew has a person for every machine.
-fn Night.crew(self) -> Int {
-  if @ship.crew is some(crew) { crew } else { @ship.items.size }
-}
-
-// When all that rely on a machine are off, and have had their rows on the card.
-pub fn Night.ready(self, at: Size) -> Int {
-  releases =
-    reliants_of(@ship.items, @ship.items[at]).map(it => max(@starts[it], min(@offs[it], @ends[it])))
-  max(@ship.reaction_seconds, releases.max() else 0)
-}
-
-pub fn Night.can_be_worked(self) -> Bool {
-  machines(@ship).all(at => @starts[at] >= @ready(at) and @in_hand(@starts[at]).size <= @crew())
-}
+import ../testing/night { Night, machines }
+import ../testing/playback { play, puts_off_a_cut, relies_on }
 
 // Whether a machine that needs no shutdown has to let a second go by, so as not to put off a cut.
 fn Night.waits_for_a_cut(self, at: Size) -> Bool {
@@ -123,40 +79,6 @@ test "the times stay if the crew can work them, and the card can always be worke
     people = card.in_hand(card.starts[at]).filter_map(it => plan.people[it])
     expect Set.of(people).size == people.size and people.all(person => person <= card.crew())
   }
-}
-
-// A machine wants some power, which is its own or that of one it relies on, for `shortfall` seconds
-// past its `end`.
-data Risk { machine: Size, end: Int, shortfall: Int, is_its_own_cut: Bool }
-
-// Each way in which a night could go wrong, with full batteries and then with weaker ones.
-fn Night.risks(self) -> List<Risk> {
-  var found = List<Risk>()
-  for is_full in [true, false] {
-    ends = play(@ship.items, @offs, margin: if is_full { 0 } else { @ship.margin_percent }).ends
-    for at in machines(@ship) {
-      end = ends[at]
-      found.push(Risk { machine: at, end, shortfall: @offs[at] - end, is_its_own_cut: is_full })
-      for machine in reliants_of(@ship.items, @ship.items[at]) {
-        shortfall = min(@offs[machine], @ends[machine]) - end
-        found.push(Risk { machine, end, shortfall, is_its_own_cut: false })
-      }
-    }
-  }
-
-  found
-}
-
-// No risk is new, and none has its power end sooner. Nor does any shortfall grow, except as a
-// result of putting off a machine's cut.
-pub fn Night.is_as_safe_as(self, other: Night) -> Bool {
-  (risks, others) = (@risks(), other.risks())
-  positions(risks.size).all(at => {
-    (risk, before, machine) = (risks[at], others[at], risks[at].machine)
-    is_put_off = other.offs[machine] > other.ends[machine] and @ends[machine] > other.ends[machine]
-    is_held = risk.shortfall <= before.shortfall or (is_put_off and not risk.is_its_own_cut)
-    risk.shortfall <= 0 or (before.shortfall > 0 and risk.end >= before.end and is_held)
-  })
 }
 
 test "no machine is worse off than in the rush" (watch: Watch) {
@@ -260,21 +182,4 @@ test "a machine that's lost for lack of hands gets the smallest larger crew that
 ) {
   set_time_limit(120s)
   expect_true_rescues(crewed(watch))
-}
-
-pub fn expect_true_rescues(ship: Ship) {
-  found = rescue.find_all(ship, Plan.of(ship))
-  crews: List<Crew?> = [none, 1, 2, 3, 4, 5, 6, 7, 8]
-  nights = crews.map(crew => Night.of(ship, Plan.of(Ship { ..ship, crew }).timetable))
-  own = ship.crew else 0
-  for at, item in ship.items {
-    is_saved = nights.map(night => night.offs[at] <= night.ends[at])
-    if item.shutdown_seconds() == 0 or is_saved[own] or not is_saved[0] {
-      expect not found.has(at)
-    } else {
-      smallest = positions(9).first_where(size => size > own and is_saved[size])
-      expect found.get(at)
-        == if smallest is some(size) { Rescue.by_crew(size) } else { :by_no_crew }
-    }
-  }
 }

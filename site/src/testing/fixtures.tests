@@ -1,5 +1,7 @@
 // Short ways to write an outline in a test. An item's id is also its name, and "" is the mains.
-import ../rules/ship { Battery, Crew, Item, Kind, Machine, Margin, Percent, Policy, Seconds, Ship, WattHours, Watts }
+import ../rules/ship {
+  Battery, Crew, Item, Kind, Machine, Margin, Percent, Policy, Seconds, Ship, WattHours, Watts,
+}
 
 fn item(id: Str, parent: Str, kind: Kind) -> Item {
   Item { id, name: id, parent: if parent.is_empty() { none } else { parent }, kind }

@@ -1,6 +1,5 @@
 import test_tabs { css }
 import ../testing/fixtures { battery, machine }
-import ../testing/generators { Small }
 import ../testing/lab { lab }
 import ../testing/page { enter, open_with, row, stop_times }
 

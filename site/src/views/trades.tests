@@ -1,10 +1,12 @@
 import test_tabs { BrowserTab, css, open_tab, wait }
-import ../rules/shedding { Lot, figure, lots }
 import ../rules/ship { Ship }
 import ../testing/fixtures { battery, machine, with_shed }
 import ../testing/generators { close_call }
 import ../testing/lab { closet, closet_and_lab, closet_and_rack, lab, lab_with_cut }
-import ../testing/page { effects, enter, is_all_clear, marks_losses, open_with, row, show_trades, stop_times, tags }
+import ../testing/lots { Lot, figure, lots }
+import ../testing/page {
+  effects, enter, is_all_clear, marks_losses, open_with, row, show_trades, stop_times, tags,
+}
 import ../words { signed_span }
 
 with test_tabs
