@@ -2,11 +2,12 @@ import ./findings { is_cut }
 import ./outcome { Outcome }
 import ./plan { Plan }
 import ./readings
+import ./rescue
 import ./ship { Item, Seconds, Ship }
 import ./timetable { Timetable }
 import ../testing/checks { expect_true_findings, expect_true_rescues, expect_true_trades }
-import ../testing/fixtures { battery, machine, ship_with }
-import ../testing/generators { Sample, Watch, ticked }
+import ../testing/fixtures { battery, machine, on_own_battery, ship_with, strip }
+import ../testing/generators { Sample, ticked }
 import ../testing/night { Night }
 import ../testing/playback { puts_off_a_cut }
 import ../words { clock }
@@ -114,24 +115,77 @@ test "a rounded card's trades agree with blackouts that are played out" (sample:
   expect_true_trades(ticked(sample))
 }
 
-// Item 2 can't be saved, and is cut off at 7:29. Item 3 shares its battery, and starts at 1:15.
-test "a cut follows from the new starts, unless another machine's turn counts on it" {
-  var ship = ticked(:with_crew(Watch { trial: :busy(13_096), seed: 13_103, is_roomy: false }))
-  free = Plan.of(ship)
-  expect [free.start(3), free.ends[2]].map(clock) == ["1:00", "7:37"]
+// Sonar is lost, and is cut off at 7:29. Winch shares its battery, and starts at 1:15.
+fn with_a_lost_sonar() -> Ship {
+  items = [
+    battery("Main", "", 30, own_watts: 30),
+    battery("Pack", "Main", 4, own_watts: 40, max_watts: 600, usable_percent: 61),
+    machine("Sonar", "Main", 23, 102, policy: :until(1), hands_on: 240),
+    machine("Winch", "Main", 23, 34, hands_on: 60),
+    machine("Logger", "Pack", 161, 0, policy: :until(4)),
+    strip("Strip", "Pack"),
+    battery("Spare", "Main", 32, own_watts: 40, max_watts: 700),
+    machine("Radar", "Spare", 69, 136, needs: ["Sonar"], hands_on: 234),
+    battery("Mini", "Spare", 28, own_watts: 40, max_watts: 500),
+    machine("Modem", "Strip", 138, 34, needs: ["Sonar"], policy: :until(1), hands_on: 27),
+  ]
+  Ship { ..ship_with(items, margin: 31, crew: 1), reaction_seconds: 0 }
+}
 
-  server = machine("Server", "Rack", 30, 30, policy: :shed, hands_on: 0)
-  ship.items.extend([battery("Rack", "", 20, own_watts: 40), server])
-  if edit ship.items[2].kind is :machine(it) { it.needs.push("Server") }
+test "a cut follows from the new starts, unless another machine's turn counts on it" {
+  var ship = Ship { ..with_a_lost_sonar(), has_whole_minutes: true }
+  (sonar, winch, server) = (2, 3, 11)
+  free = Plan.of(ship)
+  expect [free.start(winch), free.ends[sonar]].map(clock) == ["1:00", "7:37"]
+
+  ship.items.push(battery("Rack", "", 20, own_watts: 40))
+  ship.items.push(machine("Server", "Rack", 30, 30, policy: :shed, hands_on: 0))
+  if edit ship.items[sonar].kind is :machine(it) { it.needs.push("Server") }
   held = Plan.of(ship)
-  expect [held.start(3), held.ends[2], held.start(11)].map(clock) == ["1:15", "7:29", "7:29"]
+  expect [held.start(winch), held.ends[sonar], held.start(server)].map(clock)
+    == ["1:15", "7:29", "7:29"]
   expect_true_rounding(ship)
 }
 
-test "a machine that rounding saves is no longer lost, and a larger crew's card is rounded too" {
-  ship = ticked(:close(3073))
+// Winch's power ends at 9:30. It would be off at 9:45, and on whole minutes it's off just in time.
+test "a machine that rounding saves is no longer lost" {
+  items = on_own_battery("Sonar", 19, 240, policy: :shed)
+    + on_own_battery("Winch", 19, 240, policy: :shed)
+    + on_own_battery("Logger", 12, 30, needs: ["Sonar"], hands_on: 60)
+    + on_own_battery("Radar", 14, 240, needs: ["Sonar", "Winch"], policy: :until(3))
+    + on_own_battery("Modem", 17, 300, policy: :until(3), hands_on: 60)
+  ship = Ship { ..ship_with(items, margin: 20, crew: 1), has_whole_minutes: true }
   (exact, rounded) = (Plan.of(Ship { ..ship, has_whole_minutes: false }), Plan.of(ship))
   expect readings.machines(exact).any(at => is_cut(exact, at) and not is_cut(rounded, at))
   expect_true_findings(ship)
-  for seed in [u32(649), 1263] { expect_true_rescues(ticked(:close(seed))) }
+}
+
+// Winch has to start by 2:00. Two people get to it at 2:15, which is rounded to 2:00.
+fn with_winch_due_by_two_minutes() -> Ship {
+  items = on_own_battery("Sonar", 4, 30, hands_on: 60)
+    + on_own_battery("Winch", 12, 240)
+    + on_own_battery("Logger", 6, 30, policy: :until(3), hands_on: 60)
+    + on_own_battery("Radar", 8, 0, hands_on: 60)
+    + on_own_battery("Modem", 5, 30, needs: ["Radar"])
+  ship_with(items, margin: 10, crew: 1)
+}
+
+// The same goes for this Winch, which also has to wait for Logger and Radar.
+fn with_winch_waiting_for_two_others() -> Ship {
+  items = on_own_battery("Sonar", 4, 0, policy: :until(3), hands_on: 60)
+    + on_own_battery("Winch", 14, 300, policy: :until(3))
+    + on_own_battery("Logger", 13, 30, needs: ["Winch"])
+    + on_own_battery("Radar", 7, 0, needs: ["Winch"], policy: :until(3))
+    + on_own_battery("Modem", 6, 0, needs: ["Sonar"])
+  ship_with(items, margin: 10, crew: 1)
+}
+
+test "the crew that would save a machine goes by that crew's rounded card" {
+  winch = 3
+  for exact in [with_winch_due_by_two_minutes(), with_winch_waiting_for_two_others()] {
+    rounded = Ship { ..exact, has_whole_minutes: true }
+    expect rescue.find_all(exact, Plan.of(exact))[winch] == :by_crew(3)
+    expect rescue.find_all(rounded, Plan.of(rounded))[winch] == :by_crew(2)
+    expect_true_rescues(rounded)
+  }
 }

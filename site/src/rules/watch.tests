@@ -3,7 +3,7 @@ import ./plan { Plan }
 import ./readings
 import ./ship { Ship }
 import ../testing/checks { expect_true_rescues }
-import ../testing/fixtures { with_kept_machines_shed }
+import ../testing/fixtures { battery, machine, ship_with, strip, with_kept_machines_shed }
 import ../testing/generators { Watch, crewed }
 import ../testing/night { Night, machines }
 import ../testing/playback { play, puts_off_a_cut, relies_on }
@@ -169,9 +169,61 @@ test "no set time is missed for the sake of a kept machine" (watch: Watch) {
   }
 }
 
+// Camera has the one person from 2:42 to 10:53, and Main ends at 11:36. Sonar and Radar are lost.
+fn with_a_long_job_before_the_cut() -> Ship {
+  items = [
+    battery("Main", "", 80, own_watts: 30),
+    strip("Strip", "Main"),
+    machine("Sonar", "Strip", 115, 102, policy: :until(11), hands_on: 17),
+    machine("Winch", "Strip", 207, 119, needs: ["Sonar"], policy: :shed, hands_on: 0),
+    machine("Logger", "Main", 184, 68, policy: :until(1)),
+    battery("Pack", "Main", 36, own_watts: 40),
+    machine("Radar", "Strip", 46, 102, policy: :shed, hands_on: 77),
+    machine("Modem", "Pack", 23, 153, needs: ["Radar", "Winch"], hands_on: 17),
+    machine("Camera", "Main", 23, 51, needs: ["Winch"], hands_on: 491),
+    machine("Plotter", "Pack", 92, 102, needs: ["Camera"], hands_on: 8),
+  ]
+  ship_with(items, margin: 1, crew: 1)
+}
+
+// Winch is lost. The rush has it cut at 9:53, and the card puts that off until 12:39.
+fn with_a_cut_put_off() -> Ship {
+  items = [
+    battery("Main", "", 80, own_watts: 30),
+    battery("Pack", "Main", 60, own_watts: 40, usable_percent: 85),
+    strip("Strip", "Pack"),
+    machine("Sonar", "Main", 0, 51, needs: ["Modem", "Radar"], policy: :until(11)),
+    machine("Winch", "Main", 46, 136, hands_on: 51),
+    machine("Logger", "Main", 92, 68, needs: ["Winch"], hands_on: 60),
+    machine("Radar", "Pack", 92, 102, hands_on: 78),
+    machine("Modem", "Pack", 138, 119, needs: ["Winch", "Logger"], policy: :shed, hands_on: 17),
+    machine("Camera", "Pack", 184, 68, hands_on: 537),
+    machine("Plotter", "Strip", 207, 34, needs: ["Modem"], policy: :until(11), hands_on: 17),
+  ]
+  Ship { ..ship_with(items, margin: 30, crew: 1), reaction_seconds: 0 }
+}
+
+// Logger has the one person until 6:31, and Pack ends at 7:01. Sonar, Winch and Radar are lost.
+fn with_three_lost_on_one_pack() -> Ship {
+  items = [
+    battery("Main", "", 30, own_watts: 30),
+    battery("Pack", "Main", 24, own_watts: 40, max_watts: 1000),
+    machine("Sonar", "Pack", 207, 51, hands_on: 60),
+    strip("Strip", "Pack"),
+    machine("Winch", "Pack", 69, 34, hands_on: 60),
+    battery("Spare", "Pack", 20, own_watts: 40, max_watts: 900, usable_percent: 85),
+    battery("Mini", "Main", 12, own_watts: 40, max_watts: 100),
+    machine("Logger", "Mini", 138, 0, hands_on: 391),
+    machine("Radar", "Pack", 0, 102, needs: ["Winch"], hands_on: 456),
+    machine("Modem", "Spare", 69, 102, needs: ["Sonar", "Winch"], hands_on: 17),
+  ]
+  Ship { ..ship_with(items, margin: 33, crew: 1), reaction_seconds: 0 }
+}
+
 test "a lost machine isn't kept running into the time that others gain for it" {
-  for seed in [u32(49_660), 56_180, 57_975] {
-    ship = crewed(Watch { trial: :busy(seed), seed: seed + 7, is_roomy: seed % 2 == 0 })
+  for ship in [
+    with_a_long_job_before_the_cut(), with_a_cut_put_off(), with_three_lost_on_one_pack(),
+  ] {
     (card, rush) = (Night.of(ship, Plan.of(ship).timetable), rush_of(ship))
     expect not machines(ship).any(at => card.dawdles(rush, at))
   }

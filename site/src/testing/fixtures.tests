@@ -33,6 +33,29 @@ pub fn machine(
   item(id, parent, :machine(details.with_policy(policy)))
 }
 
+// A machine, after a battery that carries it alone for 30 s with each watt-hour.
+pub fn on_own_battery(
+  id: Str,
+  watt_hours: WattHours,
+  shutdown_seconds: Seconds,
+  needs: List<Text> = [],
+  policy: Policy = :keep,
+  hands_on: Seconds = 30,
+) -> List<Item> {
+  [
+    battery("{id}'s UPS", "", watt_hours, own_watts: 20),
+    machine(
+      id,
+      "{id}'s UPS",
+      100,
+      shutdown_seconds,
+      needs: needs,
+      policy: policy,
+      hands_on: hands_on,
+    ),
+  ]
+}
+
 // The crew takes a minute to react.
 pub fn ship_with(items: List<Item>, margin: Margin = 0, crew: Crew? = none) -> Ship {
   Ship { name: "RV Test", reaction_seconds: 60, margin_percent: margin, crew, items }

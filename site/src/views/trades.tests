@@ -1,7 +1,6 @@
 import test_tabs { BrowserTab, css, open_tab, wait }
 import ../rules/ship { Ship }
-import ../testing/fixtures { battery, machine, with_shed }
-import ../testing/generators { close_call }
+import ../testing/fixtures { battery, machine, on_own_battery, ship_with, with_shed }
 import ../testing/lab { closet, closet_and_lab, closet_and_rack, lab, lab_with_cut }
 import ../testing/lots { Lot, figure, lots }
 import ../testing/page {
@@ -240,11 +239,9 @@ fn expect_true_tags(tab: BrowserTab, ship: Ship, changed: Ship) {
   expect marks_losses(tab)
 }
 
-// On these ships, shedding brings on each trouble, and makes some better. On the last two, a
-// machine is in trouble for being shed itself.
-test "the rows and the tags agree with blackouts that are played out" {
-  set_time_limit(120s)
-  ship = close_call(each(u32(9), 28, 39, 47, 113, 831))
+// Sheds or restores each machine in turn, and then changes the ship's settings. All that the rows
+// and the tags say has to agree with blackouts that are played out.
+fn expect_true_rows_and_tags(ship: Ship) {
   tab = open_with(ship.items, crew: ship.crew, margin: ship.margin_percent)
   for at, item in ship.items {
     if not item.is_machine() { continue }
@@ -262,4 +259,64 @@ test "the rows and the tags agree with blackouts that are played out" {
   expect_true_tags(tab, ship, ample)
   enter(tab, "Time to react (s)", "150")
   expect_true_tags(tab, ample, Ship { ..ample, reaction_seconds: 150 })
+}
+
+test "rows and tags are true where a machine is lost and another outlives it, whatever is shed" {
+  set_time_limit(120s)
+  items = on_own_battery("Sonar", 10, 0)
+    + on_own_battery("Winch", 11, 240, policy: :shed, hands_on: 60)
+    + on_own_battery("Logger", 22, 300, policy: :until(3))
+    + on_own_battery("Radar", 17, 300, needs: ["Winch"], policy: :shed, hands_on: 60)
+    + on_own_battery("Modem", 5, 0, policy: :until(3))
+  expect_true_rows_and_tags(ship_with(items, margin: 10, crew: 1))
+}
+
+test "rows and tags are true where a machine waits for one that needs it, and is lost either way" {
+  set_time_limit(120s)
+  items = on_own_battery("Sonar", 5, 0, hands_on: 60)
+    + on_own_battery("Winch", 12, 30, policy: :shed)
+    + on_own_battery("Logger", 16, 240, policy: :shed, hands_on: 60)
+    + on_own_battery("Radar", 14, 300, policy: :shed, hands_on: 60)
+    + on_own_battery("Modem", 19, 240, needs: ["Radar"], policy: :shed)
+  expect_true_rows_and_tags(ship_with(items, crew: 1))
+}
+
+test "rows and tags are true where shedding has a machine need the safety margin" {
+  set_time_limit(120s)
+  items = on_own_battery("Sonar", 8, 0)
+    + on_own_battery("Winch", 7, 30, policy: :shed)
+    + on_own_battery("Logger", 16, 300, policy: :until(3))
+    + on_own_battery("Radar", 12, 0, policy: :shed, hands_on: 60)
+    + on_own_battery("Modem", 12, 30, needs: ["Sonar"], policy: :until(3))
+  expect_true_rows_and_tags(ship_with(items, margin: 10, crew: 1))
+}
+
+test "rows and tags are true where shedding loses a machine that was in trouble already" {
+  set_time_limit(120s)
+  items = on_own_battery("Sonar", 7, 30, hands_on: 60)
+    + on_own_battery("Winch", 6, 30, hands_on: 60)
+    + on_own_battery("Logger", 8, 30, policy: :until(3), hands_on: 60)
+    + on_own_battery("Radar", 10, 240, needs: ["Sonar"], policy: :until(3), hands_on: 60)
+    + on_own_battery("Modem", 18, 300, policy: :shed, hands_on: 60)
+  expect_true_rows_and_tags(ship_with(items, crew: 1))
+}
+
+test "rows and tags are true where shedding one machine brings on several troubles" {
+  set_time_limit(120s)
+  items = on_own_battery("Sonar", 12, 0, hands_on: 60)
+    + on_own_battery("Winch", 6, 0, hands_on: 60)
+    + on_own_battery("Logger", 13, 30, needs: ["Sonar"], policy: :until(3))
+    + on_own_battery("Radar", 20, 240, needs: ["Sonar", "Logger"], hands_on: 60)
+    + on_own_battery("Modem", 11, 30, needs: ["Logger"])
+  expect_true_rows_and_tags(ship_with(items, margin: 20, crew: 1))
+}
+
+test "rows and tags are true where a machine is lost for being shed itself" {
+  set_time_limit(120s)
+  items = on_own_battery("Sonar", 13, 240)
+    + on_own_battery("Winch", 10, 30, hands_on: 60)
+    + on_own_battery("Logger", 13, 30, policy: :until(3))
+    + on_own_battery("Radar", 14, 300, policy: :shed)
+    + on_own_battery("Modem", 8, 30, needs: ["Winch"], policy: :shed, hands_on: 60)
+  expect_true_rows_and_tags(ship_with(items, crew: 1))
 }
