@@ -1,17 +1,16 @@
-// Shares out the batteries' time for a short-handed crew. Starting from the rush, the times at
-// which the machines are off rise together, as in stretching.stet. But here a machine that moves
-// needs a gap in the crew's time, and leaves one that others move up into.
+// Shares out the batteries' time for a short-handed crew. Starting from the rush, it raises the
+// machines' times as levels.stet describes. A machine that moves needs a gap in the crew's time,
+// and leaves one that others move up into.
 //
-// Each card is compared with the one before, so a machine that's short of time keeps what it gains.
 // Nothing here is proved. Plan.of checks the answer before it uses it.
 import ./fitting
+import ./levels { down_to_tick, least_gain, short_of_goals, watch_tick }
 import ./network { Network }
 import ./outcome { Outcome }
 import ./power { Time, horizon }
 import ./roster { dark_from }
 import ./rushing { Rush }
 import ./ship { Crew, Margin }
-import ./stretching { least_gain, watch_tick }
 import ./timetable { Timetable }
 import ./wiring { positions }
 
@@ -22,7 +21,13 @@ const most_refits = 8
 type Manner = in_turn | giving_way | going_first
 
 // `card` is what comes of fitting the machines in at their `wishes`, or as soon after as can be.
-type Search { network: read Network, margin: Margin, crew: Crew, card: Outcome, wishes: List<Int> }
+type CrewSearch {
+  network: read Network,
+  margin: Margin,
+  crew: Crew,
+  card: Outcome,
+  wishes: List<Int>,
+}
 
 // `ample` has the starts for enough people.
 pub fn latest_timetable(
@@ -33,8 +38,8 @@ pub fn latest_timetable(
   ample: [Int],
 ) -> Timetable {
   card = rush.outcome(network, margin)
-  var search = Search { network, margin, crew, card, wishes: rush.wishes }
-  set_times = network.items.map(item => item.wanted_until())
+  var search = CrewSearch { network, margin, crew, card, wishes: rush.wishes }
+  set_times = levels.set_times(network)
   search.rise(search.free_to_rise(set_times), set_times)
   _ = search.serve(set_times, rush.wishes)
   loop {
@@ -47,8 +52,8 @@ pub fn latest_timetable(
   }
 }
 
-fn Search.rise_kept(edit self) {
-  all_day = @network.items.map(item => if item.is_kept() { horizon } else { 0 })
+fn CrewSearch.rise_kept(edit self) {
+  all_day = levels.all_day(@network)
   @rise(@free_to_rise(all_day), all_day)
   while @rise_again(all_day) {}
 }
@@ -58,13 +63,13 @@ fn Search.rise_kept(edit self) {
 //
 // Taken in turn, no machine waits for longer than all the hands-on times. So if all are kept, and
 // no share is before the time to react, none starts later than in `ample`, and the card is as safe.
-fn Search.give_shares(edit self, ample: [Int], soonest: [Int]) -> Bool {
+fn CrewSearch.give_shares(edit self, ample: [Int], soonest: [Int]) -> Bool {
   longest_wait = @network.items.sum(item => Int(item.hands_on_seconds()))
   short = Set.of(@card.short_of_time(@network))
   kept = positions(ample.size).filter(at => @network.items[at].is_kept() and not short.has(at))
   var wishes = copy @wishes
   for at in kept {
-    wishes[at] = max(rounded(ample[at] - longest_wait), soonest[at])
+    wishes[at] = max(down_to_tick(ample[at] - longest_wait), soonest[at])
   }
 
   if kept.all(at => @start(at) >= wishes[at]) { return false }
@@ -76,7 +81,7 @@ fn Search.give_shares(edit self, ample: [Int], soonest: [Int]) -> Bool {
 
 // Gives the set times what more they can have, and returns whether any gained. They come first, so
 // that's judged with the kept machines back at their `soonest` wishes.
-fn Search.serve(edit self, set_times: [Int], soonest: [Int]) -> Bool {
+fn CrewSearch.serve(edit self, set_times: [Int], soonest: [Int]) -> Bool {
   var trial = copy self
   for at, item in @network.items {
     if item.is_kept() { trial.wishes[at] = soonest[at] }
@@ -89,34 +94,35 @@ fn Search.serve(edit self, set_times: [Int], soonest: [Int]) -> Bool {
   has_gained
 }
 
-fn rounded(time: Int) -> Int { time - time.floor_mod(watch_tick) }
-
-fn Search.start(self, at: Size) -> Int { @card.timetable.starts[at] }
+fn CrewSearch.start(self, at: Size) -> Int { @card.timetable.starts[at] }
 
 // Leaves out any machine that would take from one that's short of time. Those move up into the
 // first gap, as the ones that are shed do.
-fn Search.free_to_rise(self, goals: [Int]) -> List<Size> {
+fn CrewSearch.free_to_rise(self, goals: [Int]) -> List<Size> {
   short = @card.short_of_time(@network)
-  @still_rising(positions(goals.size), goals, @card.timetable.starts, short)
+  @able_to_reach(@card.timetable.starts, positions(goals.size), goals, short)
 }
 
-fn Search.rise(edit self, take rising: List<Size>, goals: [Int]) {
+fn CrewSearch.rise(edit self, take rising: List<Size>, goals: [Int]) {
   while not rising.is_empty() {
     lowest = rising.map(at => @card.timetable.offs[at]).min() else 0
-    level = @highest_level(rising, goals, rounded(lowest))
-    _ = @try_wishes(@raised(rising, goals, level))
+    level = levels.highest_tick(
+      down_to_tick(lowest),
+      it => @safe_card(@wishes_at(it, rising, goals)) is not none,
+    )
+    _ = @try_wishes(@wishes_at(level, rising, goals))
     @keep_places(rising, goals)
     if level >= horizon { return }
-    too_late = @raised(rising, goals, level + watch_tick)
+    too_late = @wishes_at(level + watch_tick, rising, goals)
     failed = @refitted(too_late, @order_of(too_late, :giving_way)) else copy @card
-    left = @still_rising(rising, goals, failed.timetable.starts, failed.at_risk(@card, @network))
+    left = @able_to_reach(failed.timetable.starts, rising, goals, failed.at_risk(@card, @network))
     rising = if left.size < rising.size { left } else { @move_singly(rising, too_late) }
   }
 }
 
 // If none is short of power, then some may have no gap. This moves those that have one to their
 // `wishes`, and returns them.
-fn Search.move_singly(edit self, rising: [Size], wishes: [Int]) -> List<Size> {
+fn CrewSearch.move_singly(edit self, rising: [Size], wishes: [Int]) -> List<Size> {
   var moved = List<Size>()
   for at in rising {
     var trial = copy @wishes
@@ -128,13 +134,13 @@ fn Search.move_singly(edit self, rising: [Size], wishes: [Int]) -> List<Size> {
 }
 
 // A machine that dropped out may have room since others have moved. Returns whether any had.
-fn Search.rise_again(edit self, goals: [Int]) -> Bool {
+fn CrewSearch.rise_again(edit self, goals: [Int]) -> Bool {
   short = Set.of(@card.short_of_time(@network))
   var rising = List<Size>()
   for at, goal in goals {
     if @start(at) >= goal or short.has(at) { continue }
     var wishes = copy @wishes
-    wishes[at] = min(rounded(@start(at) + least_gain), goal)
+    wishes[at] = min(down_to_tick(@start(at) + least_gain), goal)
     if not @try_wishes(wishes) { continue }
     @keep_places([at], goals)
     rising.push(at)
@@ -146,75 +152,42 @@ fn Search.rise_again(edit self, goals: [Int]) -> Bool {
 }
 
 // Returns whether the wishes are safe, in which case they make the card.
-fn Search.try_wishes(edit self, take wishes: List<Int>) -> Bool {
+fn CrewSearch.try_wishes(edit self, take wishes: List<Int>) -> Bool {
   @card = @safe_card(wishes) else return false
   @wishes = wishes
   true
 }
 
 // These won't move up again, though they may have got this far only by waiting for others.
-fn Search.keep_places(edit self, machines: [Size], goals: [Int]) {
+fn CrewSearch.keep_places(edit self, machines: [Size], goals: [Int]) {
   for at in machines {
-    @wishes[at] = max(@wishes[at], min(rounded(@start(at)), goals[at]))
+    @wishes[at] = max(@wishes[at], min(down_to_tick(@start(at)), goals[at]))
   }
 }
 
-fn Search.raised(self, rising: [Size], goals: [Int], level: Int) -> List<Int> {
-  var wishes = @wishes
-  for at in rising {
-    start = rounded(level - @network.items[at].shutdown_seconds())
-    wishes[at] = max(wishes[at], min(start, goals[at]))
-  }
-
-  wishes
-}
-
-// Levels are a tick apart. The next is seldom far above the last, so this strides up from there.
-fn Search.highest_level(self, rising: [Size], goals: [Int], from: Int) -> Int {
-  var safe = from, stride = watch_tick
-  while safe + stride <= horizon and @is_safe_at(rising, goals, safe + stride) {
-    safe += stride
-    stride *= 2
-  }
-
-  while stride > watch_tick {
-    stride /= 2
-    if safe + stride <= horizon and @is_safe_at(rising, goals, safe + stride) { safe += stride }
-  }
-
-  safe
-}
-
-fn Search.is_safe_at(self, rising: [Size], goals: [Int], level: Int) -> Bool {
-  @safe_card(@raised(rising, goals, level)) is not none
+fn CrewSearch.wishes_at(self, level: Int, rising: [Size], goals: [Int]) -> List<Int> {
+  levels.raised(@network, @wishes, rising, goals, level, watch_tick)
 }
 
 // Those that could go as late as `starts`, and a little later than now, without harm to any that's
-// out of time. Each trial includes the earlier ones that passed, as in stretching.stet.
-fn Search.still_rising(
+// out of time. This asks only about power and needs, as if there were enough people.
+fn CrewSearch.able_to_reach(
   self,
-  rising: [Size],
-  goals: [Int],
   starts: [Int],
+  machines: [Size],
+  goals: [Int],
   out_of_time: [Size],
 ) -> List<Size> {
-  spared = Set.of(out_of_time)
-  var trial = copy @card.timetable.starts, kept = List<Size>()
-  for at in rising {
-    if @wishes[at] >= goals[at] { continue }
-    trial[at] = max(starts[at], @start(at) + least_gain)
-    if @harmed_by(trial).any(it => spared.has(it)) { trial[at] = @start(at) } else { kept.push(at) }
-  }
-
-  kept
+  levels.still_rising(
+    short_of_goals(@wishes, machines, goals),
+    @card.timetable.starts,
+    out_of_time,
+    at => max(starts[at], @start(at) + least_gain),
+    trial => @card.delayed(@network, @margin, trial).at_risk(@card, @network),
+  )
 }
 
-// This asks only about power and needs, as if there were enough people.
-fn Search.harmed_by(self, starts: [Int]) -> List<Size> {
-  @card.delayed(@network, @margin, starts).at_risk(@card, @network)
-}
-
-fn Search.safe_card(self, wishes: [Int]) -> Outcome? {
+fn CrewSearch.safe_card(self, wishes: [Int]) -> Outcome? {
   if positions(wishes.size).all(at => wishes[at] <= @start(at)) { return @card }
   for manner in Manner.all {
     card = @refitted(copy wishes, @order_of(wishes, manner)) else continue
@@ -226,7 +199,7 @@ fn Search.safe_card(self, wishes: [Int]) -> Outcome? {
 
 // A machine that moves up can put off a cut, and so the steps that wait for that. So this fits them
 // all again until the cuts are where it took them to be.
-fn Search.refitted(self, take wishes: List<Int>, order: [Size]) -> Outcome? {
+fn CrewSearch.refitted(self, take wishes: List<Int>, order: [Size]) -> Outcome? {
   var cuts = @cuts_in(@card)
   for _ in 0..most_refits {
     card = Outcome.of(@network, @margin, @fit(order, wishes, cuts))
@@ -247,14 +220,14 @@ fn Search.refitted(self, take wishes: List<Int>, order: [Size]) -> Outcome? {
 }
 
 // A machine that's dark before its turn has no place to keep, and mustn't take another's.
-fn Search.fit(self, order: [Size], wishes: [Int], cuts: [Time]) -> Timetable {
+fn CrewSearch.fit(self, order: [Size], wishes: [Int], cuts: [Time]) -> Timetable {
   is_dark =
     List.filled_by(wishes.size, at => @start(at) >= dark_from(@network.items[at], @card.ends[at]))
   fitting.fit(@network, @crew, order, wishes, cuts, is_dark)
 }
 
 // Only the machines that are cut off already count, since no safe card cuts off another.
-fn Search.cuts_in(self, other: Outcome) -> List<Time> {
+fn CrewSearch.cuts_in(self, other: Outcome) -> List<Time> {
   List.filled_by(@network.size(), at => if @card.timetable.offs[at] > @card.ends[at] {
     other.ends[at]
   } else {
@@ -263,7 +236,7 @@ fn Search.cuts_in(self, other: Outcome) -> List<Time> {
 }
 
 // The order in which the machines choose their gaps. Each comes after all that need it.
-fn Search.order_of(self, wishes: [Int], manner: Manner) -> List<Size> {
+fn CrewSearch.order_of(self, wishes: [Int], manner: Manner) -> List<Size> {
   later = List.filled_by(wishes.size, at => max(wishes[at], @start(at)))
   in_turn = @in_turn(later)
   var is_moving = List.filled_by(wishes.size, at => wishes[at] > @start(at))
@@ -289,7 +262,7 @@ fn Search.order_of(self, wishes: [Int], manner: Manner) -> List<Size> {
   }
 }
 
-fn Search.in_turn(self, wishes: [Int]) -> List<Size> {
+fn CrewSearch.in_turn(self, wishes: [Int]) -> List<Size> {
   turns = Timetable.of(@network, wishes, @card.ends).starts
   @network.stop_order.sorted_by(at => (turns[at], @start(at)))
 }
