@@ -7,6 +7,14 @@ import ../testing/generators { Outline, Trial, build, with_packs }
 import ../testing/night { Night }
 import ../testing/playback { play }
 
+// The wishes as they'd be if none were rounded, and no machine ran on.
+fn unrounded_wishes(network: Network, margin: Margin, quickest: Outcome) -> List<Int> {
+  var search = AmpleSearch(network, margin, quickest)
+  search.rise(levels.set_times(network))
+  search.rise(levels.all_day(network))
+  search.wishes
+}
+
 test "no kept machine could have two more minutes" (trial: Trial) {
   ship = build(trial)
   plan = Plan.of(ship)
@@ -14,7 +22,7 @@ test "no kept machine could have two more minutes" (trial: Trial) {
   quickest = Outcome.quickest(network, margin, ship.reaction_seconds)
 
   // Rounding leaves a little energy over, so it's the unrounded times that have no room to spare.
-  wishes = latest_wishes(network, margin, quickest, is_rounded: false)
+  wishes = unrounded_wishes(network, margin, quickest)
   exact = quickest.delayed(network, margin, wishes).timetable.starts
 
   // These have run on, by 15 minutes from a rounded time, or else to their set times.
@@ -45,7 +53,7 @@ fn expect_set_times_first(ship: Ship) {
   (plan, alone) = (Plan.of(ship), Plan.of(with_kept_machines_shed(ship)))
   (network, margin) = (alone.network, ship.margin_percent)
   quickest = Outcome.quickest(network, margin, ship.reaction_seconds)
-  exact = latest_wishes(network, margin, quickest, is_rounded: false)
+  exact = unrounded_wishes(network, margin, quickest)
   for at, item in ship.items {
     if item.wanted_until() == 0 { continue }
     expect plan.start(at) >= alone.start(at)
