@@ -20,16 +20,21 @@ const most_refits = 8
 // How machines that move later take their place among the rest. Each is tried, in this order.
 type Manner = in_turn | giving_way | going_first
 
-// `card` is what comes of fitting the machines in at their `wishes`, or as soon after as can be.
 type CrewSearch {
   network: read Network,
   margin: Margin,
   crew: Crew,
-  card: Outcome,
+  // The wishes in the rush, which no machine goes before.
+  soonest: [Int],
+  // The starts for enough people.
+  ample: [Int],
   wishes: List<Int>,
+  // What comes of fitting the machines in at their wishes, or as soon after as can be.
+  card: Outcome,
 }
 
-// `ample` has the starts for enough people.
+// Machines with a set time are served first, and those that are kept share what's left. `ample` has
+// the starts for enough people.
 pub fn latest_timetable(
   network: Network,
   margin: Margin,
@@ -37,24 +42,53 @@ pub fn latest_timetable(
   rush: Rush,
   ample: [Int],
 ) -> Timetable {
-  card = rush.outcome(network, margin)
-  var search = CrewSearch { network, margin, crew, card, wishes: rush.wishes }
-  set_times = levels.set_times(network)
-  search.rise(search.free_to_rise(set_times), set_times)
-  _ = search.serve(set_times, rush.wishes)
+  (soonest, card) = (rush.wishes, rush.outcome(network, margin))
+  var search = CrewSearch { network, margin, crew, soonest, ample, wishes: soonest, card }
+  search.serve_set_times()
   loop {
-    // Starting from the shares saves rising twice. But a machine that's short of time first has to
-    // gain what it can, as the kept ones make way.
-    if search.card.short_of_time(network).is_empty() { _ = search.give_shares(ample, rush.wishes) }
-    search.rise_kept()
-    if search.give_shares(ample, rush.wishes) { search.rise_kept() }
-    if not search.serve(set_times, rush.wishes) { return search.card.timetable }
+    search.share_among_kept()
+
+    // The kept machines have left their places in the rush, and a set time may now do better. If
+    // one does, then what's left has to be shared again.
+    if not search.serve_set_times_again() { return search.card.timetable }
   }
+}
+
+// The set times rise together, and then each that dropped out tries the gaps that the others left.
+fn CrewSearch.serve_set_times(edit self) {
+  @rise(levels.set_times(@network))
+  _ = @serve_set_times_again()
+}
+
+// Gives the set times what more they can have, and returns whether any gained. They come first, so
+// that's judged with the kept machines back at their soonest wishes.
+fn CrewSearch.serve_set_times_again(edit self) -> Bool {
+  set_times = levels.set_times(@network)
+  var trial = copy self
+  for at, item in @network.items {
+    if item.is_kept() { trial.wishes[at] = @soonest[at] }
+  }
+
+  var has_gained = trial.rise_again(set_times)
+  if has_gained { self = trial }
+  while @rise_again(set_times) { has_gained = true }
+  @hold_places(@free_to_rise(set_times), set_times)
+  has_gained
+}
+
+// Rising alone isn't fair. A machine can drop out early for want of a gap, and its neighbors then
+// use up its energy. So if one ends below its share, they all rise again from their shares.
+fn CrewSearch.share_among_kept(edit self) {
+  // Starting from the shares saves rising twice. But a machine that's short of time first has to
+  // gain what it can, as the kept ones make way.
+  if @card.short_of_time(@network).is_empty() { _ = @put_kept_at_shares() }
+  @rise_kept()
+  if @put_kept_at_shares() { @rise_kept() }
 }
 
 fn CrewSearch.rise_kept(edit self) {
   all_day = levels.all_day(@network)
-  @rise(@free_to_rise(all_day), all_day)
+  @rise(all_day)
   while @rise_again(all_day) {}
 }
 
@@ -63,13 +97,13 @@ fn CrewSearch.rise_kept(edit self) {
 //
 // Taken in turn, no machine waits for longer than all the hands-on times. So if all are kept, and
 // no share is before the time to react, none starts later than in `ample`, and the card is as safe.
-fn CrewSearch.give_shares(edit self, ample: [Int], soonest: [Int]) -> Bool {
+fn CrewSearch.put_kept_at_shares(edit self) -> Bool {
   longest_wait = @network.items.sum(item => Int(item.hands_on_seconds()))
   short = Set.of(@card.short_of_time(@network))
-  kept = positions(ample.size).filter(at => @network.items[at].is_kept() and not short.has(at))
+  kept = positions(@network.size()).filter(at => @network.items[at].is_kept() and not short.has(at))
   var wishes = copy @wishes
   for at in kept {
-    wishes[at] = max(down_to_tick(ample[at] - longest_wait), soonest[at])
+    wishes[at] = max(down_to_tick(@ample[at] - longest_wait), @soonest[at])
   }
 
   if kept.all(at => @start(at) >= wishes[at]) { return false }
@@ -77,21 +111,6 @@ fn CrewSearch.give_shares(edit self, ample: [Int], soonest: [Int]) -> Bool {
   if not card.is_as_safe_as(@card, @network) { return false }
   (@card, @wishes) = (card, wishes)
   true
-}
-
-// Gives the set times what more they can have, and returns whether any gained. They come first, so
-// that's judged with the kept machines back at their `soonest` wishes.
-fn CrewSearch.serve(edit self, set_times: [Int], soonest: [Int]) -> Bool {
-  var trial = copy self
-  for at, item in @network.items {
-    if item.is_kept() { trial.wishes[at] = soonest[at] }
-  }
-
-  var has_gained = trial.rise_again(set_times)
-  if has_gained { self = trial }
-  while @rise_again(set_times) { has_gained = true }
-  @keep_places(@free_to_rise(set_times), set_times)
-  has_gained
 }
 
 fn CrewSearch.start(self, at: Size) -> Int { @card.timetable.starts[at] }
@@ -103,7 +122,9 @@ fn CrewSearch.free_to_rise(self, goals: [Int]) -> List<Size> {
   @able_to_reach(@card.timetable.starts, positions(goals.size), goals, short)
 }
 
-fn CrewSearch.rise(edit self, take rising: List<Size>, goals: [Int]) {
+fn CrewSearch.rise(edit self, goals: [Int]) { @rise_together(@free_to_rise(goals), goals) }
+
+fn CrewSearch.rise_together(edit self, take rising: List<Size>, goals: [Int]) {
   while not rising.is_empty() {
     lowest = rising.map(at => @card.timetable.offs[at]).min() else 0
     level = levels.highest_tick(
@@ -111,7 +132,7 @@ fn CrewSearch.rise(edit self, take rising: List<Size>, goals: [Int]) {
       it => @safe_card(@wishes_at(it, rising, goals)) is not none,
     )
     _ = @try_wishes(@wishes_at(level, rising, goals))
-    @keep_places(rising, goals)
+    @hold_places(rising, goals)
     if level >= horizon { return }
     too_late = @wishes_at(level + watch_tick, rising, goals)
     failed = @refitted(too_late, @order_of(too_late, :giving_way)) else copy @card
@@ -142,12 +163,12 @@ fn CrewSearch.rise_again(edit self, goals: [Int]) -> Bool {
     var wishes = copy @wishes
     wishes[at] = min(down_to_tick(@start(at) + least_gain), goal)
     if not @try_wishes(wishes) { continue }
-    @keep_places([at], goals)
+    @hold_places([at], goals)
     rising.push(at)
   }
 
   has_risen = not rising.is_empty()
-  @rise(rising, goals)
+  @rise_together(rising, goals)
   has_risen
 }
 
@@ -159,7 +180,7 @@ fn CrewSearch.try_wishes(edit self, take wishes: List<Int>) -> Bool {
 }
 
 // These won't move up again, though they may have got this far only by waiting for others.
-fn CrewSearch.keep_places(edit self, machines: [Size], goals: [Int]) {
+fn CrewSearch.hold_places(edit self, machines: [Size], goals: [Int]) {
   for at in machines {
     @wishes[at] = max(@wishes[at], min(down_to_tick(@start(at)), goals[at]))
   }
