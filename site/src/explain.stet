@@ -44,13 +44,13 @@ pub fn headline(plan: Plan, finding: Finding) -> Text {
 // `rescue` is for a machine that's lost for lack of hands.
 pub fn detail(plan: Plan, finding: Finding, rescue: Rescue? = none) -> Text {
   at = finding.subject
-  (off, end) = (plan.off(at), plan.ends[at])
+  (off, end) = (plan.off(at), plan.end(at))
   match finding.trouble {
     :cut_off => "Its power ends at {clock(end)}, but it can't be off before {clock(off)}. That's {span(off - end)} short, {cause(rescue)}"
     :strands => "Its power ends at {clock(end)}, with {names(plan, findings.stranded(plan, at))} still running."
     :overloaded => "Its outlets would have to carry {findings.first_load(plan, at).with_commas()} W, which is over its rating, so it trips at {clock(end)}."
-    :barely_lasts => "It lasts until {clock(end)}, but only by using the safety margin. Weaker batteries would end its power at {clock(plan.weak_ends[at])}, with {names(plan, findings.stranded_if_weak(plan, at))} still running."
-    :tight => "It's off at {clock(off)}, but only by using the safety margin. Weaker batteries would end its power at {clock(plan.weak_ends[at])}."
+    :barely_lasts => "It lasts until {clock(end)}, but only by using the safety margin. Weaker batteries would end its power at {clock(plan.weak_end(at))}, with {names(plan, findings.stranded_if_weak(plan, at))} still running."
+    :tight => "It's off at {clock(off)}, but only by using the safety margin. Weaker batteries would end its power at {clock(plan.weak_end(at))}."
     :over_rating => "With everything running, its outlets carry {findings.peak_load(plan, at).with_commas()} W, but it's rated for {rating(plan, at).with_commas()} W."
     :outlived => "If nobody acts, {plan.item(at).name} dies at {clock(plan.unattended_ends[at])}, but is relied on until {clock(last_outliver(plan, at))}. Following the card prevents that."
     :early => "It's wanted until {clock(plan.item(at).wanted_until())}, but the card stops it at {clock(plan.start(at))}.{hindrances(plan, at)}"
@@ -129,7 +129,7 @@ pub fn verdict(plan: Plan, found: [Finding]) -> Verdict {
   claim if findings.find_all(plan) returns all and found == all and result.severity == :note {
     every at, item in plan.network.items {
       if item.is_machine() {
-        (plan.off(at) <= plan.weak_ends[at] or findings.has_trouble(plan, :dropped, at))
+        (plan.off(at) <= plan.weak_end(at) or findings.has_trouble(plan, :dropped, at))
           and not findings.has_trouble(plan, :strands, at)
       }
     }
@@ -140,7 +140,7 @@ pub fn verdict(plan: Plan, found: [Finding]) -> Verdict {
     every support, reliants in plan.network.reliants {
       every at in reliants {
         not plan.item(support).is_machine()
-          or min(plan.off(at), plan.weak_ends[at]) <= plan.weak_ends[support]
+          or min(plan.off(at), plan.weak_end(at)) <= plan.weak_end(support)
       }
     }
   }
@@ -164,7 +164,7 @@ pub fn verdict(plan: Plan, found: [Finding]) -> Verdict {
   claim if findings.find_all(plan) returns all and found == all and result.severity == :note {
     every at, item in plan.network.items {
       if item.kind is :machine(it) and not it.is_shed and it.wanted_minutes is some(minutes) {
-        minutes * 60 <= plan.ends[at] and minutes * 60 <= plan.start(at)
+        minutes * 60 <= plan.end(at) and minutes * 60 <= plan.start(at)
       }
     }
   }
@@ -211,15 +211,15 @@ pub fn story(plan: Plan, at: Size) -> Text {
   load = "It carries {readings.full_load(plan, at).with_commas()} W."
   match plan.item(at).kind {
     :battery(_) => "{load} {battery_story(plan, at)}"
-    :strip => "{load} {supply_story(plan, at, plan.ends[at])}"
+    :strip => "{load} {supply_story(plan, at, plan.end(at))}"
     :machine(_) => "{machine_story(plan, at)} {supply_story(plan, at, plan.off(at))}"
   }
 }
 
 fn battery_story(plan: Plan, at: Size) -> Text {
   finish = readings.finish(plan)
-  with_card = if plan.ends[at] <= finish {
-    "it ends at {clock(plan.ends[at])}"
+  with_card = if plan.end(at) <= finish {
+    "it ends at {clock(plan.end(at))}"
   } else {
     "it has {readings.percent_left(plan, at, finish).to_fixed(0)}% left when the last machine is off"
   }

@@ -66,7 +66,7 @@ test "an early stop gives its two times, and names just the lost machines that b
   set_time_limit(120s)
   ship = build(trial, room: "#")
   (items, plan) = (ship.items, Plan.of(ship))
-  ends = play(items, plan.timetable.offs).ends
+  ends = play(items, plan.outcome.timetable.offs).ends
   lost = positions(items.size).filter(at => items[at].is_machine() and plan.off(at) > ends[at])
   for finding in findings.find_all(plan).filter(it => it.trouble == :early) {
     item = items[finding.subject]
@@ -104,7 +104,7 @@ test "a machine waits for all that rely on it to be off, and no longer unless it
   ship = build(trial)
   (items, plan) = (ship.items, Plan.of(ship))
   quickest = Outcome.quickest(plan.network, ship.margin_percent, ship.reaction_seconds).timetable
-  ends = play(items, plan.timetable.offs).ends
+  ends = play(items, plan.outcome.timetable.offs).ends
   for at, item in items {
     if not item.is_machine() { continue }
     var ready: Int = ship.reaction_seconds

@@ -99,14 +99,14 @@ pub fn has_trouble(plan: Plan, trouble: Trouble, at: Size) -> Bool {
       and item.shutdown_seconds() == 0
       and stranded(plan, at).is_empty()
       and not stranded_if_weak(plan, at).is_empty()
-    :tight => item.is_machine() and not is_late and plan.off(at) > plan.weak_ends[at]
+    :tight => item.is_machine() and not is_late and plan.off(at) > plan.weak_end(at)
     :over_rating => item.kind is :battery(battery)
       and first_load(plan, at) <= battery.max_watts < peak_load(plan, at)
     :outlived => not outliving(plan, at).is_empty()
     :early => not is_late and plan.start(at) < item.wanted_until()
     :dropped_early =>
-      is_late and item.shutdown_seconds() == 0 and plan.ends[at] < item.wanted_until()
-    :dropped => is_late and item.shutdown_seconds() == 0 and plan.ends[at] >= item.wanted_until()
+      is_late and item.shutdown_seconds() == 0 and plan.end(at) < item.wanted_until()
+    :dropped => is_late and item.shutdown_seconds() == 0 and plan.end(at) >= item.wanted_until()
   }
 }
 
@@ -116,7 +116,7 @@ pub fn is_cut(plan: Plan, at: Size) -> Bool {
   require at < plan.network.size()
   claim never panics
 
-  plan.item(at).is_machine() and plan.off(at) > plan.ends[at]
+  plan.item(at).is_machine() and plan.off(at) > plan.end(at)
 }
 
 // The other machines that a finding puts at risk.
@@ -140,15 +140,15 @@ pub fn Finding.concerns(self, plan: Plan, at: Size) -> Bool {
 pub fn goes_dark(plan: Plan, at: Size) -> Int {
   require at < plan.network.size()
   claim never panics
-  claim result == min(plan.start(at) + plan.item(at).shutdown_seconds(), plan.ends[at])
+  claim result == min(plan.start(at) + plan.item(at).shutdown_seconds(), plan.end(at))
 
-  min(plan.off(at), plan.ends[at])
+  min(plan.off(at), plan.end(at))
 }
 
 // The watts that a battery's outlets are asked for as its shift starts.
 pub fn first_load(plan: Plan, battery: Size) -> Int {
-  start = power.supply_end(plan.network, plan.ends, battery)
-  power.output_at(plan.network, plan.timetable.offs, battery, start)
+  start = power.supply_end(plan.network, plan.outcome.ends, battery)
+  power.output_at(plan.network, plan.outcome.timetable.offs, battery, start)
 }
 
 // The watts that a battery's outlets carry with everything running.
@@ -171,7 +171,7 @@ pub fn stranded(plan: Plan, support: Size) -> List<Size> {
   require support < plan.network.size()
   claim never panics
 
-  plan.network.reliants[support].filter(at => goes_dark(plan, at) > plan.ends[support])
+  plan.network.reliants[support].filter(at => goes_dark(plan, at) > plan.end(support))
 }
 
 // The machines that would be stranded if the batteries of `support` were weaker. Their own may not
@@ -180,9 +180,9 @@ pub fn stranded_if_weak(plan: Plan, support: Size) -> List<Size> {
   require support < plan.network.size()
   claim never panics
 
-  end = plan.weak_ends[support]
+  end = plan.weak_end(support)
   plan.network.reliants[support].filter(
-    at => goes_dark(plan, at) > end and plan.weak_ends[at] != end
+    at => goes_dark(plan, at) > end and plan.weak_end(at) != end
   )
 }
 
@@ -193,7 +193,7 @@ pub fn outliving(plan: Plan, support: Size) -> List<Size> {
 
   plan.network.reliants[support].filter(at => {
     plan.unattended_ends[at] > plan.unattended_ends[support]
-      and goes_dark(plan, at) <= plan.ends[support]
+      and goes_dark(plan, at) <= plan.end(support)
   })
 }
 
@@ -220,10 +220,9 @@ pub proof fn unclean_stops_are_named(plan: Plan, at: Size) {
   require at < plan.network.size()
 
   spec seconds = plan.item(at).shutdown_seconds()
-  claim has_trouble(plan, :cut_off, at)
-    == (seconds > 0 and plan.start(at) + seconds > plan.ends[at])
-  spec is_dropped = plan.item(at).is_machine() and seconds == 0 and plan.start(at) > plan.ends[at]
-  spec is_still_wanted = plan.item(at).wanted_until() > plan.ends[at]
+  claim has_trouble(plan, :cut_off, at) == (seconds > 0 and plan.start(at) + seconds > plan.end(at))
+  spec is_dropped = plan.item(at).is_machine() and seconds == 0 and plan.start(at) > plan.end(at)
+  spec is_still_wanted = plan.item(at).wanted_until() > plan.end(at)
   claim has_trouble(plan, :dropped_early, at) == (is_dropped and is_still_wanted)
   claim has_trouble(plan, :dropped, at) == (is_dropped and not is_still_wanted)
 }
@@ -244,7 +243,7 @@ pub proof fn outliving_is_exposed(plan: Plan, at: Size, support: Size) {
   require at < plan.network.size() and support < plan.network.size()
 
   spec relies = relies_on(plan.network.items, at, support)
-  spec is_despite_card = goes_dark(plan, at) > plan.ends[support]
+  spec is_despite_card = goes_dark(plan, at) > plan.end(support)
   spec is_if_unattended = plan.unattended_ends[at] > plan.unattended_ends[support]
   claim is_victim(plan, :strands, support, at) == (relies and is_despite_card)
   claim is_victim(plan, :outlived, support, at)
@@ -300,7 +299,7 @@ pub proof fn nothing_is_lost_unannounced(plan: Plan, at: Size, support: Size) {
   require at < plan.network.size() and support < plan.network.size()
   require relies_on(plan.network.items, at, support)
   claim has_trouble(plan, :strands, support)
-    or goes_dark(plan, at) <= min(plan.start(support), plan.ends[support])
+    or goes_dark(plan, at) <= min(plan.start(support), plan.end(support))
 
   reliants_are_exact(plan.network, at, support)
   needs_count_through_others(plan, at, support)
@@ -309,7 +308,7 @@ pub proof fn nothing_is_lost_unannounced(plan: Plan, at: Size, support: Size) {
 // With weaker batteries a machine is never on without `support`, or else that one has an alarm or a
 // warning about the safety margin.
 pub spec fn is_named_if_weak(plan: Plan, at: Size, support: Size) -> Bool {
-  min(plan.off(at), plan.weak_ends[at]) <= plan.weak_ends[support]
+  min(plan.off(at), plan.weak_end(at)) <= plan.weak_end(support)
     or has_trouble(plan, :cut_off, support)
     or has_trouble(plan, :strands, support)
     or has_trouble(plan, :barely_lasts, support)

@@ -13,7 +13,7 @@ test "with the all-clear, weaker batteries leave no machine on without one that 
   (items, plan) = (ship.items, Plan.of(ship))
   expect_true_findings(ship)
   if explain.verdict(plan, findings.find_all(plan)).severity != :note { return }
-  weak = play(items, plan.timetable.offs, margin: ship.margin_percent).ends
+  weak = play(items, plan.outcome.timetable.offs, margin: ship.margin_percent).ends
   for support, item in items {
     for at in reliants_of(items, item) { expect min(plan.off(at), weak[at]) <= weak[support] }
   }

@@ -7,7 +7,8 @@ import ./ship { Margin, Seconds }
 import ./timetable { Timetable, is_orderly }
 import ./wiring { positions }
 
-// `weak_ends` is when the power would end if the batteries held less, by the safety margin.
+// `ends` is when each item's power ends, and `weak_ends` is when it would if the batteries held
+// less by the safety margin.
 pub data Outcome { timetable: Timetable, ends: List<Time>, weak_ends: List<Time> }
 
 pub spec fn is_true_to(outcome: Outcome, network: Network, margin: Margin) -> Bool {

@@ -17,11 +17,8 @@ import ./timetable { Timetable, is_orderly }
 
 pub type Plan {
   pub readonly network: Network,
-  pub readonly timetable: Timetable,
-  // When each item's power ends, if the plan is followed.
-  pub readonly ends: List<Time>,
-  // The same, if the batteries hold less by the safety margin.
-  pub readonly weak_ends: List<Time>,
+  // The timetable, and when each item's power ends if that's followed.
+  pub readonly outcome: Outcome,
   // When it ends if nobody shuts anything down.
   pub readonly unattended_ends: List<Time>,
   // The people on watch, or none for enough people.
@@ -29,21 +26,24 @@ pub type Plan {
   // Who takes each step, if there's a crew and the step takes a person.
   pub readonly people: List<Person?>,
 }
-  claim is_orderly(@network, @timetable, @ends)
-  claim are_ends(@network, @timetable.offs, 0, @ends) and @weak_ends.size == @ends.size
+  claim is_orderly(@network, @outcome.timetable, @outcome.ends)
+  claim are_ends(@network, @outcome.timetable.offs, 0, @outcome.ends)
+    and @outcome.weak_ends.size == @outcome.ends.size
   claim are_ends(@network, List.filled(@network.size(), horizon), 0, @unattended_ends)
   // A cut that the card counts on comes no later with weaker batteries.
-  claim every at in 0..@ends.size { @weak_ends[at] <= @ends[at] }
+  claim every at in 0..@outcome.ends.size { @outcome.weak_ends[at] <= @outcome.ends[at] }
   claim @people.size == @network.size()
   claim if @crew is some(crew) {
-    is_staffed(@network, @timetable.starts, @ends, crew, @people)
+    is_staffed(@network, @outcome.timetable.starts, @outcome.ends, crew, @people)
   }
 
 // Nothing starts before the crew can react, and the weaker batteries' times are those of this very
 // timetable, with the ship's own margin.
 spec fn is_for(plan: Plan, ship: Ship) -> Bool {
   plan.network.items == ship.items
-    and are_ends(plan.network, plan.timetable.offs, ship.margin_percent, plan.weak_ends)
+    and are_ends(
+      plan.network, plan.outcome.timetable.offs, ship.margin_percent, plan.outcome.weak_ends,
+    )
     and every at, item in ship.items {
       if item.is_machine() { plan.start(at) >= ship.reaction_seconds }
     }
@@ -57,10 +57,10 @@ spec fn suits_crew(plan: Plan, ample: Plan, ship: Ship, crew: Crew) -> Bool {
 
 // The crew is short-handed, and taking longer costs nothing that the rush would have kept.
 spec fn keeps_up_with_rush(plan: Plan, ample: Plan, ship: Ship, crew: Crew) -> Bool {
-  is_short_handed(ample.network, ample.timetable.starts, ample.ends, crew)
+  is_short_handed(ample.network, ample.outcome.timetable.starts, ample.outcome.ends, crew)
     and gives_up_nothing(
       plan.network,
-      plan.outcome(),
+      plan.outcome,
       ample.rush(ship.reaction_seconds, crew).outcome(ample.network, ship.margin_percent),
     )
 }
@@ -71,15 +71,15 @@ spec fn is_ample(plan: Plan, ship: Ship) -> Bool {
   quickest = Outcome.quickest(network, ship.margin_percent, reaction)
 
   // The plan never gives up a machine that waiting out every shutdown would have saved.
-  saves_all_it_can(network, reaction, plan.timetable.offs, plan.ends)
+  saves_all_it_can(network, reaction, plan.outcome.timetable.offs, plan.outcome.ends)
     // A machine that runs out of power was never kept waiting for one that's already off.
     and (every at, item in network.items {
-      if item.is_machine() and plan.timetable.offs[at] > plan.ends[at] {
-        loses_no_time(network, reaction, plan.timetable, plan.ends, at)
+      if item.is_machine() and plan.outcome.timetable.offs[at] > plan.end(at) {
+        loses_no_time(network, reaction, plan.outcome.timetable, plan.outcome.ends, at)
       }
     })
     // Taking longer costs nothing that stopping everything at once would have kept.
-    and gives_up_nothing(plan.network, plan.outcome(), quickest)
+    and gives_up_nothing(plan.network, plan.outcome, quickest)
     and has_cuts_of(plan, quickest)
 }
 
@@ -88,8 +88,8 @@ spec fn has_cuts_of(plan: Plan, quickest: Outcome) -> Bool {
   every at, item in plan.network.items {
     if item.is_machine() {
       quickest.timetable.starts[at] <= plan.start(at)
-        and if plan.off(at) > plan.ends[at] {
-          plan.start(at) == quickest.timetable.starts[at] and plan.ends[at] >= quickest.ends[at]
+        and if plan.off(at) > plan.end(at) {
+          plan.start(at) == quickest.timetable.starts[at] and plan.end(at) >= quickest.ends[at]
         }
     }
   }
@@ -99,11 +99,11 @@ spec fn has_cuts_of(plan: Plan, quickest: Outcome) -> Bool {
 // machine loses its clean stop. Whatever was off in time there still is.
 spec fn is_rounding_of(plan: Plan, exact: Plan) -> Bool {
   identical(plan.network, exact.network)
-    and gives_up_nothing(plan.network, plan.outcome(), exact.outcome())
+    and gives_up_nothing(plan.network, plan.outcome, exact.outcome)
     and every at in 0..plan.network.size() {
       exact.start(at).floor_div(60) * 60 <= plan.start(at) <= exact.start(at)
-        and plan.ends[at] >= exact.ends[at]
-        and if exact.off(at) <= exact.ends[at] { plan.off(at) <= plan.ends[at] }
+        and plan.end(at) >= exact.end(at)
+        and if exact.off(at) <= exact.end(at) { plan.off(at) <= plan.end(at) }
     }
 }
 
@@ -134,11 +134,11 @@ pub fn Plan.of(ship: Ship) -> Plan {
 pub fn Plan.as_called(self, ship: Ship, ample: Plan) -> Plan {
   proved require is_for(self, ship) and identical(@network, ample.network) and is_ample(ample, ship)
   claim is_for(result, ship) and result.crew == @crew and follows_tick(result, self, ship)
-  claim if ship.has_whole_minutes and @outcome() == ample.outcome() { is_ample(result, ship) }
+  claim if ship.has_whole_minutes and @outcome == ample.outcome { is_ample(result, ship) }
 
   if not ship.has_whole_minutes { return self }
   (margin, reaction) = (ship.margin_percent, ship.reaction_seconds)
-  if @timetable != ample.timetable {
+  if @outcome.timetable != ample.outcome.timetable {
     return @on_whole_minutes(ship, List.filled(@network.size(), Int(reaction)))
   }
 
@@ -160,23 +160,13 @@ fn Plan.on_whole_minutes(self, ship: Ship, soonest: [Int]) -> Plan {
   }
 
   (network, margin) = (@network, ship.margin_percent)
-  exact = Draft { outcome: @outcome(), people: @people }
+  exact = Draft { outcome: @outcome, people: @people }
   rounding = Rounding { network, margin, crew: @crew, exact }
   Draft { outcome, people } = rounding.toward(rounding.plain(soonest))
   spec offs = outcome.timetable.offs
   proof weak_power_ends_sooner(network, offs, outcome.ends, margin, outcome.weak_ends)
-  proof power_lasts_longer(network, offs, outcome.ends, @timetable.offs, @ends)
-  Plan {
-    ..self,
-    timetable: outcome.timetable,
-    ends: outcome.ends,
-    weak_ends: outcome.weak_ends,
-    people,
-  }
-}
-
-fn Plan.outcome(self) -> Outcome {
-  Outcome { timetable: @timetable, ends: @ends, weak_ends: @weak_ends }
+  proof power_lasts_longer(network, offs, outcome.ends, @outcome.timetable.offs, @outcome.ends)
+  Plan { ..self, outcome, people }
 }
 
 // The plan for a crew, to the second, where `self` is the ship's plan for enough people.
@@ -185,14 +175,14 @@ pub fn Plan.for_crew(self, ship: Ship, crew: Crew) -> Plan {
   claim is_for(result, ship) and result.crew == crew and suits_crew(result, self, ship, crew)
 
   network = @network
-  if roster.assign(network, @timetable.starts, @ends, crew) is some(people) {
+  if roster.assign(network, @outcome.timetable.starts, @outcome.ends, crew) is some(people) {
     return Plan { ..self, crew, people }
   }
 
   (margin, reaction) = (ship.margin_percent, ship.reaction_seconds)
   rush = @rush(reaction, crew)
   rushed = rush.outcome(network, margin)
-  proposed = staggering.latest_timetable(network, margin, crew, rush, @timetable.starts)
+  proposed = staggering.latest_timetable(network, margin, crew, rush, @outcome.timetable.starts)
   latest = Outcome.of(network, margin, proposed)
   is_sound = latest.timetable.keeps_order(network, latest.ends)
     and latest.timetable.starts.all(start => start >= reaction)
@@ -205,23 +195,15 @@ pub fn Plan.for_crew(self, ship: Ship, crew: Crew) -> Plan {
 
   spec offs = chosen.timetable.offs
   proof weak_power_ends_sooner(network, offs, chosen.ends, margin, chosen.weak_ends)
-  staggered = Plan {
-    ..self,
-    timetable: chosen.timetable,
-    ends: chosen.ends,
-    weak_ends: chosen.weak_ends,
-    crew,
-    people,
-  }
-
+  staggered = Plan { ..self, outcome: chosen, crew, people }
   proof none_relies_on_itself(network)
-  prove gives_up_nothing(staggered.network, staggered.outcome(), baseline)
+  prove gives_up_nothing(staggered.network, staggered.outcome, baseline)
   staggered
 }
 
 // How a short-handed crew would stop everything, where `self` is the plan for enough people.
 pub fn Plan.rush(self, reaction: Seconds, crew: Crew) -> Rush {
-  is_doomed = List.filled_by(@network.size(), at => @timetable.offs[at] > @ends[at])
+  is_doomed = List.filled_by(@network.size(), at => @off(at) > @end(at))
   Rush.of(@network, reaction, crew, rushing.by_urgency(@network, is_doomed, @unattended_ends))
 }
 
@@ -245,9 +227,7 @@ pub fn Plan.with_enough_people(ship: Ship) -> Plan {
     crew: none,
     people: List.filled(network.size(), none),
     network,
-    timetable: chosen.timetable,
-    ends: chosen.ends,
-    weak_ends: chosen.weak_ends,
+    outcome: chosen,
     unattended_ends,
   }
 }
@@ -258,12 +238,28 @@ pub fn Plan.start(self, at: Size) -> Int {
   require at < @network.size()
   claim never panics
 
-  @timetable.starts[at]
+  @outcome.timetable.starts[at]
 }
 
 pub fn Plan.off(self, at: Size) -> Int {
   require at < @network.size()
   claim never panics
 
-  @timetable.offs[at]
+  @outcome.timetable.offs[at]
+}
+
+// When an item's power ends.
+pub fn Plan.end(self, at: Size) -> Time {
+  require at < @network.size()
+  claim never panics
+
+  @outcome.ends[at]
+}
+
+// The same with weaker batteries.
+pub fn Plan.weak_end(self, at: Size) -> Time {
+  require at < @network.size()
+  claim never panics
+
+  @outcome.weak_ends[at]
 }

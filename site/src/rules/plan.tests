@@ -52,7 +52,7 @@ test "a machine that can't be saved goes at once, with all else on its battery, 
 }
 
 test "an empty ship has an empty plan, and a tiny load is planned for one day" {
-  expect Plan.of(ship_with([])).ends.is_empty()
+  expect Plan.of(ship_with([])).outcome.ends.is_empty()
   plan = Plan.of(ship_with([battery("ups", "", 1_000_000), machine("clock", "ups", 1, 60)]))
   expect plan.off(1) == 86_400
 }

@@ -47,16 +47,16 @@ pub fn full_load(plan: Plan, at: Size) -> Int {
 pub fn percent_left(plan: Plan, at: Size, time: Time) -> F64 {
   :battery(battery) = plan.item(at).kind else return 0.0
   full = power.capacity(battery, 0)
-  if full == 0 or (time >= plan.ends[at] and plan.ends[at] < power.horizon) { return 0.0 }
-  start = power.supply_end(plan.network, plan.ends, at)
-  used = power.energy(plan.network, plan.timetable.offs, at, start, time)
+  if full == 0 or (time >= plan.end(at) and plan.end(at) < power.horizon) { return 0.0 }
+  start = power.supply_end(plan.network, plan.outcome.ends, at)
+  used = power.energy(plan.network, plan.outcome.timetable.offs, at, start, time)
   100.0 * F64(full - used) / F64(full)
 }
 
 // The times up to `span` at which a battery's charge changes its slope, in order.
 pub fn bends(plan: Plan, at: Size, span: Time) -> List<Time> {
-  start = power.supply_end(plan.network, plan.ends, at)
-  var times: List<Int> = [0, start, plan.ends[at] - 1, plan.ends[at], span]
+  start = power.supply_end(plan.network, plan.outcome.ends, at)
+  var times: List<Int> = [0, start, plan.end(at) - 1, plan.end(at), span]
   times.extend(plan.network.carried[at].map(load => plan.off(load)))
   times.sort()
   times.dedup()
@@ -66,8 +66,8 @@ pub fn bends(plan: Plan, at: Size, span: Time) -> List<Time> {
 // The batteries that a load draws from before `until`, in the order of their shifts.
 pub fn sources(plan: Plan, load: Size, until: Int) -> List<Size> {
   positions(plan.network.size()).filter(battery => {
-    start = power.supply_end(plan.network, plan.ends, battery)
-    start < until and power.feeds(plan.network, plan.ends, battery, load, start)
+    start = power.supply_end(plan.network, plan.outcome.ends, battery)
+    start < until and power.feeds(plan.network, plan.outcome.ends, battery, load, start)
   })
 }
 
@@ -114,11 +114,11 @@ pub fn ending(plan: Plan, machine: Size) -> Ending {
   claim match result {
     :clean(time) => not is_named_as_lost(plan, machine)
       and time == plan.start(machine) + plan.item(machine).shutdown_seconds()
-      and time <= plan.ends[machine]
-    :cut(time) => is_named_as_lost(plan, machine) and time == plan.ends[machine]
+      and time <= plan.end(machine)
+    :cut(time) => is_named_as_lost(plan, machine) and time == plan.end(machine)
   }
 
-  if is_cut(plan, machine) { :cut(plan.ends[machine]) } else { :clean(plan.off(machine)) }
+  if is_cut(plan, machine) { :cut(plan.end(machine)) } else { :clean(plan.off(machine)) }
 }
 
 pub type Phase = running | stopping | off | cut_off
@@ -160,7 +160,8 @@ pub fn loads_on(plan: Plan, battery: Size, time: Time) -> List<Size> {
   claim never panics except ["deep recursion"]
 
   machines(plan).filter(
-    load => time < plan.off(load) and power.feeds(plan.network, plan.ends, battery, load, time)
+    load => time < plan.off(load)
+      and power.feeds(plan.network, plan.outcome.ends, battery, load, time)
   )
 }
 
@@ -175,5 +176,12 @@ pub proof fn is_on_one_gauge(plan: Plan, machine: Size, time: Time) {
     }
   }
 
-  power.one_battery_at_a_time(plan.network, plan.timetable.offs, 0, plan.ends, machine, time)
+  power.one_battery_at_a_time(
+    plan.network,
+    plan.outcome.timetable.offs,
+    0,
+    plan.outcome.ends,
+    machine,
+    time,
+  )
 }

@@ -70,8 +70,8 @@ fn night_at(ship: Ship, starts: List<Int>) -> Night {
 
 fn expect_true_rounding(ship: Ship) {
   plan = Plan.of(ship)
-  card = Night.of(ship, plan.timetable)
-  exact = Night.of(ship, Plan.of(Ship { ..ship, has_whole_minutes: false }).timetable)
+  card = Night.of(ship, plan.outcome.timetable)
+  exact = Night.planned(Ship { ..ship, has_whole_minutes: false })
   expect card.can_be_worked() and card.is_as_safe_as(exact)
 
   quickest = Outcome.quickest(plan.network, 0, ship.reaction_seconds).timetable
@@ -136,13 +136,13 @@ test "a cut follows from the new starts, unless another machine's turn counts on
   var ship = Ship { ..with_a_lost_sonar(), has_whole_minutes: true }
   (sonar, winch, server) = (2, 3, 11)
   free = Plan.of(ship)
-  expect [free.start(winch), free.ends[sonar]].map(clock) == ["1:00", "7:37"]
+  expect [free.start(winch), free.end(sonar)].map(clock) == ["1:00", "7:37"]
 
   ship.items.push(battery("Rack", "", 20, own_watts: 40))
   ship.items.push(machine("Server", "Rack", 30, 30, policy: :shed, hands_on: 0))
   if edit ship.items[sonar].kind is :machine(it) { it.needs.push("Server") }
   held = Plan.of(ship)
-  expect [held.start(winch), held.ends[sonar], held.start(server)].map(clock)
+  expect [held.start(winch), held.end(sonar), held.start(server)].map(clock)
     == ["1:15", "7:29", "7:29"]
   expect_true_rounding(ship)
 }

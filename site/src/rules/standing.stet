@@ -35,19 +35,19 @@ spec fn outlives(plan: Plan, at: Size, support: Size) -> Bool {
 spec fn is_standing(plan: Plan, at: Size, standing: Standing) -> Bool {
   (count, seconds, off) = (plan.network.size(), standing.seconds, goes_dark(plan, at))
   if has_trouble(plan, :cut_off, at) {
-    standing.fate == :cut_off and seconds == plan.off(at) - plan.ends[at]
+    standing.fate == :cut_off and seconds == plan.off(at) - plan.end(at)
   } else if any support in 0..count { outlives(plan, at, support) } {
     standing.fate == :stranded
       and (any first in 0..count {
-        outlives(plan, at, first) and seconds == off - plan.ends[first]
+        outlives(plan, at, first) and seconds == off - plan.end(first)
       })
       and every other in 0..count {
-        if outlives(plan, at, other) { seconds >= off - plan.ends[other] }
+        if outlives(plan, at, other) { seconds >= off - plan.end(other) }
       }
-  } else if plan.start(at) > plan.ends[at] {
-    standing.fate == :dark and seconds == plan.ends[at]
+  } else if plan.start(at) > plan.end(at) {
+    standing.fate == :dark and seconds == plan.end(at)
   } else if has_trouble(plan, :tight, at) {
-    standing.fate == :tight and seconds == off - plan.weak_ends[at]
+    standing.fate == :tight and seconds == off - plan.weak_end(at)
   } else {
     standing.fate == :clean and seconds == plan.start(at)
   }
@@ -59,13 +59,13 @@ pub fn Standing.of(plan: Plan, at: Size) -> Standing {
   claim if plan.item(at).is_machine() { is_standing(plan, at, result) }
 
   if has_trouble(plan, :cut_off, at) {
-    Standing { fate: :cut_off, seconds: plan.off(at) - plan.ends[at] }
+    Standing { fate: :cut_off, seconds: plan.off(at) - plan.end(at) }
   } else if first_loss(plan, at) is some(loss) {
     Standing { fate: :stranded, seconds: goes_dark(plan, at) - loss }
   } else if is_cut(plan, at) {
-    Standing { fate: :dark, seconds: plan.ends[at] }
+    Standing { fate: :dark, seconds: plan.end(at) }
   } else if has_trouble(plan, :tight, at) {
-    Standing { fate: :tight, seconds: plan.off(at) - plan.weak_ends[at] }
+    Standing { fate: :tight, seconds: plan.off(at) - plan.weak_end(at) }
   } else {
     Standing { fate: :clean, seconds: plan.start(at) }
   }
@@ -76,19 +76,19 @@ fn first_loss(plan: Plan, at: Size) -> Int? {
   require at < plan.network.size()
   claim never panics
   claim every support in 0..plan.network.size() {
-    if outlives(plan, at, support) { result is some(loss) and loss <= plan.ends[support] }
+    if outlives(plan, at, support) { result is some(loss) and loss <= plan.end(support) }
   }
 
   claim if result is some(loss) {
     any support in 0..plan.network.size() {
-      outlives(plan, at, support) and loss == plan.ends[support]
+      outlives(plan, at, support) and loss == plan.end(support)
     }
   }
 
   off = goes_dark(plan, at)
   positions(plan.network.size())
-    .filter(support => plan.ends[support] < off and plan.network.reliants[support].has(at))
-    .map(support => Int(plan.ends[support]))
+    .filter(support => plan.end(support) < off and plan.network.reliants[support].has(at))
+    .map(support => Int(plan.end(support)))
     .min()
 }
 
@@ -105,7 +105,7 @@ pub fn effect(before: Standing, after: Standing) -> Effect {
 // Whether a machine is on for `seconds` or more after one that it relies on loses power.
 spec fn overstays_by(plan: Plan, at: Size, seconds: Int) -> Bool {
   any support in 0..plan.network.size() {
-    plan.network.reliants[support].has(at) and goes_dark(plan, at) - plan.ends[support] >= seconds
+    plan.network.reliants[support].has(at) and goes_dark(plan, at) - plan.end(support) >= seconds
   }
 }
 
@@ -115,7 +115,7 @@ spec fn overstays_by(plan: Plan, at: Size, seconds: Int) -> Bool {
 pub spec fn is_harmed(before: Plan, was: Size, after: Plan, at: Size) -> Bool {
   if has_trouble(after, :cut_off, at) {
     not has_trouble(before, :cut_off, was)
-      or after.off(at) - after.ends[at] > before.off(was) - before.ends[was]
+      or after.off(at) - after.end(at) > before.off(was) - before.end(was)
   } else if has_trouble(before, :cut_off, was) {
     false
   } else if overstays_by(after, at, 1) {
@@ -124,13 +124,13 @@ pub spec fn is_harmed(before: Plan, was: Size, after: Plan, at: Size) -> Bool {
     }
   } else if overstays_by(before, was, 1) {
     false
-  } else if after.start(at) > after.ends[at] {
-    before.start(was) <= before.ends[was] or after.ends[at] < before.ends[was]
+  } else if after.start(at) > after.end(at) {
+    before.start(was) <= before.end(was) or after.end(at) < before.end(was)
   } else {
     has_trouble(after, :tight, at)
-      and before.start(was) <= before.ends[was]
+      and before.start(was) <= before.end(was)
       and (not has_trouble(before, :tight, was)
-        or after.off(at) - after.weak_ends[at] > before.off(was) - before.weak_ends[was])
+        or after.off(at) - after.weak_end(at) > before.off(was) - before.weak_end(was))
   }
 }
 

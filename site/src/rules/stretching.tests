@@ -89,7 +89,7 @@ test "no machine that's kept, or short of its set time, could run 15 minutes lon
 ) {
   set_time_limit(120s)
   ship = outline.ship()
-  card = Night.of(ship, Plan.of(ship).timetable)
+  card = Night.planned(ship)
   for at, item in ship.items {
     if not (item.is_kept() or card.starts[at] + 15 * 60 <= item.wanted_until()) { continue }
     later = run_longer(card, at)

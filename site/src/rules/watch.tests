@@ -15,7 +15,7 @@ fn Night.waits_for_a_cut(self, at: Size) -> Bool {
 
 // If it isn't, the times are those for enough people, which blackout.tests checks.
 fn is_short_handed(ship: Ship) -> Bool {
-  not Night.of(ship, Plan.of(Ship { ..ship, crew: none }).timetable).can_be_worked()
+  not Night.of(ship, Plan.of(Ship { ..ship, crew: none }).outcome.timetable).can_be_worked()
 }
 
 fn rush_of(ship: Ship) -> Night {
@@ -40,7 +40,7 @@ test "in the rush, a machine waits only while everybody has one that was taken b
   set_time_limit(120s)
   ship = crewed(watch)
   rush = rush_of(ship)
-  ample = Night.of(ship, Plan.of(Ship { ..ship, crew: none }).timetable)
+  ample = Night.of(ship, Plan.of(Ship { ..ship, crew: none }).outcome.timetable)
   unattended = play(ship.items, List.filled(ship.items.size, 86_400)).ends
   expect rush.can_be_worked()
   for at in machines(ship) {
@@ -71,9 +71,9 @@ test "the times stay if the crew can work them, and the card can always be worke
   set_time_limit(120s)
   ship = crewed(watch)
   (plan, ample) = (Plan.of(ship), Plan.of(Ship { ..ship, crew: none }))
-  card = Night.of(ship, plan.timetable)
+  card = Night.of(ship, plan.outcome.timetable)
   expect card.can_be_worked()
-  expect (plan.timetable != ample.timetable) == is_short_handed(ship)
+  expect (plan.outcome.timetable != ample.outcome.timetable) == is_short_handed(ship)
   for at in machines(ship) {
     expect (plan.people[at] is not none) == card.wants_person(at, card.starts[at])
     people = card.in_hand(card.starts[at]).filter_map(it => plan.people[it])
@@ -85,7 +85,7 @@ test "no machine is worse off than in the rush" (watch: Watch) {
   set_time_limit(120s)
   ship = crewed(watch)
   if not is_short_handed(ship) { return }
-  expect Night.of(ship, Plan.of(ship).timetable).is_as_safe_as(rush_of(ship))
+  expect Night.planned(ship).is_as_safe_as(rush_of(ship))
 }
 
 // Whether a machine could be seen to at `start`, with all the other steps where they are.
@@ -114,7 +114,7 @@ test "a machine that's shed, overdue or lost doesn't wait while somebody has the
   set_time_limit(120s)
   ship = crewed(watch)
   if not is_short_handed(ship) { return }
-  (card, rush) = (Night.of(ship, Plan.of(ship).timetable), rush_of(ship))
+  (card, rush) = (Night.planned(ship), rush_of(ship))
   for at in machines(ship) { expect not card.dawdles(rush, at) }
 }
 
@@ -141,7 +141,7 @@ test "no kept machine, and none that stops early, could safely move to a later g
   ship = crewed(watch)
   if not is_short_handed(ship) { return }
   plan = Plan.of(ship)
-  card = Night.of(ship, plan.timetable)
+  card = Night.of(ship, plan.outcome.timetable)
   for at in machines(ship) {
     goal = if ship.items[at].is_kept() { 86_400 } else { ship.items[at].wanted_until() }
     if card.starts[at] + 120 > goal { continue }
@@ -162,7 +162,7 @@ test "no set time is missed for the sake of a kept machine" (watch: Watch) {
   set_time_limit(120s)
   ship = crewed(watch)
   (plan, alone) = (Plan.of(ship), Plan.of(with_kept_machines_shed(ship)))
-  risks = [plan, alone].flat_map(it => Night.of(ship, it.timetable).risks())
+  risks = [plan, alone].flat_map(it => Night.of(ship, it.outcome.timetable).risks())
   if risks.any(it => it.shortfall > 0) { return }
   for at, item in ship.items {
     if alone.start(at) >= item.wanted_until() { expect plan.start(at) >= item.wanted_until() }
@@ -224,7 +224,7 @@ test "a lost machine isn't kept running into the time that others gain for it" {
   for ship in [
     with_a_long_job_before_the_cut(), with_a_cut_put_off(), with_three_lost_on_one_pack(),
   ] {
-    (card, rush) = (Night.of(ship, Plan.of(ship).timetable), rush_of(ship))
+    (card, rush) = (Night.planned(ship), rush_of(ship))
     expect not machines(ship).any(at => card.dawdles(rush, at))
   }
 }

@@ -15,13 +15,13 @@ import ../rules/wiring { positions }
 
 pub fn expect_true_findings(ship: Ship) {
   plan = Plan.of(ship)
-  (items, offs) = (ship.items, plan.timetable.offs)
+  (items, offs) = (ship.items, plan.outcome.timetable.offs)
   Blackout { ends, trips } = play(items, offs)
   weak = play(items, offs, margin: ship.margin_percent).ends
   unattended = play(items, List.filled(items.size, 86_400)).ends
   found = findings.find_all(plan)
   for at, item in items {
-    expect (plan.ends[at], plan.weak_ends[at]) == (ends[at], weak[at])
+    expect (plan.end(at), plan.weak_end(at)) == (ends[at], weak[at])
     expect plan.unattended_ends[at] == unattended[at]
     expect plan.start(at) >= ship.reaction_seconds
 
@@ -64,7 +64,7 @@ fn is_over_rating(items: [Item], at: Size) -> Bool {
 
 pub fn expect_as_safe_as_quickest(ship: Ship) {
   plan = Plan.of(ship)
-  (items, offs) = (ship.items, plan.timetable.offs)
+  (items, offs) = (ship.items, plan.outcome.timetable.offs)
   quickest = Outcome.quickest(plan.network, ship.margin_percent, ship.reaction_seconds)
   quick_offs = quickest.timetable.offs
   (cuts, quick_cuts) = (play(items, offs).ends, play(items, quick_offs).ends)
@@ -89,13 +89,13 @@ pub fn expect_rooms_apart(fore: Ship, aft: List<Item>) {
 }
 
 fn starts_of(ship: Ship, items: List<Item>) -> List<Int> {
-  Plan.of(Ship { ..ship, items }).timetable.starts
+  Plan.of(Ship { ..ship, items }).outcome.timetable.starts
 }
 
 pub fn expect_true_rescues(ship: Ship) {
   found = rescue.find_all(ship, Plan.of(ship))
   crews: List<Crew?> = [none, 1, 2, 3, 4, 5, 6, 7, 8]
-  nights = crews.map(crew => Night.of(ship, Plan.of(Ship { ..ship, crew }).timetable))
+  nights = crews.map(crew => Night.planned(Ship { ..ship, crew }))
   own = ship.crew else 0
   for at, item in ship.items {
     is_saved = nights.map(night => night.offs[at] <= night.ends[at])

@@ -12,7 +12,7 @@ pub type Plight = unclean | unsupported | unpowered | marginal | untroubled
 pub data Lot { plight: Plight, seconds: Int }
 
 pub fn lots(ship: Ship) -> Map<Size, Lot> {
-  (items, timetable) = (ship.items, Plan.of(ship).timetable)
+  (items, timetable) = (ship.items, Plan.of(ship).outcome.timetable)
   ends = play(items, timetable.offs).ends
   weak_ends = play(items, timetable.offs, margin: ship.margin_percent).ends
   var found = Map<Size, Lot>()

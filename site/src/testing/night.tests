@@ -1,5 +1,6 @@
 // A card that has been played out, and whether its crew could work it and how safe it was.
 import ./playback { play, reliants_of }
+import ../rules/plan { Plan }
 import ../rules/ship { Ship }
 import ../rules/timetable { Timetable }
 import ../rules/wiring { positions }
@@ -11,6 +12,9 @@ pub fn Night.of(ship: Ship, timetable: Timetable) -> Night {
   ends = play(ship.items, timetable.offs).ends
   Night { ship, starts: timetable.starts, offs: timetable.offs, ends }
 }
+
+// The card that the page gives for a ship.
+pub fn Night.planned(ship: Ship) -> Night { Night.of(ship, Plan.of(ship).outcome.timetable) }
 
 pub fn machines(ship: Ship) -> List<Size> {
   positions(ship.items.size).filter(at => ship.items[at].is_machine())

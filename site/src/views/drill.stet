@@ -99,7 +99,7 @@ table heading(phase: Phase) -> Str {
 
 fn timing(plan: Plan, at: Size, phase: Phase, time: Time) -> Text {
   match phase {
-    :cut_off => "at {clock(plan.ends[at])}"
+    :cut_off => "at {clock(plan.end(at))}"
     :stopping => "{clock(plan.off(at) - time)} to go"
     :running => "in {clock(plan.start(at) - time)}"
     :off => "at {clock(plan.off(at))}"

@@ -25,11 +25,11 @@ pub view Gauge(plan: Plan, at: Size, time: Time) {
 }
 
 fn status(plan: Plan, at: Size, time: Time) -> Text {
-  if time < power.supply_end(plan.network, plan.ends, at) {
+  if time < power.supply_end(plan.network, plan.outcome.ends, at) {
     "Standing by, since its outlet has power"
-  } else if time < plan.ends[at] or plan.ends[at] == power.horizon {
-    "Supplying {power.watts_at(plan.network, plan.timetable.offs, at, time).with_commas()} W"
+  } else if time < plan.end(at) or plan.end(at) == power.horizon {
+    "Supplying {power.watts_at(plan.network, plan.outcome.timetable.offs, at, time).with_commas()} W"
   } else {
-    "Out since {clock(plan.ends[at])}"
+    "Out since {clock(plan.end(at))}"
   }
 }
