@@ -48,7 +48,7 @@ pub fn detail(plan: Plan, finding: Finding, rescue: Rescue? = none) -> Text {
   match finding.trouble {
     :cut_off => "Its power ends at {clock(end)}, but it can't be off before {clock(off)}. That's {span(off - end)} short, {cause(rescue)}"
     :strands => "Its power ends at {clock(end)}, with {names(plan, findings.stranded(plan, at))} still running."
-    :overloaded => "Its outlets would have to carry {findings.first_load(plan, at).with_commas()} W, which is over its rating, so it trips at {clock(end)}."
+    :overloaded => "Its outlets would have to carry {overload(plan, at).with_commas()} W, which is over its rating, so it trips at {clock(end)}."
     :barely_lasts => "It lasts until {clock(end)}, but only by using the safety margin. Weaker batteries would end its power at {clock(plan.weak_end(at))}, with {names(plan, findings.stranded_if_weak(plan, at))} still running."
     :tight => "It's off at {clock(off)}, but only by using the safety margin. Weaker batteries would end its power at {clock(plan.weak_end(at))}."
     :over_rating => "With everything running, its outlets carry {findings.peak_load(plan, at).with_commas()} W, but it's rated for {rating(plan, at).with_commas()} W."
@@ -86,6 +86,10 @@ fn hindrances(plan: Plan, at: Size) -> Text {
 fn rating(plan: Plan, at: Size) -> Int {
   :battery(battery) = plan.item(at).kind else panic("only a battery has a rating")
   battery.max_watts
+}
+
+fn overload(plan: Plan, at: Size) -> Int {
+  plan.outcome.overload(plan.network, at) else panic("it trips")
 }
 
 fn last_outliver(plan: Plan, support: Size) -> Int {

@@ -94,14 +94,15 @@ pub fn has_trouble(plan: Plan, trouble: Trouble, at: Size) -> Bool {
   match trouble {
     :cut_off => is_late and item.shutdown_seconds() > 0
     :strands => not stranded(plan, at).is_empty()
-    :overloaded => item.kind is :battery(battery) and first_load(plan, at) > battery.max_watts
+    :overloaded => plan.outcome.trips(plan.network, at)
     :barely_lasts => is_late
       and item.shutdown_seconds() == 0
       and stranded(plan, at).is_empty()
       and not stranded_if_weak(plan, at).is_empty()
     :tight => item.is_machine() and not is_late and plan.off(at) > plan.weak_end(at)
     :over_rating => item.kind is :battery(battery)
-      and first_load(plan, at) <= battery.max_watts < peak_load(plan, at)
+      and peak_load(plan, at) > battery.max_watts
+      and not plan.outcome.trips(plan.network, at)
     :outlived => not outliving(plan, at).is_empty()
     :early => not is_late and plan.start(at) < item.wanted_until()
     :dropped_early =>
@@ -143,12 +144,6 @@ pub fn goes_dark(plan: Plan, at: Size) -> Int {
   claim result == min(plan.start(at) + plan.item(at).shutdown_seconds(), plan.end(at))
 
   min(plan.off(at), plan.end(at))
-}
-
-// The watts that a battery's outlets are asked for as its shift starts.
-pub fn first_load(plan: Plan, battery: Size) -> Int {
-  start = power.supply_end(plan.network, plan.outcome.ends, battery)
-  power.output_at(plan.network, plan.outcome.timetable.offs, battery, start)
 }
 
 // The watts that a battery's outlets carry with everything running.

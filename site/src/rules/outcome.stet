@@ -112,11 +112,16 @@ pub fn Outcome.short_of_time(self, network: Network) -> List<Size> {
   })
 }
 
-// Whether an item is a battery that's over its rating when it takes over.
+// The watts that trip a battery as it takes over, or none if it doesn't trip.
+pub fn Outcome.overload(self, network: Network, at: Size) -> Int? {
+  require at < network.size() and @timetable.offs.size == @ends.size == network.size()
+  claim never panics
+
+  power.overload(network, @timetable.offs, at, power.supply_end(network, @ends, at))
+}
+
 pub fn Outcome.trips(self, network: Network, at: Size) -> Bool {
-  :battery(battery) = network.items[at].kind else return false
-  start = power.supply_end(network, @ends, at)
-  power.output_at(network, @timetable.offs, at, start) > battery.max_watts
+  @overload(network, at) is not none
 }
 
 spec fn covers(outcome: Outcome, network: Network) -> Bool {

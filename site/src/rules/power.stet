@@ -48,6 +48,17 @@ pub fn output_at(network: Network, offs: [Int], battery: Size, time: Time) -> In
   })
 }
 
+// The watts that trip a battery which takes over at `start`. It's none if the battery can carry its
+// load, and for any other item.
+pub fn overload(network: Network, offs: [Int], at: Size, start: Time) -> Int? {
+  require at < network.size() and offs.size == network.size()
+  claim never panics
+
+  :battery(battery) = network.items[at].kind else return none
+  watts = output_at(network, offs, at, start)
+  if watts > battery.max_watts { watts } else { none }
+}
+
 // The watt-seconds that go through an outlet between two times.
 pub fn energy(network: Network, offs: [Int], outlet: Size, from: Time, to: Time) -> Int {
   require outlet < network.size() and offs.size == network.size()
@@ -95,7 +106,7 @@ fn find_end(network: Network, offs: [Int], margin: Margin, at: Size, start: Time
   claim is_end(network, offs, margin, at, start, result)
 
   :battery(battery) = network.items[at].kind else return start
-  if output_at(network, offs, at, start) > battery.max_watts { return start }
+  if overload(network, offs, at, start) is not none { return start }
   charge = capacity(battery, margin)
   var lasts: Time = start, is_empty_by = horizon + 1
   while lasts + 1 < is_empty_by {
