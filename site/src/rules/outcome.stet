@@ -74,30 +74,32 @@ pub fn Outcome.delayed(self, network: Network, margin: Margin, wishes: [Int]) ->
   Outcome.of(network, margin, Timetable.of(network, later, @ends))
 }
 
-// Whether taking this long costs nothing, compared with stopping everything at once. A machine has
-// to be off before its own power ends, and before that of all it relies on. Where even the quickest
-// shutdown is too slow for that, the power has to last as long, and the shortfall mustn't grow.
-pub fn Outcome.is_as_safe_as(self, quickest: Outcome, network: Network) -> Bool {
+// Whether no machine is worse off than in `baseline`. That's the quickest shutdown, the rush, the
+// card that a search had before, or the card before it was rounded.
+//
+// A machine has to be off before its own power ends, and before that of all it relies on. Where the
+// baseline is too slow for that too, the power has to last as long, and the shortfall mustn't grow.
+pub fn Outcome.is_as_safe_as(self, baseline: Outcome, network: Network) -> Bool {
   // No other machine's power comes into it, so none is stopped early for one it doesn't rely on.
-  claim if covers(self, network) and covers(quickest, network) {
+  claim if covers(self, network) and covers(baseline, network) {
     result == every at in 0..network.size() {
       if network.items[at].is_machine() {
-        @keeps_pace(quickest, at, at)
-          and every reliant in network.reliants[at] { @keeps_pace(quickest, reliant, at) }
+        @keeps_pace(baseline, at, at)
+          and every reliant in network.reliants[at] { @keeps_pace(baseline, reliant, at) }
       }
     }
   }
 
-  @at_risk(quickest, network).is_empty()
+  @at_risk(baseline, network).is_empty()
 }
 
-// The machines that are the worse for taking this long, once for each supply that they'd overstay.
-pub fn Outcome.at_risk(self, quickest: Outcome, network: Network) -> List<Size> {
+// The machines that are worse off than in `baseline`, once for each supply that they'd overstay.
+pub fn Outcome.at_risk(self, baseline: Outcome, network: Network) -> List<Size> {
   var found = List<Size>()
   for at, item in network.items {
     if not item.is_machine() { continue }
-    if not @keeps_pace(quickest, at, at) { found.push(at) }
-    found.extend(network.reliants[at].filter(reliant => not @keeps_pace(quickest, reliant, at)))
+    if not @keeps_pace(baseline, at, at) { found.push(at) }
+    found.extend(network.reliants[at].filter(reliant => not @keeps_pace(baseline, reliant, at)))
   }
 
   found
@@ -130,16 +132,15 @@ spec fn covers(outcome: Outcome, network: Network) -> Bool {
 
 // Compares when `machine` is off with when the power of `support` ends. It wants its own power for
 // its whole shutdown, but has no use for another's once it's cut off.
-fn Outcome.keeps_pace(self, quickest: Outcome, machine: Size, support: Size) -> Bool {
-  (off, quickest_off) = (@last_use(machine, support), quickest.last_use(machine, support))
+fn Outcome.keeps_pace(self, baseline: Outcome, machine: Size, support: Size) -> Bool {
+  (off, baseline_off) = (@last_use(machine, support), baseline.last_use(machine, support))
 
-  // A crew's card can put off the cut of a machine that the rush loses. That does it no harm,
-  // though it's then on for longer after the weaker batteries' times, or the end of one it relies
-  // on.
-  is_put_off = quickest.ends[machine] < min(quickest.timetable.offs[machine], @ends[machine])
+  // A card can put off the cut of a machine that the baseline loses. That does it no harm, though
+  // it's then on for longer after the weaker batteries' times, or the end of one it relies on.
+  is_put_off = baseline.ends[machine] < min(baseline.timetable.offs[machine], @ends[machine])
   may_linger = is_put_off and machine != support
-  is_no_worse(off, @ends[support], quickest_off, quickest.ends[support], may_linger)
-    and is_no_worse(off, @weak_ends[support], quickest_off, quickest.weak_ends[support], is_put_off)
+  is_no_worse(off, @ends[support], baseline_off, baseline.ends[support], may_linger)
+    and is_no_worse(off, @weak_ends[support], baseline_off, baseline.weak_ends[support], is_put_off)
 }
 
 fn Outcome.last_use(self, machine: Size, support: Size) -> Int {
@@ -147,9 +148,15 @@ fn Outcome.last_use(self, machine: Size, support: Size) -> Int {
   if machine == support { finish } else { min(finish, @ends[machine]) }
 }
 
-fn is_no_worse(off: Int, end: Time, other_off: Int, other_end: Time, may_linger: Bool) -> Bool {
+fn is_no_worse(
+  off: Int,
+  end: Time,
+  baseline_off: Int,
+  baseline_end: Time,
+  may_linger: Bool,
+) -> Bool {
   off <= end
-    or (other_off > other_end
-      and end >= other_end
-      and (may_linger or off - end <= other_off - other_end))
+    or (baseline_off > baseline_end
+      and end >= baseline_end
+      and (may_linger or off - end <= baseline_off - baseline_end))
 }

@@ -74,7 +74,7 @@ spec fn is_ample(plan: Plan, ship: Ship) -> Bool {
   saves_all_it_can(network, reaction, plan.outcome.timetable.offs, plan.outcome.ends)
     // A machine that runs out of power was never kept waiting for one that's already off.
     and (every at, item in network.items {
-      if item.is_machine() and plan.outcome.timetable.offs[at] > plan.end(at) {
+      if item.is_machine() and plan.off(at) > plan.end(at) {
         loses_no_time(network, reaction, plan.outcome.timetable, plan.outcome.ends, at)
       }
     })
@@ -138,7 +138,11 @@ pub fn Plan.as_called(self, ship: Ship, ample: Plan) -> Plan {
 
   if not ship.has_whole_minutes { return self }
   (margin, reaction) = (ship.margin_percent, ship.reaction_seconds)
-  if @outcome.timetable != ample.outcome.timetable {
+
+  // Any crew that can work the times for enough people is given them, so only one that's
+  // short-handed has other times.
+  has_short_handed_crew = @outcome.timetable != ample.outcome.timetable
+  if has_short_handed_crew {
     return @on_whole_minutes(ship, List.filled(@network.size(), Int(reaction)))
   }
 
