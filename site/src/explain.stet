@@ -51,7 +51,7 @@ pub fn detail(plan: Plan, finding: Finding, rescue: Rescue? = none) -> Text {
     :overloaded => "Its outlets would have to carry {overload(plan, at).with_commas()} W, which is over its rating, so it trips at {clock(end)}."
     :barely_lasts => "It lasts until {clock(end)}, but only by using the safety margin. Weaker batteries would end its power at {clock(plan.weak_end(at))}, with {names(plan, findings.stranded_if_weak(plan, at))} still running."
     :tight => "It's off at {clock(off)}, but only by using the safety margin. Weaker batteries would end its power at {clock(plan.weak_end(at))}."
-    :over_rating => "With everything running, its outlets carry {findings.peak_load(plan, at).with_commas()} W, but it's rated for {rating(plan, at).with_commas()} W."
+    :over_rating => "With everything running, its outlets carry {plan.peak_load(at).with_commas()} W, but it's rated for {rating(plan, at).with_commas()} W."
     :outlived => "If nobody acts, {plan.item(at).name} dies at {clock(plan.unattended_ends[at])}, but is relied on until {clock(last_outliver(plan, at))}. Following the card prevents that."
     :early => "It's wanted until {clock(plan.item(at).wanted_until())}, but the card stops it at {clock(plan.start(at))}.{hindrances(plan, at)}"
     :dropped_early =>

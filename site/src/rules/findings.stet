@@ -1,7 +1,7 @@
 // What's wrong with an outline, or could go wrong.
 import ./plan { Plan }
-import ./power { Time }
-import ./reliance { leads_to, reliants_are_exact, relies_on }
+import ./reliance { reliants_are_exact, relies_on }
+import ./waiting { needs_count_through_others }
 import ./wiring { positions }
 
 pub type Severity = danger | warning | note
@@ -90,7 +90,7 @@ pub fn has_trouble(plan: Plan, trouble: Trouble, at: Size) -> Bool {
   claim never panics
 
   item = plan.item(at)
-  is_late = is_cut(plan, at)
+  is_late = plan.is_cut(at)
   match trouble {
     :cut_off => is_late and item.shutdown_seconds() > 0
     :strands => not stranded(plan, at).is_empty()
@@ -101,7 +101,7 @@ pub fn has_trouble(plan: Plan, trouble: Trouble, at: Size) -> Bool {
       and not stranded_if_weak(plan, at).is_empty()
     :tight => item.is_machine() and not is_late and plan.off(at) > plan.weak_end(at)
     :over_rating => item.kind is :battery(battery)
-      and peak_load(plan, at) > battery.max_watts
+      and plan.peak_load(at) > battery.max_watts
       and not plan.outcome.trips(plan.network, at)
     :outlived => not outliving(plan, at).is_empty()
     :early => not is_late and plan.start(at) < item.wanted_until()
@@ -109,15 +109,6 @@ pub fn has_trouble(plan: Plan, trouble: Trouble, at: Size) -> Bool {
       is_late and item.shutdown_seconds() == 0 and plan.end(at) < item.wanted_until()
     :dropped => is_late and item.shutdown_seconds() == 0 and plan.end(at) >= item.wanted_until()
   }
-}
-
-// Whether a machine's power ends before it's off. The findings, the card and the drill all ask
-// this.
-pub fn is_cut(plan: Plan, at: Size) -> Bool {
-  require at < plan.network.size()
-  claim never panics
-
-  plan.item(at).is_machine() and plan.off(at) > plan.end(at)
 }
 
 // The other machines that a finding puts at risk.
@@ -137,36 +128,12 @@ pub fn Finding.concerns(self, plan: Plan, at: Size) -> Bool {
   @subject == at or victims(plan, self).has(at)
 }
 
-// When a machine is off, whether by its own shutdown or for want of power.
-pub fn goes_dark(plan: Plan, at: Size) -> Int {
-  require at < plan.network.size()
-  claim never panics
-  claim result == min(plan.start(at) + plan.item(at).shutdown_seconds(), plan.end(at))
-
-  min(plan.off(at), plan.end(at))
-}
-
-// The watts that a battery's outlets carry with everything running.
-pub fn peak_load(plan: Plan, battery: Size) -> Int {
-  require battery < plan.network.size()
-  claim never panics
-  claim every offs: List<Int> {
-    every time: Time {
-      if offs.size == plan.network.size() {
-        power.output_at(plan.network, offs, battery, time) <= result
-      }
-    }
-  }
-
-  power.output_at(plan.network, List.filled(plan.network.size(), power.horizon), battery, 0)
-}
-
 // The machines that are still relying on `support` when its power ends, despite the plan.
 pub fn stranded(plan: Plan, support: Size) -> List<Size> {
   require support < plan.network.size()
   claim never panics
 
-  plan.network.reliants[support].filter(at => goes_dark(plan, at) > plan.end(support))
+  plan.network.reliants[support].filter(at => plan.on_until(at) > plan.end(support))
 }
 
 // The machines that would be stranded if the batteries of `support` were weaker. Their own may not
@@ -176,9 +143,7 @@ pub fn stranded_if_weak(plan: Plan, support: Size) -> List<Size> {
   claim never panics
 
   end = plan.weak_end(support)
-  plan.network.reliants[support].filter(
-    at => goes_dark(plan, at) > end and plan.weak_end(at) != end
-  )
+  plan.network.reliants[support].filter(at => plan.on_until(at) > end and plan.weak_end(at) != end)
 }
 
 // The machines that would be stranded if nobody acted, but which the plan takes care of.
@@ -188,14 +153,14 @@ pub fn outliving(plan: Plan, support: Size) -> List<Size> {
 
   plan.network.reliants[support].filter(at => {
     plan.unattended_ends[at] > plan.unattended_ends[support]
-      and goes_dark(plan, at) <= plan.end(support)
+      and plan.on_until(at) <= plan.end(support)
   })
 }
 
 // The machines that this one relies on, and whose rows say "Cut at".
 pub fn cut_supports(plan: Plan, machine: Size) -> List<Size> {
   positions(plan.network.size())
-    .filter(at => is_cut(plan, at) and plan.network.reliants[at].has(machine))
+    .filter(at => plan.is_cut(at) and plan.network.reliants[at].has(machine))
 }
 
 // Any other machines that can't stop cleanly, and are under one of this one's batteries.
@@ -238,7 +203,7 @@ pub proof fn outliving_is_exposed(plan: Plan, at: Size, support: Size) {
   require at < plan.network.size() and support < plan.network.size()
 
   spec relies = relies_on(plan.network.items, at, support)
-  spec is_despite_card = goes_dark(plan, at) > plan.end(support)
+  spec is_despite_card = plan.on_until(at) > plan.end(support)
   spec is_if_unattended = plan.unattended_ends[at] > plan.unattended_ends[support]
   claim is_victim(plan, :strands, support, at) == (relies and is_despite_card)
   claim is_victim(plan, :outlived, support, at)
@@ -258,43 +223,13 @@ pub proof fn no_alarm_is_empty(plan: Plan, finding: Finding) {
   claim every at in victims(plan, finding) { at < plan.network.size() }
 }
 
-// No machine starts to stop while one that needs it, directly or through others, is still on.
-pub proof fn needs_count_through_others(plan: Plan, at: Size, support: Size) {
-  require at < plan.network.size() and support < plan.network.size()
-  require relies_on(plan.network.items, at, support)
-  claim goes_dark(plan, at) <= plan.start(support)
-
-  prove every links: Int {
-    if leads_to(plan.network.items, at, support, links) {
-      goes_dark(plan, at) <= plan.start(support)
-    }
-  } by {
-    waits_along_chain(plan, at, support, links)
-  }
-}
-
-proof fn waits_along_chain(plan: Plan, at: Size, support: Size, links: Int) {
-  require at < plan.network.size() and support < plan.network.size()
-  require leads_to(plan.network.items, at, support, links)
-  claim goes_dark(plan, at) <= plan.start(support)
-  decreases links
-
-  prove every between in 0..plan.network.size() {
-    if leads_to(plan.network.items, at, between, links - 1) {
-      goes_dark(plan, at) <= plan.start(between)
-    }
-  } by {
-    waits_along_chain(plan, at, between, links - 1)
-  }
-}
-
 // Unless the page warns of it, no machine has one that it relies on taken from under it, either by
 // the crew or by a flat battery.
 pub proof fn nothing_is_lost_unannounced(plan: Plan, at: Size, support: Size) {
   require at < plan.network.size() and support < plan.network.size()
   require relies_on(plan.network.items, at, support)
   claim has_trouble(plan, :strands, support)
-    or goes_dark(plan, at) <= min(plan.start(support), plan.end(support))
+    or plan.on_until(at) <= min(plan.start(support), plan.end(support))
 
   reliants_are_exact(plan.network, at, support)
   needs_count_through_others(plan, at, support)

@@ -18,7 +18,7 @@ fn card(items: List<Item>, margin: Margin = 0, reaction: Seconds = 60) -> List<T
       "off"
     }
 
-    "{plan.item(at).name} {clock(plan.start(at))}, {fate} {clock(findings.goes_dark(plan, at))}"
+    "{plan.item(at).name} {clock(plan.start(at))}, {fate} {clock(plan.on_until(at))}"
   })
 }
 

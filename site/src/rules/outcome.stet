@@ -24,8 +24,8 @@ pub spec fn gives_up_nothing(network: Network, outcome: Outcome, other: Outcome)
     if item.is_machine() {
       is_as_timely(outcome, offs[at], other, other_offs[at], at)
         and every reliant in network.reliants[at] {
-          dark = min(offs[reliant], outcome.ends[reliant])
-          is_as_timely(outcome, dark, other, min(other_offs[reliant], other.ends[reliant]), at)
+          on_until = min(offs[reliant], outcome.ends[reliant])
+          is_as_timely(outcome, on_until, other, min(other_offs[reliant], other.ends[reliant]), at)
         }
     }
   }

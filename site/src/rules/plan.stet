@@ -238,6 +238,7 @@ pub fn Plan.with_enough_people(ship: Ship) -> Plan {
 
 pub fn Plan.item(self, at: Size) -> read Item { @network.items[at] }
 
+// When a machine's turn comes.
 pub fn Plan.start(self, at: Size) -> Int {
   require at < @network.size()
   claim never panics
@@ -245,6 +246,7 @@ pub fn Plan.start(self, at: Size) -> Int {
   @outcome.timetable.starts[at]
 }
 
+// When a machine's shutdown ends, or would if the power lasted.
 pub fn Plan.off(self, at: Size) -> Int {
   require at < @network.size()
   claim never panics
@@ -266,4 +268,35 @@ pub fn Plan.weak_end(self, at: Size) -> Time {
   claim never panics
 
   @outcome.weak_ends[at]
+}
+
+// When a machine is off, whether by its own shutdown or for want of power.
+pub fn Plan.on_until(self, at: Size) -> Int {
+  require at < @network.size()
+  claim never panics
+  claim result == min(@start(at) + @item(at).shutdown_seconds(), @end(at))
+
+  min(@off(at), @end(at))
+}
+
+// Whether a machine's power ends before it's off. The findings, the card and the drill all ask
+// this.
+pub fn Plan.is_cut(self, at: Size) -> Bool {
+  require at < @network.size()
+  claim never panics
+
+  @item(at).is_machine() and @off(at) > @end(at)
+}
+
+// The watts that a battery's outlets carry with everything running.
+pub fn Plan.peak_load(self, battery: Size) -> Int {
+  require battery < @network.size()
+  claim never panics
+  claim every offs: List<Int> {
+    every time: Time {
+      if offs.size == @network.size() { power.output_at(@network, offs, battery, time) <= result }
+    }
+  }
+
+  power.output_at(@network, List.filled(@network.size(), horizon), battery, 0)
 }

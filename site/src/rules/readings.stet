@@ -1,5 +1,5 @@
 // What the gauges would show at some moment, if the plan were followed.
-import ./findings { goes_dark, has_trouble, is_cut }
+import ./findings { has_trouble }
 import ./plan { Plan }
 import ./power { Time }
 import ./roster { Person }
@@ -13,7 +13,7 @@ pub fn machines(plan: Plan) -> List<Size> {
 pub fn finish(plan: Plan) -> Time {
   // So the drill doesn't stop short of any machine's end.
   claim every at, item in plan.network.items {
-    if item.is_machine() { goes_dark(plan, at) <= result }
+    if item.is_machine() { plan.on_until(at) <= result }
   }
 
   machines(plan).map(at => min(plan.off(at), power.horizon)).max() else 0
@@ -95,7 +95,7 @@ pub fn awaited(plan: Plan, machine: Size) -> List<Size> {
 
   (dependents, reliants) = (plan.network.dependents[machine], plan.network.reliants)
   named = reliants[machine].filter(
-    at => dependents.any(it => it == at or (is_cut(plan, it) and reliants[it].has(at)))
+    at => dependents.any(it => it == at or (plan.is_cut(it) and reliants[it].has(at)))
   )
   prove every between in dependents {
     named.has(between)
@@ -118,7 +118,7 @@ pub fn ending(plan: Plan, machine: Size) -> Ending {
     :cut(time) => is_named_as_lost(plan, machine) and time == plan.end(machine)
   }
 
-  if is_cut(plan, machine) { :cut(plan.end(machine)) } else { :clean(plan.off(machine)) }
+  if plan.is_cut(machine) { :cut(plan.end(machine)) } else { :clean(plan.off(machine)) }
 }
 
 pub type Phase = running | stopping | off | cut_off
@@ -126,10 +126,10 @@ pub type Phase = running | stopping | off | cut_off
 pub fn phase(plan: Plan, machine: Size, time: Time) -> Phase {
   require machine < plan.network.size() and plan.item(machine).is_machine()
   claim never panics
-  spec is_dark = goes_dark(plan, machine) <= time
-  claim (result == :cut_off) == (is_dark and is_named_as_lost(plan, machine))
-  claim (result == :off) == (is_dark and not is_named_as_lost(plan, machine))
-  claim (result == :stopping) == (not is_dark and plan.start(machine) <= time)
+  spec is_off = plan.on_until(machine) <= time
+  claim (result == :cut_off) == (is_off and is_named_as_lost(plan, machine))
+  claim (result == :off) == (is_off and not is_named_as_lost(plan, machine))
+  claim (result == :stopping) == (not is_off and plan.start(machine) <= time)
 
   match ending(plan, machine) {
     :cut(end) if end <= time => :cut_off

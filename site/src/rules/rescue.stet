@@ -1,5 +1,5 @@
 // Which machines are lost for lack of hands, and how many people it would take to save each.
-import ./findings { has_trouble, is_cut }
+import ./findings { has_trouble }
 import ./plan { Plan }
 import ./readings
 import ./ship { Crew, Ship, max_crew }
@@ -16,12 +16,12 @@ pub fn find_all(ship: Ship, plan: Plan) -> Map<Size, Rescue> {
   ample = Plan.with_enough_people(ship) catch _ { panic("the ship has a plan already") }
 
   // With enough people, whole minutes neither save a machine nor lose one.
-  lost.retain(at => not is_cut(ample, at))
+  lost.retain(at => not ample.is_cut(at))
   for larger in crew + 1..=max_crew {
     if lost.is_empty() { break }
     other = ample.for_crew(ship, larger).as_called(ship, ample)
-    for at in lost.filter(at => not is_cut(other, at)) { found[at] = :by_crew(larger) }
-    lost.retain(at => is_cut(other, at))
+    for at in lost.filter(at => not other.is_cut(at)) { found[at] = :by_crew(larger) }
+    lost.retain(at => other.is_cut(at))
   }
 
   for at in lost { found[at] = :by_no_crew }

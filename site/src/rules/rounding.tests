@@ -1,4 +1,3 @@
-import ./findings { is_cut }
 import ./outcome { Outcome }
 import ./plan { Plan }
 import ./readings
@@ -156,7 +155,7 @@ test "a machine that rounding saves is no longer lost" {
     + on_own_battery("Modem", 17, 300, policy: :until(3), hands_on: 60)
   ship = Ship { ..ship_with(items, margin: 20, crew: 1), has_whole_minutes: true }
   (exact, rounded) = (Plan.of(Ship { ..ship, has_whole_minutes: false }), Plan.of(ship))
-  expect readings.machines(exact).any(at => is_cut(exact, at) and not is_cut(rounded, at))
+  expect readings.machines(exact).any(at => exact.is_cut(at) and not rounded.is_cut(at))
   expect_true_findings(ship)
 }
 

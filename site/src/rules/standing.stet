@@ -1,6 +1,6 @@
 // Whether one plan is better or worse for a machine than another. A later start is no gain to one
 // that's short of time, so Shedding and the outline's tags both ask here.
-import ./findings { goes_dark, has_trouble, is_cut }
+import ./findings { has_trouble }
 import ./plan { Plan }
 import ./wiring { positions }
 
@@ -33,7 +33,7 @@ spec fn outlives(plan: Plan, at: Size, support: Size) -> Bool {
 
 // A machine's trouble is the first that the findings give it.
 spec fn is_standing(plan: Plan, at: Size, standing: Standing) -> Bool {
-  (count, seconds, off) = (plan.network.size(), standing.seconds, goes_dark(plan, at))
+  (count, seconds, off) = (plan.network.size(), standing.seconds, plan.on_until(at))
   if has_trouble(plan, :cut_off, at) {
     standing.fate == :cut_off and seconds == plan.off(at) - plan.end(at)
   } else if any support in 0..count { outlives(plan, at, support) } {
@@ -61,8 +61,8 @@ pub fn Standing.of(plan: Plan, at: Size) -> Standing {
   if has_trouble(plan, :cut_off, at) {
     Standing { fate: :cut_off, seconds: plan.off(at) - plan.end(at) }
   } else if first_loss(plan, at) is some(loss) {
-    Standing { fate: :stranded, seconds: goes_dark(plan, at) - loss }
-  } else if is_cut(plan, at) {
+    Standing { fate: :stranded, seconds: plan.on_until(at) - loss }
+  } else if plan.is_cut(at) {
     Standing { fate: :dark, seconds: plan.end(at) }
   } else if has_trouble(plan, :tight, at) {
     Standing { fate: :tight, seconds: plan.off(at) - plan.weak_end(at) }
@@ -85,7 +85,7 @@ fn first_loss(plan: Plan, at: Size) -> Int? {
     }
   }
 
-  off = goes_dark(plan, at)
+  off = plan.on_until(at)
   positions(plan.network.size())
     .filter(support => plan.end(support) < off and plan.network.reliants[support].has(at))
     .map(support => Int(plan.end(support)))
@@ -105,7 +105,7 @@ pub fn effect(before: Standing, after: Standing) -> Effect {
 // Whether a machine is on for `seconds` or more after one that it relies on loses power.
 spec fn overstays_by(plan: Plan, at: Size, seconds: Int) -> Bool {
   any support in 0..plan.network.size() {
-    plan.network.reliants[support].has(at) and goes_dark(plan, at) - plan.end(support) >= seconds
+    plan.network.reliants[support].has(at) and plan.on_until(at) - plan.end(support) >= seconds
   }
 }
 

@@ -1,5 +1,4 @@
 // The drawings beside the outline's rows: a bar for each machine, and the charge of each battery.
-import ../rules/findings { goes_dark }
 import ../rules/plan { Plan }
 import ../rules/readings
 import ../words { clock }
@@ -27,12 +26,12 @@ pub view Track(plan: Plan, at: Size, scale: Scale) {
 }
 
 view Life(plan: Plan, at: Size, scale: Scale) {
-  dark = goes_dark(plan, at)
+  on_until = plan.on_until(at)
 
-  <Bar phase="running" from={0} to={min(plan.start(at), dark)} scale={scale}/>
-  <Bar phase="stopping" from={plan.start(at)} to={dark} scale={scale}/>
+  <Bar phase="running" from={0} to={min(plan.start(at), on_until)} scale={scale}/>
+  <Bar phase="stopping" from={plan.start(at)} to={on_until} scale={scale}/>
   if plan.item(at).shutdown_seconds() > 0 {
-    <Bar phase="unpowered" from={dark} to={plan.off(at)} scale={scale}/>
+    <Bar phase="unpowered" from={on_until} to={plan.off(at)} scale={scale}/>
   }
 }
 
