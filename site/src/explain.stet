@@ -106,8 +106,8 @@ pub table fate(ending: Fate, is_plural: Bool) -> Str {
   :cut_off  | _     => "can't stop cleanly"
   :stranded | false => "is still on when one that it relies on loses power"
   :stranded | true  => "are still on when one that they rely on loses power"
-  :dark     | false => "loses power before its turn"
-  :dark     | true  => "lose power before their turn"
+  :dropped  | false => "loses power before its turn"
+  :dropped  | true  => "lose power before their turn"
   :tight    | false => "only just makes it"
   :tight    | true  => "only just make it"
   :clean    | false => "stops cleanly"

@@ -7,29 +7,29 @@ import ./wiring { positions }
 pub type Severity = danger | warning | note
 
 // The most serious come first. The verdict names all that have the lowest rank that's found, and a
-// trouble with no rank allows the all-clear.
-pub table Trouble | severity: Severity | rank: Int? {
+// trouble with no rank allows the all-clear. The printed card repeats those that are `is_on_card`.
+pub table Trouble | severity: Severity | rank: Int? | is_on_card: Bool {
   // A machine's power ends before it has finished shutting down.
-  cut_off         | :danger            | 1
+  cut_off         | :danger            | 1          | true
   // A machine loses power while others that rely on it are still running.
-  strands         | :danger            | 2
+  strands         | :danger            | 2          | true
   // A battery is asked for more than its rating, and trips.
-  overloaded      | :danger            | 3
-  // A machine that goes dark before its turn outlasts those that rely on it only by using the
-  // safety margin. Any other machine for which that's so has an alarm, or is `tight`.
-  barely_lasts    | :warning           | 4
+  overloaded      | :danger            | 3          | true
+  // A machine that's dropped outlasts those that rely on it only by using the safety margin. Any
+  // other machine for which that's so has an alarm, or is `tight`.
+  barely_lasts    | :warning           | 4          | true
   // A machine stops in time only by using the safety margin.
-  tight           | :warning           | 4
+  tight           | :warning           | 4          | true
   // A battery doesn't trip on the card, but would if it took over with everything running.
-  over_rating     | :warning           | 5
+  over_rating     | :warning           | 5          | true
   // If nobody acts, a machine loses power before others that rely on it.
-  outlived        | :warning           | none
+  outlived        | :warning           | none       | false
   // A machine has to stop before the time that it's wanted until.
-  early           | :warning           | 6
+  early           | :warning           | 6          | false
   // A machine that needs no shutdown loses power before both its turn and its set time.
-  dropped_early   | :warning           | 6
+  dropped_early   | :warning           | 6          | false
   // Any other machine that needs no shutdown loses power before its turn.
-  dropped         | :note              | none
+  dropped         | :note              | none       | false
 }
 
 pub data Finding { trouble: Trouble, subject: Size }
@@ -90,24 +90,21 @@ pub fn has_trouble(plan: Plan, trouble: Trouble, at: Size) -> Bool {
   claim never panics
 
   item = plan.item(at)
-  is_late = plan.is_cut(at)
+  (is_cut, is_dropped) = (plan.is_cut(at), plan.is_dropped(at))
   match trouble {
-    :cut_off => is_late and item.shutdown_seconds() > 0
+    :cut_off => is_cut and not is_dropped
     :strands => not stranded(plan, at).is_empty()
     :overloaded => plan.outcome.trips(plan.network, at)
-    :barely_lasts => is_late
-      and item.shutdown_seconds() == 0
-      and stranded(plan, at).is_empty()
-      and not stranded_if_weak(plan, at).is_empty()
-    :tight => item.is_machine() and not is_late and plan.off(at) > plan.weak_end(at)
+    :barely_lasts =>
+      is_dropped and stranded(plan, at).is_empty() and not stranded_if_weak(plan, at).is_empty()
+    :tight => item.is_machine() and not is_cut and plan.off(at) > plan.weak_end(at)
     :over_rating => item.kind is :battery(battery)
       and plan.peak_load(at) > battery.max_watts
       and not plan.outcome.trips(plan.network, at)
     :outlived => not outliving(plan, at).is_empty()
-    :early => not is_late and plan.start(at) < item.wanted_until()
-    :dropped_early =>
-      is_late and item.shutdown_seconds() == 0 and plan.end(at) < item.wanted_until()
-    :dropped => is_late and item.shutdown_seconds() == 0 and plan.end(at) >= item.wanted_until()
+    :early => not is_cut and plan.start(at) < item.wanted_until()
+    :dropped_early => is_dropped and plan.end(at) < item.wanted_until()
+    :dropped => is_dropped and plan.end(at) >= item.wanted_until()
   }
 }
 
@@ -245,7 +242,7 @@ pub spec fn is_named_if_weak(plan: Plan, at: Size, support: Size) -> Bool {
     or has_trouble(plan, :tight, support)
 }
 
-// That holds for all that a machine relies on, even one that goes dark before its turn.
+// That holds for all that a machine relies on, even one that's dropped.
 pub proof fn weak_supports_are_named(plan: Plan, at: Size, support: Size) {
   require support < plan.network.size() and plan.item(support).is_machine()
   require plan.network.reliants[support].has(at)

@@ -13,7 +13,7 @@ fn card(items: List<Item>, margin: Margin = 0, reaction: Seconds = 60) -> List<T
       "lost"
     } else if findings.has_trouble(plan, :dropped_early, at)
         or findings.has_trouble(plan, :dropped, at) {
-      "dark"
+      "dropped"
     } else {
       "off"
     }
@@ -92,7 +92,7 @@ test "a switch waits out a trip that stopping it would prevent" {
     machine("PC", "UPS", 200, 60, needs: ["Switch"]),
     machine("Switch", "UPS", 200, 0),
   ]
-  expect card(items, reaction: 0) == ["PC 0:00, lost 0:00", "Switch 0:01, dark 0:00"]
+  expect card(items, reaction: 0) == ["PC 0:00, lost 0:00", "Switch 0:01, dropped 0:00"]
   plan = Plan.of(Ship { ..ship_with(items), reaction_seconds: 0 })
   expect findings.has_trouble(plan, :overloaded, 0)
 }
@@ -103,7 +103,7 @@ test "a switch stops in the second of a cut, unless that would leave enough for 
   expect card(items + [machine("Switch", "UPS", 100, 0)])
     == ["PC 1:00, lost 3:00", "Switch 3:00, off 3:00"]
   expect card(items + [machine("Switch", "UPS", 99, 0)])
-    == ["PC 1:00, lost 3:00", "Switch 3:01, dark 3:00"]
+    == ["PC 1:00, lost 3:00", "Switch 3:01, dropped 3:00"]
 }
 
 // With Logger off at 1:00, UPS has 120 watt-seconds left at 3:00. Keeping it uses those up.
@@ -114,7 +114,7 @@ test "a switch isn't given its second back by running the battery down" {
     machine("Switch", "UPS", 99, 0),
     battery("Pack", "UPS", 10),
     machine("Logger", "Pack", 1, 0, policy: :until(5)),
-  ]) == ["PC 1:00, lost 3:00", "Switch 3:01, dark 3:00", "Logger 5:00, off 5:00"]
+  ]) == ["PC 1:00, lost 3:00", "Switch 3:01, dropped 3:00", "Logger 5:00, off 5:00"]
 }
 
 test "a switch that's free to stop prevents a trip, though another machine was waiting for it" {

@@ -288,6 +288,15 @@ pub fn Plan.is_cut(self, at: Size) -> Bool {
   @item(at).is_machine() and @off(at) > @end(at)
 }
 
+// Whether a machine that needs no shutdown is cut, which does it no harm. The page says that it
+// "goes dark".
+pub fn Plan.is_dropped(self, at: Size) -> Bool {
+  require at < @network.size()
+  claim never panics
+
+  @is_cut(at) and @item(at).shutdown_seconds() == 0
+}
+
 // The watts that a battery's outlets carry with everything running.
 pub fn Plan.peak_load(self, battery: Size) -> Int {
   require battery < @network.size()

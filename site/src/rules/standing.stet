@@ -11,13 +11,13 @@ pub table Fate | gravity: Int {
   // It's still on when one that it relies on loses power.
   stranded     | 3
   // It needs no shutdown, and loses power before its turn.
-  dark         | 2
+  dropped      | 2
   // It stops in time only by using the safety margin.
   tight        | 1
   clean        | 0
 }
 
-// `seconds` is how long a dark or a clean machine runs, and the time that any other lacks.
+// `seconds` is how long a dropped or a clean machine runs, and the time that any other lacks.
 pub data Standing { fate: Fate, seconds: Int }
 
 // A machine's trouble isn't what it was, and `fate` is how it ends now.
@@ -45,7 +45,7 @@ spec fn is_standing(plan: Plan, at: Size, standing: Standing) -> Bool {
         if outlives(plan, at, other) { seconds >= off - plan.end(other) }
       }
   } else if plan.start(at) > plan.end(at) {
-    standing.fate == :dark and seconds == plan.end(at)
+    standing.fate == :dropped and seconds == plan.end(at)
   } else if has_trouble(plan, :tight, at) {
     standing.fate == :tight and seconds == off - plan.weak_end(at)
   } else {
@@ -62,8 +62,8 @@ pub fn Standing.of(plan: Plan, at: Size) -> Standing {
     Standing { fate: :cut_off, seconds: plan.off(at) - plan.end(at) }
   } else if first_loss(plan, at) is some(loss) {
     Standing { fate: :stranded, seconds: plan.on_until(at) - loss }
-  } else if plan.is_cut(at) {
-    Standing { fate: :dark, seconds: plan.end(at) }
+  } else if plan.is_dropped(at) {
+    Standing { fate: :dropped, seconds: plan.end(at) }
   } else if has_trouble(plan, :tight, at) {
     Standing { fate: :tight, seconds: plan.off(at) - plan.weak_end(at) }
   } else {
@@ -95,7 +95,7 @@ fn first_loss(plan: Plan, at: Size) -> Int? {
 pub fn effect(before: Standing, after: Standing) -> Effect {
   if after.fate.gravity != before.fate.gravity {
     :change(Change { fate: after.fate, is_better: after.fate.gravity < before.fate.gravity })
-  } else if after.fate is :dark | :clean {
+  } else if after.fate is :dropped | :clean {
     :gain(after.seconds - before.seconds)
   } else {
     :gain(before.seconds - after.seconds)
@@ -109,9 +109,9 @@ spec fn overstays_by(plan: Plan, at: Size, seconds: Int) -> Bool {
   }
 }
 
-// Whether a machine ends in worse trouble under `after`, lacks more time for the same one, or goes
-// dark sooner. It's at `was` in the earlier plan. This goes by the plans' own times, and not by a
-// Standing.
+// Whether a machine ends in worse trouble under `after`, lacks more time for the same one, or is
+// dropped sooner. It's at `was` in the earlier plan. This goes by the plans' own times, and not by
+// a Standing.
 pub spec fn is_harmed(before: Plan, was: Size, after: Plan, at: Size) -> Bool {
   if has_trouble(after, :cut_off, at) {
     not has_trouble(before, :cut_off, was)

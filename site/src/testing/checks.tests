@@ -37,18 +37,18 @@ pub fn expect_true_findings(ship: Ship) {
 
     is_lost = item.is_machine() and offs[at] > ends[at]
     is_clean = item.is_machine() and not is_lost
-    is_dark = is_lost and item.shutdown_seconds() == 0
+    is_dropped = is_lost and item.shutdown_seconds() == 0
     expected = Trouble.all.filter(trouble => match trouble {
       :cut_off => is_lost and item.shutdown_seconds() > 0
       :strands => stranded.size > 0
       :overloaded => trips[at]
-      :barely_lasts => is_dark and stranded.is_empty() and exposed.size > 0
+      :barely_lasts => is_dropped and stranded.is_empty() and exposed.size > 0
       :tight => is_clean and offs[at] > weak[at]
       :over_rating => is_over_rating(items, at) and not trips[at]
       :outlived => outliving.size > 0
       :early => is_clean and plan.start(at) < item.wanted_until()
-      :dropped_early => is_dark and ends[at] < item.wanted_until()
-      :dropped => is_dark and ends[at] >= item.wanted_until()
+      :dropped_early => is_dropped and ends[at] < item.wanted_until()
+      :dropped => is_dropped and ends[at] >= item.wanted_until()
     })
 
     expect found.filter(it => it.subject == at).map(it => it.trouble) == expected
@@ -112,7 +112,7 @@ pub fn expect_true_rescues(ship: Ship) {
 table fate_of(plight: Plight) -> Fate {
   :unclean     => :cut_off
   :unsupported => :stranded
-  :unpowered   => :dark
+  :unpowered   => :dropped
   :marginal    => :tight
   :untroubled  => :clean
 }

@@ -96,11 +96,7 @@ pub view Card() {
         </ul>
       </div>
     }
-    <FindingsList
-      found={document.found.filter(
-        it => it.trouble.severity == :danger or it.trouble is :barely_lasts | :tight | :over_rating
-      )}
-    />
+    <FindingsList found={document.found.filter(it => it.trouble.is_on_card)}/>
     <data_table.Table
       table={@table}
       label="Shutdown steps"
