@@ -129,8 +129,10 @@ pub data Verdict { severity: Severity, sentence: Text }
 
 // The one sentence that sums up a plan. It names every machine that can't stop cleanly.
 pub fn verdict(plan: Plan, found: [Finding]) -> Verdict {
+  spec is_all_clear = found == findings.find_all(plan) and result.severity == :note
+
   // The all-clear is never given while a machine is in danger or is short of its margin.
-  claim if findings.find_all(plan) returns all and found == all and result.severity == :note {
+  claim if is_all_clear {
     every at, item in plan.network.items {
       if item.is_machine() {
         (plan.off(at) <= plan.weak_end(at) or findings.has_trouble(plan, :dropped, at))
@@ -140,7 +142,7 @@ pub fn verdict(plan: Plan, found: [Finding]) -> Verdict {
   }
 
   // Nor if, with weaker batteries, a machine would be on without one that it relies on.
-  claim if findings.find_all(plan) returns all and found == all and result.severity == :note {
+  claim if is_all_clear {
     every support, reliants in plan.network.reliants {
       every at in reliants {
         not plan.item(support).is_machine()
@@ -150,7 +152,7 @@ pub fn verdict(plan: Plan, found: [Finding]) -> Verdict {
   }
 
   // Nor is it given while a battery could trip, whenever it takes over and whatever is still on.
-  claim if findings.find_all(plan) returns all and found == all and result.severity == :note {
+  claim if is_all_clear {
     every at, item in plan.network.items {
       if item.kind is :battery(battery) {
         every offs: List<Int> {
@@ -165,7 +167,7 @@ pub fn verdict(plan: Plan, found: [Finding]) -> Verdict {
   }
 
   // Nor unless each machine with a set time has its power, and is left running, until then.
-  claim if findings.find_all(plan) returns all and found == all and result.severity == :note {
+  claim if is_all_clear {
     every at, item in plan.network.items {
       if item.kind is :machine(it) and not it.is_shed and it.wanted_minutes is some(minutes) {
         minutes * 60 <= plan.end(at) and minutes * 60 <= plan.start(at)
