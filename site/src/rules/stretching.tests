@@ -1,11 +1,11 @@
 import ./findings
 import ./plan { Plan }
-import ./ship { Ship }
+import ./ship { Item, Ship }
 import ../testing/checks { expect_as_safe_as_quickest, expect_rooms_apart }
 import ../testing/fixtures { battery, machine, ship_with, with_kept_machines_shed }
 import ../testing/generators { Outline, Trial, build, with_packs }
-import ../testing/night { Night }
-import ../testing/playback { play }
+import ../testing/night { Night, machines }
+import ../testing/playback { batteries_over, play, reliants_of }
 
 // The wishes as they'd be if none were rounded, and no machine ran on.
 fn unrounded_wishes(network: Network, margin: Margin, quickest: Outcome) -> List<Int> {
@@ -15,32 +15,90 @@ fn unrounded_wishes(network: Network, margin: Margin, quickest: Outcome) -> List
   search.wishes
 }
 
-test "no kept machine could have two more minutes" (trial: Trial) {
-  ship = build(trial)
+// A ship's starts on the card, and what they'd be with its unrounded wishes.
+data Starts { items: List<Item>, on_card: List<Int>, unrounded: List<Int> }
+
+fn Starts.of(ship: Ship) -> Starts {
   plan = Plan.of(ship)
   (network, margin) = (plan.network, ship.margin_percent)
   quickest = Outcome.quickest(network, margin, ship.reaction_seconds)
+  unrounded = quickest.delayed(network, margin, unrounded_wishes(network, margin, quickest))
+  Starts {
+    items: ship.items,
+    on_card: plan.outcome.timetable.starts,
+    unrounded: unrounded.timetable.starts,
+  }
+}
 
-  // Rounding leaves a little energy over, so it's the unrounded times that have no room to spare.
-  wishes = unrounded_wishes(network, margin, quickest)
-  exact = quickest.delayed(network, margin, wishes).timetable.starts
+// Whether a machine has run on, by 15 minutes from a rounded time, or else to its set time.
+fn Starts.has_run_on(self, at: Size) -> Bool {
+  @on_card[at] > @unrounded[at] + 15 * 60 - 30
+    or @on_card[at] >= @items[at].wanted_until() > @unrounded[at]
+}
 
-  // These have run on, by 15 minutes from a rounded time, or else to their set times.
-  runners = positions(exact.size).filter(at => {
-    plan.start(at) > exact[at] + 15 * 60 - 30
-      or plan.start(at) >= ship.items[at].wanted_until() > exact[at]
-  })
+// A machine's start follows from its own wish, and from those of all that rely on it.
+fn Starts.deciders(self, at: Size) -> List<Size> { [at] + reliants_of(@items, @items[at]) }
 
-  for at, item in network.items {
-    :machine(it) = item.kind else continue
-    expect plan.start(at) <= exact[at] or not runners.is_empty()
-    expect plan.start(at) > exact[at] - 15
-      or runners.any(runner => ship.items[runner].wanted_until() > exact[runner])
-    if it.policy() is :keep {
-      var later = copy exact
-      later[at] += 120
-      expect not quickest.delayed(network, margin, later).is_as_safe_as(quickest, network)
+// A set time runs on before the kept machines share what's left. So it can move those in its room
+// either way, and with them all that they rely on.
+fn Starts.may_have_another_share(self, at: Size) -> Bool {
+  @deciders(at).any(it => @items[it].is_kept())
+    and room_of(@items, at)
+      .any(it => @has_run_on(it) and @items[it].wanted_until() > @unrounded[it])
+}
+
+// A machine, and all that are tied to it by a chain of shared batteries and needs.
+fn room_of(items: [Item], machine: Size) -> List<Size> {
+  var room: List<Size> = [machine]
+  loop {
+    next = positions(items.size)
+      .first_where(at => not room.has(at) and room.any(it => are_tied(items, items[at], items[it])))
+    room.push(next else return room)
+  }
+}
+
+fn are_tied(items: [Item], a: Item, b: Item) -> Bool {
+  a.needs(b) or b.needs(a) or batteries_over(items, a).any(it => batteries_over(items, b).has(it))
+}
+
+test "no start is later than its unrounded time, unless running on has moved it" (
+  trial: Trial,
+  seed: u32,
+) {
+  set_time_limit(120s)
+  for ship in [build(trial), with_packs(seed)] {
+    starts = Starts.of(ship)
+    for at in machines(ship) {
+      expect starts.on_card[at] <= starts.unrounded[at]
+        or starts.deciders(at).any(it => starts.has_run_on(it))
+        or starts.may_have_another_share(at)
     }
+  }
+}
+
+test "no start is 15 seconds before its unrounded time, unless a set time ran on into its share" (
+  trial: Trial,
+  seed: u32,
+) {
+  set_time_limit(120s)
+  for ship in [build(trial), with_packs(seed)] {
+    starts = Starts.of(ship)
+    for at in machines(ship) {
+      expect starts.on_card[at] > starts.unrounded[at] - 15 or starts.may_have_another_share(at)
+    }
+  }
+}
+
+// Rounding leaves a little energy over, so it's the unrounded times that have no room to spare.
+test "no kept machine could have two more minutes" (trial: Trial) {
+  ship = build(trial)
+  (network, margin) = (Network.of(ship.items), ship.margin_percent)
+  quickest = Outcome.quickest(network, margin, ship.reaction_seconds)
+  unrounded = Starts.of(ship).unrounded
+  for at in machines(ship).filter(it => ship.items[it].is_kept()) {
+    var later = copy unrounded
+    later[at] += 120
+    expect not quickest.delayed(network, margin, later).is_as_safe_as(quickest, network)
   }
 }
 
