@@ -126,7 +126,15 @@ pub fn Plan.of(ship: Ship) -> Plan {
 
   ample = Plan.with_enough_people(ship)
   crew = ship.crew else return ample.as_called(ship, ample)
-  ample.for_crew(ship, crew).as_called(ship, ample)
+  for_crew = ample.for_crew(ship, crew)
+  called = for_crew.as_called(ship, ample)
+
+  // Rounding gives up nothing, and so nothing that the rush would have kept.
+  prove if keeps_up_with_rush(for_crew, ample, ship, crew) {
+    keeps_up_with_rush(called, ample, ship, crew)
+  }
+
+  called
 }
 
 // The plan as its steps are called, which is on whole minutes if the ship has that tick. `ample` is
